@@ -1,0 +1,84 @@
+// A house that's fit to be explored. The builder proposes drafts, and `House.keep` is the only way
+// for one to become a House.
+import ./envelope { Span, is_clear, is_inside }
+import ./layout { Room, Site }
+import ./rings { Width, Year, least_overlap }
+import ./timber { Timber }
+
+// What really happened. `built` has a year for each Room, and `timbers` has one for each Site.
+pub data History { built: List<Year>, timbers: List<Timber> }
+  where built.size == Room.all.size and timbers.size == Site.all.size
+
+pub fn History.timber(self, site: Site) -> read Timber { @timbers[Int(site)] }
+pub fn History.year_built(self, room: Room) -> Year { @built[Int(room)] }
+
+// Whether these are two timbers of one room that were cut in the same winter.
+pub fn History.are_pair(self, a: Site, b: Site) -> Bool {
+  a != b and a.room == b.room and @timber(a).cut == @timber(b).cut
+}
+
+// A timber went in with its room, unless its tree was still growing then.
+fn History.went_in_on_time(self, site: Site) -> Bool {
+  (timber, built) = (@timber(site), @year_built(site.room))
+  timber.installed == if timber.cut < built { built } else { timber.cut + 1 }
+}
+
+// Whether the cutting dates are enough to work out the rest. Each room has a pair of timbers, and
+// any pair was cut in the winter before its room went up.
+pub fn History.is_readable(self) -> Bool {
+  Site.all.all(site => @went_in_on_time(site))
+    and Room.all.all(
+      room => Site.all.any(a => a.room == room and Site.all.any(b => @are_pair(a, b)))
+    )
+    and Site.all.all(
+      a => Site.all.all(b => not @are_pair(a, b) or @timber(a).cut + 1 == @year_built(a.room))
+    )
+}
+
+pub data Draft { family: Text, legend: Year, oak: List<Width>, history: History }
+
+pub type Flaw = unreadable | out_of_reach | ambiguous
+
+pub type House {
+  pub readonly family: Text,
+  // The summer in which the family says that it all went up.
+  pub readonly legend: Year,
+  // The rings of the freshly cut tree.
+  pub readonly oak: List<Width>,
+  pub readonly history: History,
+  pub readonly spans: List<Span>,
+}
+  claim @history.is_readable()
+  // Every timber overlaps the oak or a younger timber by enough to be dated from it.
+  claim every site: Site { is_linked(@oak, @history, site) }
+  // Every timber's true position is its clear best match, on any chain made of this house's wood.
+  claim is_inside(@spans, @oak, 0)
+  claim every timber in @history.timbers {
+    is_inside(@spans, timber.rings, timber.offset()) and is_clear(timber, @spans)
+  }
+
+pub fn House.keep(take draft: Draft) -> House {
+  claim if succeeds { result.history == draft.history and result.oak == draft.oak }
+
+  Draft { family, legend, oak, history } = take draft
+  if not history.is_readable() { fail Flaw.unreadable }
+  if not Site.all.all(site => is_linked(oak, history, site)) { fail Flaw.out_of_reach }
+  spans = envelope.around(oak, history.timbers)
+  if not envelope.holds(spans, oak, 0) { fail Flaw.ambiguous }
+  for timber in history.timbers {
+    if not envelope.holds(spans, timber.rings, timber.offset()) { fail Flaw.ambiguous }
+    if not envelope.stands_out(timber, spans) { fail Flaw.ambiguous }
+  }
+
+  House { family, legend, oak, history, spans }
+}
+
+pub fn House.timber(self, site: Site) -> read Timber { @history.timber(site) }
+
+pub fn is_linked(oak: [Width], history: History, site: Site) -> Bool {
+  offset = history.timber(site).offset()
+  offset + least_overlap <= oak.size or Site.all.any(other => {
+    younger = history.timber(other)
+    younger.offset() < offset and offset + least_overlap <= younger.reach()
+  })
+}
