@@ -1,0 +1,90 @@
+// The visitor's work on one house: the timbers that she has dated, and the chain that they make.
+import ./envelope { is_inside }
+import ./house { House }
+import ./layout { Site }
+import ./rings { Fit, Width, Year, least_overlap, years_ago }
+import ./timber { Timber }
+
+pub type Survey {
+  pub readonly house: House,
+  pub readonly chain: List<Width>,
+  // These are in the order that she found them.
+  pub readonly dates: Map<Site, Year>,
+}
+  // No timber is ever given a wrong date.
+  claim every site, year in @dates { year == @house.timber(site).cut }
+  // The chain has one ring for each year back to the oldest dated pith, and that ring really grew
+  // in that year, in the oak or in a dated timber.
+  claim @chain.size >= @house.oak.size
+  claim every site, _ in @dates { @house.timber(site).reach() <= @chain.size }
+  claim every ago in 0..@chain.size {
+    @house.oak.get(ago) == @chain[ago]
+      or any site, _ in @dates { has_ring(@house.timber(site), ago, @chain[ago]) }
+  }
+  claim is_inside(@house.spans, @chain, 0)
+
+spec fn has_ring(timber: Timber, ago: Int, width: Width) -> Bool {
+  timber.offset() <= ago < timber.reach() and timber.rings[ago - timber.offset()] == width
+}
+
+pub fn Survey.new(take house: House) -> Survey {
+  claim result.house == house and result.chain == house.oak and result.dates.is_empty()
+
+  Survey { chain: house.oak, house, dates: Map() }
+}
+
+// How a timber lies along the chain, if its bark ring is put at `year`.
+pub fn Survey.fit(self, site: Site, year: Year) -> Fit {
+  // Wherever there's enough overlap to compare, the true year matches and no other comes close.
+  claim if result.overlap >= least_overlap {
+    if year == @house.timber(site).cut { result.is_match() } else { result.is_chance() }
+  }
+
+  claim result.overlap == max(0, min(@house.timber(site).rings.size, @chain.size - years_ago(year)))
+
+  timber = @house.timber(site)
+  proof envelope.clear_of_any_chain(timber, @house.spans, @chain, years_ago(year))
+  rings.compare(timber.rings, @chain, years_ago(year))
+}
+
+// Whether a timber is still undated, and the chain goes back far enough to date it.
+pub fn Survey.is_ready(self, site: Site) -> Bool {
+  not @dates.has(site) and @house.timber(site).offset() + least_overlap <= @chain.size
+}
+
+pub fn Survey.is_complete(self) -> Bool { Site.all.all(site => @dates.has(site)) }
+
+// Dates a timber, if its rings match at that year, and adds its older rings to the chain. Only the
+// rings decide this. The true year is never consulted.
+pub fn Survey.pin(edit self, site: Site, year: Year) -> Bool {
+  claim result == (old @is_ready(site) and year == @house.timber(site).cut)
+  claim @house == old @house
+  claim if result { @dates.get(site) == year } else { identical(self, old self) }
+  claim every other: Site {
+    other == site or @dates.get(other) == (old @dates).get(other)
+  }
+
+  claim @chain.starts_with(old @chain)
+
+  if @dates.has(site) or not @fit(site, year).is_match() { return false }
+  widths = @house.timber(site).rings
+  known = min(widths.size, @chain.size - years_ago(year))
+  @chain.extend(widths[known..])
+  @dates[site] = year
+  true
+}
+
+// The youngest timber that's still undated.
+pub fn Survey.next_timber(self) -> Site? {
+  // Whatever order she has worked in, she's never stuck.
+  claim if result is some(site) { @is_ready(site) } else { @is_complete() }
+
+  undated = Site.all.filter(site => not @dates.has(site))
+  youngest = try undated.min_by(site => @house.timber(site).offset())
+  prove house.is_linked(@house.oak, @house.history, youngest)
+  prove every other: Site {
+    @dates.has(other) or @house.timber(other).offset() >= @house.timber(youngest).offset()
+  }
+
+  youngest
+}

@@ -1,0 +1,66 @@
+import ./builder
+import ./example
+import ./rings { present }
+
+test "pinning a timber adds its older rings to the chain" {
+  var survey = Survey(example.kept())
+  expect survey.chain.size == 120
+  expect survey.pin(:hall_ridge, 1950)
+
+  // The ridge beam's hundred rings run from 1851 to 1950.
+  expect survey.chain == example.weather()[..176].list()
+  expect survey.dates.get(:hall_ridge) == 1950 and survey.dates.size == 1
+}
+
+test "a timber that's one year out is refused" {
+  var survey = Survey(example.kept())
+  expect not survey.pin(:hall_ridge, 1949) and not survey.pin(:hall_ridge, 1951)
+  expect survey.dates.is_empty()
+}
+
+test "a timber can't be dated until the chain reaches it, or be dated twice" {
+  var survey = Survey(example.kept())
+  expect not survey.is_ready(:dairy_sill) and not survey.pin(:dairy_sill, 1899)
+  expect survey.pin(:hall_ridge, 1950) and not survey.pin(:hall_ridge, 1950)
+  expect survey.is_ready(:dairy_sill) and survey.pin(:dairy_sill, 1899)
+}
+
+test "a timber that lies inside the chain leaves it as it was" {
+  var survey = Survey(example.kept())
+  expect survey.pin(:hall_ridge, 1950) and survey.pin(:dairy_sill, 1899)
+  chain = copy survey.chain
+  expect survey.pin(:dairy_joist, 1899) and survey.chain == chain
+}
+
+// This counts by calendar years, and shares no code with the comparison that it checks.
+fn percent_agreeing(survey: Survey, site: Site, bark_year: Int) -> Int? {
+  var agreeing = 0, compared = 0
+  for ring, width in survey.house.timber(site).rings {
+    other = survey.chain.get(2026 - (bark_year - ring)) else continue
+    compared += 1
+    if -9 <= width - other <= 9 { agreeing += 1 }
+  }
+
+  if compared >= 40 { agreeing * 100 / compared } else { none }
+}
+
+test "in any order, each true year is the clear best, and the house gets finished" (
+  number: builder.HouseNumber,
+  choices: [u8],
+) {
+  set_time_limit(2m)
+  var survey = Survey(builder.build(number))
+  for turn in 0..Site.all.size {
+    ready = Site.all.filter(site => survey.is_ready(site))
+    site = ready[Int(choices.get(turn) else 0) % ready.size]
+    cut = survey.house.timber(site).cut
+    for year in 1550..=present {
+      percent = percent_agreeing(survey, site, year) else continue
+      expect if year == cut { percent >= 85 } else { percent <= 60 }
+    }
+
+    expect survey.pin(site, cut)
+  }
+
+  expect survey.is_complete() and survey.next_timber() is none
+}
