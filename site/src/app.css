@@ -1,0 +1,17 @@
+.page {
+  display: grid;
+  grid-template: "top" auto "house" minmax(0, 1fr) / minmax(0, 1fr);
+  height: 100dvh;
+}
+
+.top {
+  grid-area: top;
+  display: flex;
+  align-items: center;
+  gap: 0.75rem;
+  padding: 0.5rem 1rem;
+  background: var(--night);
+  color: var(--paper);
+}
+
+.top h1 { margin: 0; font-size: 1.4rem; font-weight: 600; color: inherit }

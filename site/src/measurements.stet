@@ -1,0 +1,28 @@
+// Where things are in the picture of the house. The plan uses the same distances from west to east.
+import ./layout { Room }
+
+pub const picture_width = 1600
+pub const picture_height = 740
+pub const ceiling = 400
+pub const ground = 530
+pub const cellar_floor = 676
+
+// A room's walls, and the heights of its roof at each of them. A lean-to has no ridge.
+pub data Wing { west: Int, east: Int, west_eave: Int, east_eave: Int, ridge: Int?, depth: Int }
+
+pub table wing(room: Room) -> Wing {
+  :dairy     => Wing { west: 250, east: 450, west_eave: 362, east_eave: 292, ridge: none, depth: 330 }
+  :kitchen   => Wing { west: 450, east: 730, west_eave: 284, east_eave: 284, ridge: 150, depth: 520 }
+  :hall      => Wing { west: 730, east: 1050, west_eave: 216, east_eave: 216, ridge: 56, depth: 460 }
+  :parlor    => Wing { west: 1050, east: 1320, west_eave: 278, east_eave: 278, ridge: 146, depth: 500 }
+  :loom_room => Wing { west: 1320, east: 1520, west_eave: 286, east_eave: 336, ridge: none, depth: 360 }
+}
+
+pub fn Wing.width(self) -> Int { @east - @west }
+pub fn Wing.middle(self) -> Int { (@west + @east) / 2 }
+
+// The line of the roof, as the points of a polyline.
+pub fn Wing.roof(self) -> Text {
+  peak = if @ridge is some(height) { " {@middle()},{height}" } else { "" }
+  "{@west},{@west_eave}{peak} {@east},{@east_eave}"
+}

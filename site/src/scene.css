@@ -1,0 +1,3 @@
+.scene { grid-area: house; position: relative; min-height: 0; overflow: clip; background: var(--night) }
+
+.picture { overflow: visible }
