@@ -1,5 +1,5 @@
 // Where things are in the picture of the house. The plan uses the same distances from west to east.
-import ./layout { Room }
+import ./layout { Room, Site }
 
 pub const picture_width = 1600
 pub const picture_height = 740
@@ -25,4 +25,32 @@ pub fn Wing.middle(self) -> Int { (@west + @east) / 2 }
 pub fn Wing.roof(self) -> Text {
   peak = if @ridge is some(height) { " {@middle()},{height}" } else { "" }
   "{@west},{@west_eave}{peak} {@east},{@east_eave}"
+}
+
+pub data Point { x: Int, y: Int }
+
+pub const beam_size = 46
+pub const oak_size = 90
+pub const oak_middle = Point { x: 168, y: 481 }
+
+// The oak is large, so its close-up is of the quarter that has the measuring line.
+pub const oak_quarter = Point { x: 183, y: 466 }
+
+// The middle of each beam's end.
+pub table place(site: Site) -> Point {
+  :dairy_purlin   => Point { x: 410, y: 344 }
+  :dairy_sill     => Point { x: 281, y: 559 }
+  :dairy_joist    => Point { x: 352, y: 559 }
+  :kitchen_purlin => Point { x: 512, y: 277 }
+  :kitchen_ridge  => Point { x: 590, y: 204 }
+  :kitchen_joist  => Point { x: 555, y: 559 }
+  :hall_purlin    => Point { x: 812, y: 190 }
+  :hall_ridge     => Point { x: 890, y: 112 }
+  :hall_girder    => Point { x: 950, y: 559 }
+  :parlor_sill    => Point { x: 1081, y: 559 }
+  :parlor_ridge   => Point { x: 1185, y: 201 }
+  :parlor_purlin  => Point { x: 1258, y: 273 }
+  :loom_purlin    => Point { x: 1362, y: 332 }
+  :loom_joist     => Point { x: 1424, y: 559 }
+  :loom_plate     => Point { x: 1491, y: 371 }
 }

@@ -1,3 +1,5 @@
 .scene { grid-area: house; position: relative; min-height: 0; overflow: clip; background: var(--night) }
 
 .picture { overflow: visible }
+
+.step-back { position: absolute; top: 0.75rem; left: 0.75rem }

@@ -1,0 +1,80 @@
+// The timbers in the picture, each of which can be picked.
+import ./end_grain { EndGrain, MeasuringLine }
+import ./layout { Site }
+import ./measurements { beam_size, oak_middle, oak_size }
+import ./rings { present }
+import ./timber { Timber }
+import ./visit
+
+// A beam is drawn a hundred units wide. It was squared with its pith near one corner, and a little
+// bark was left at the opposite one.
+const grain_placement = "translate(-27 27) rotate(-45)"
+
+pub view Beam(site: Site) {
+  live timber = visit.house.timber(site)
+  live is_picked = visit.picked == site
+  place = measurements.place(site)
+
+  <g
+    class="beam"
+    class.picked={@is_picked}
+    transform="translate({place.x} {place.y}) scale({F64(beam_size) / 100.0})"
+    role="button"
+    tabindex="0"
+    aria-label={site.label()}
+    on.click={visit.pick(site)}
+    on.keydown.enter={visit.pick(site)}
+    on.keydown.space.prevent={visit.pick(site)}
+  >
+    <rect class="halo" x="-56" y="-56" width="112" height="112" rx="7"/>
+    <g clip-path="url(#squared)">
+      <g transform={grain_placement}>
+        <EndGrain widths={@timber.rings} color={color(@timber)}/>
+      </g>
+      if @timber.installed > @timber.cut + 1 { <EmptyMortise/> }
+    </g>
+    if @is_picked {
+      <g transform={grain_placement}>
+        <MeasuringLine widths={@timber.rings} cut={none}/>
+      </g>
+    }
+  </g>
+}
+
+// Oak darkens as it ages.
+fn color(timber: Timber) -> Literal {
+  if timber.cut >= 1880 { return "#eed3a2" }
+  if timber.cut >= 1790 { "#e2bd84" } else { "#d3a86c" }
+}
+
+// The slot of a joint from another building, for anyone who looks closely.
+view EmptyMortise() {
+  <g class="mortise">
+    <path d="M 22 51 V 28 h 16 V 51" fill="#1c120b"/>
+    <path d="M 22 51 V 28 l 3 3 V 51" fill="#4b3019"/>
+  </g>
+}
+
+pub view Oak() {
+  <path d="M 66 528 q 16 -8 16 -40 h 62 q 0 32 18 40 z" fill="#4b3524"/>
+  <ellipse cx="113" cy="488" rx="31" ry="7" fill="#efd6a4"/>
+  <g
+    class="beam"
+    class.picked={visit.is_at_oak}
+    transform="translate({oak_middle.x} {oak_middle.y}) scale({F64(oak_size) / 190.0})"
+    role="button"
+    tabindex="0"
+    aria-label="The fresh oak"
+    on.click={visit.look_at_oak()}
+    on.keydown.enter={visit.look_at_oak()}
+    on.keydown.space.prevent={visit.look_at_oak()}
+  >
+    <circle class="halo" r="102"/>
+    <g transform="rotate(-45)">
+      <EndGrain widths={visit.house.oak} color="#f6e0b0"/>
+      if visit.is_at_oak {
+        <MeasuringLine widths={visit.house.oak} cut={present}/>
+      }
+    </g>
+  </g>
+}

@@ -1,0 +1,1 @@
+#camera { height: 100% }

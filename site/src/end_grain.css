@@ -1,0 +1,9 @@
+.measuring-line {
+  fill: #fffaf0;
+  stroke: #33200f;
+  stroke-width: 0.7;
+  stroke-linejoin: round;
+  paint-order: stroke;
+  font-weight: 700;
+  text-rendering: geometricPrecision;
+}

@@ -1,0 +1,51 @@
+// Draws the sawn end of a tree, with its pith at the origin.
+import ./grain { Band, bark_radius }
+import ./rings { Width, Year }
+
+pub view EndGrain(widths: List<Width>, color: Literal) {
+  live outline = grain.outline(widths.sum())
+
+  <path d={@outline} transform="scale({bark_radius + 4.0})" fill="#3d2816"/>
+  <path d={@outline} transform="scale({bark_radius})" fill={color}/>
+  <path d={@outline} transform="scale({bark_radius})" fill="url(#heartwood)"/>
+  <g fill="none" stroke="#5e3413" stroke-opacity="0.72">
+    for ring, band in grain.bands(widths) key ring {
+      // Each year ends with a dark line of summer wood.
+      line = min(0.09 + band.width() * 0.2, band.width() * 0.7)
+      radius = band.outer - line / 2.0
+      <path class="ring" d={@outline} transform="scale({radius})" stroke-width={line / radius}/>
+    }
+  </g>
+  <g transform="rotate({widths.sum() % 50 + 50})">
+    <path d="M 2 0 l 14 0.8 l 15 -0.9 l 26 1.6 l -26 -0.4 l -15 0.6 z" fill="#3d2816"/>
+    <path d="M -2 -1 l -9 -5 l -14 -10 l 13 11 z" fill="#3d2816"/>
+  </g>
+  <circle r="0.7" fill="#3d2816"/>
+}
+
+// The line along which the rings are counted. It marks every tenth year once `cut` is known, and
+// every tenth ring until then.
+pub view MeasuringLine(widths: List<Width>, cut: Year?) {
+  <g class="measuring-line" font-size="3.2">
+    <path d="M 0 0 H {bark_radius}" stroke="#fffaf0" stroke-width="0.25"/>
+    for ring, band in grain.bands(widths) key ring {
+      number = if cut is some(year) { year - ring } else { widths.size - ring }
+      if number % 10 != 0 { continue }
+      <g class="decade" transform="translate({band.middle()} 0)">
+        <circle r="0.55"/>
+        <text transform="rotate(90)" x="1.6" dominant-baseline="central">"{number}"</text>
+      </g>
+    }
+  </g>
+}
+
+pub view GrainDefinitions() {
+  <defs>
+    <clipPath id="squared"><rect x="-50" y="-50" width="100" height="100" rx="2"/></clipPath>
+    <radialGradient id="heartwood">
+      <stop offset="0" stop-color="#8a4a18" stop-opacity="0.4"/>
+      <stop offset="0.8" stop-color="#a8641f" stop-opacity="0.2"/>
+      <stop offset="0.86" stop-color="#fff3d0" stop-opacity="0.25"/>
+    </radialGradient>
+  </defs>
+}

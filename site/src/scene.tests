@@ -1,0 +1,57 @@
+import test_tabs { BrowserTab, css, open_tab, wait }
+import ./builder
+
+with test_tabs
+
+fn inside(label: Str, selector: Str) -> Text { css("[aria-label='{label}'] {selector}") }
+
+// How much of the frame's height something takes up.
+fn share_of_frame(tab: BrowserTab, target: Str) -> F64 {
+  tab.bounding_box(target).height / tab.bounding_box(css("#camera")).height
+}
+
+test "every beam shows one ring for each year that its tree grew" {
+  tab = open_tab("/")
+  house = builder.build(1)
+  for site in Site.all {
+    timber = house.timber(site)
+    expect tab.count(inside(site.label(), ".ring")) == timber.cut - timber.first_year() + 1
+  }
+
+  expect tab.count(inside("The fresh oak", ".ring")) == house.oak.size
+}
+
+test "picking a beam closes in on it, and Whole house steps back" {
+  tab = open_tab("/")
+  halo = inside("Kitchen joist", ".halo")
+  expect share_of_frame(tab, halo) < 0.1 and not tab.is_visible("Whole house")
+  tab.click("Kitchen joist")
+  wait(2s)
+  (beam, frame) = (tab.bounding_box(halo), tab.bounding_box(css("#camera")))
+  expect 0.9 < share_of_frame(tab, halo) < 1.1
+  expect (beam.x + beam.width / 2.0).is_near(frame.x + frame.width / 2.0, 2.0)
+  expect (beam.y + beam.height / 2.0).is_near(frame.y + frame.height / 2.0, 2.0)
+  tab.click("Whole house")
+  wait(2s)
+  expect share_of_frame(tab, halo) < 0.1 and tab.count(css(".measuring-line")) == 0
+}
+
+test "a drag that starts on a beam pans the house, and doesn't pick the beam" {
+  tab = open_tab("/")
+  tab.click("Zoom in")
+  wait(1s)
+  before = tab.bounding_box("Hall girder")
+  tab.hover("Hall girder")
+  tab.pointer_down()
+  tab.point_at(css("#camera"), 200.0, 200.0)
+  tab.pointer_up()
+  wait(2s)
+  expect tab.bounding_box("Hall girder").x < before.x - 50.0
+  expect tab.count(css(".beam.picked")) == 0
+}
+
+test "the oak's decades are labeled back from the present" {
+  tab = open_tab("/")
+  tab.press_in("The fresh oak", "enter")
+  expect tab.texts(css(".decade")).first_items(3) == ["2020", "2010", "2000"]
+}
