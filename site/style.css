@@ -10,7 +10,9 @@
   --ink: #33241a;
   --faded-ink: #6f5b48;
   --night: #241a15;
+  --agreed: #2f6f2c;
   --lamplight: #ffd27a;
 }
 
 body { background: var(--paper); color: var(--ink) }
+h1, h2, h3 { font-family: var(--font-heading); color: var(--ink); letter-spacing: 0 }

@@ -1,7 +1,8 @@
 .page {
   display: grid;
-  grid-template: "top" auto "house" minmax(0, 1fr) / minmax(0, 1fr);
+  grid-template: "top" auto "house" minmax(0, 1fr) "bench" auto / minmax(0, 1fr);
   height: 100dvh;
+  --strip-height: 190px;
 }
 
 .top {

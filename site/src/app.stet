@@ -1,3 +1,4 @@
+import ./bench { Bench }
 import ./scene { Scene }
 
 view Page() {
@@ -7,5 +8,6 @@ view Page() {
       <h1>"Rings in the Rafters"</h1>
     </header>
     <Scene/>
+    <Bench/>
   </main>
 }

@@ -1,9 +1,9 @@
 // The timbers in the picture, each of which can be picked.
+import ./clues
 import ./end_grain { EndGrain, MeasuringLine }
 import ./layout { Site }
 import ./measurements { beam_size, oak_middle, oak_size }
 import ./rings { present }
-import ./timber { Timber }
 import ./visit
 
 // A beam is drawn a hundred units wide. It was squared with its pith near one corner, and a little
@@ -13,15 +13,17 @@ const grain_placement = "translate(-27 27) rotate(-45)"
 pub view Beam(site: Site) {
   live timber = visit.house.timber(site)
   live is_picked = visit.picked == site
+  live cut = visit.survey.dates.get(site)
   place = measurements.place(site)
 
   <g
-    class="beam"
+    class="beam {visit.standing(site).name}"
     class.picked={@is_picked}
     transform="translate({place.x} {place.y}) scale({F64(beam_size) / 100.0})"
     role="button"
     tabindex="0"
     aria-label={site.label()}
+    aria-description={description(visit.standing(site))}
     on.click={visit.pick(site)}
     on.keydown.enter={visit.pick(site)}
     on.keydown.space.prevent={visit.pick(site)}
@@ -29,22 +31,35 @@ pub view Beam(site: Site) {
     <rect class="halo" x="-56" y="-56" width="112" height="112" rx="7"/>
     <g clip-path="url(#squared)">
       <g transform={grain_placement}>
-        <EndGrain widths={@timber.rings} color={color(@timber)}/>
+        <EndGrain widths={@timber.rings} color={color(clues.toolmarks(@timber.cut))}/>
       </g>
       if @timber.installed > @timber.cut + 1 { <EmptyMortise/> }
     </g>
+    <rect class="shadow" x="-50" y="-50" width="100" height="100"/>
+    if @cut is some(year) and not @is_picked {
+      <g class="tag">
+        <rect x="-54" y="46" width="108" height="48" rx="9"/><text y="84">"{year}"</text>
+      </g>
+    }
     if @is_picked {
       <g transform={grain_placement}>
-        <MeasuringLine widths={@timber.rings} cut={none}/>
+        <MeasuringLine widths={@timber.rings} cut={@cut}/>
       </g>
     }
   </g>
 }
 
+table description(standing: visit.Standing) -> Str {
+  :out_of_reach => "Too old for the chain so far"
+  :ready        => "Ready to be dated"
+  :dated        => "Dated"
+}
+
 // Oak darkens as it ages.
-fn color(timber: Timber) -> Literal {
-  if timber.cut >= 1880 { return "#eed3a2" }
-  if timber.cut >= 1790 { "#e2bd84" } else { "#d3a86c" }
+table color(marks: clues.Toolmarks) -> Literal {
+  :mill_saw => "#eed3a2"
+  :pit_saw  => "#e2bd84"
+  :axe      => "#d3a86c"
 }
 
 // The slot of a joint from another building, for anyone who looks closely.

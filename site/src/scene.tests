@@ -40,13 +40,13 @@ test "a drag that starts on a beam pans the house, and doesn't pick the beam" {
   tab = open_tab("/")
   tab.click("Zoom in")
   wait(1s)
-  before = tab.bounding_box("Hall girder")
-  tab.hover("Hall girder")
+  before = tab.bounding_box("Kitchen purlin")
+  tab.hover("Kitchen purlin")
   tab.pointer_down()
-  tab.point_at(css("#camera"), 200.0, 200.0)
+  tab.point_at(css("#camera"), 600.0, 200.0)
   tab.pointer_up()
   wait(2s)
-  expect tab.bounding_box("Hall girder").x < before.x - 50.0
+  expect tab.bounding_box("Kitchen purlin").x > before.x + 50.0
   expect tab.count(css(".beam.picked")) == 0
 }
 

@@ -1,20 +1,53 @@
-// What the visitor is looking at.
+// What the visitor is looking at, and what she has found.
 import ./builder
 import ./camera
+import ./clues
 import ./layout { Site }
 import ./measurements
+import ./rings { Year, present }
+import ./survey { Survey }
 
 type Subject = whole_house | oak | timber(Site)
 
-var subject = Subject.whole_house
+// How far along a timber is.
+pub type Standing = out_of_reach | ready | dated
 
-pub live house = builder.build(1)
+var subject = Subject.whole_house
+var slid_to: Year = present
+
+// Whether she has tried to pin the timber where it now lies, and it didn't match.
+pub var was_refused = false
+
+pub var survey = Survey(builder.build(1))
+
+pub live house = @survey.house
 pub live is_at_oak = @subject == :oak
 pub live picked: Site? = if @subject is :timber(site) { site } else { none }
 
+// The year that the picked timber's bark ring lies against.
+pub live bark_year = if @picked is some(site) {
+  @survey.dates.get(site) else @slid_to
+} else {
+  @slid_to
+}
+
+pub fn standing(site: Site) -> Standing {
+  if @survey.dates.has(site) { return :dated }
+  if @survey.is_ready(site) { :ready } else { :out_of_reach }
+}
+
 pub fn pick(site: Site) {
-  @subject = :timber(site)
+  if @picked != site {
+    @subject = :timber(site)
+    slide_to(clues.starting_year(@survey, site))
+  }
+
   camera.close_in(measurements.place(site), measurements.beam_size)
+  Window.focus("strip")
+}
+
+pub fn pick_next() {
+  if @survey.next_timber() is some(site) { pick(site) } else { step_back() }
 }
 
 pub fn look_at_oak() {
@@ -25,4 +58,17 @@ pub fn look_at_oak() {
 pub fn step_back() {
   @subject = :whole_house
   camera.show_all()
+}
+
+pub fn slide_to(year: Int) {
+  @slid_to = clues.within_chain(@survey, year)
+  @was_refused = false
+}
+
+pub fn slide_by(years: Int) { slide_to(@slid_to + years) }
+
+pub fn pin() {
+  site = @picked else return
+  if standing(site) != :ready { return }
+  @was_refused = not @survey.pin(site, @slid_to)
 }

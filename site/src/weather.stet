@@ -7,6 +7,9 @@ const years_kept = 500
 // One tree's ring is at most this far from what the weather alone would make it.
 const tree_noise = 5
 
+// In a lean year every tree's ring is this narrow, and in any other year none is.
+pub const widest_lean_ring = 22
+
 pub data Landmark { year: Year, name: Text }
 
 // The rest of the weather is made up, but these hard years really happened.
@@ -27,11 +30,11 @@ pub fn Weather.new(edit rng: Rng) -> Weather {
   while growth.size < years_kept {
     // Runs of lean years give the eye something to match.
     if rng.below(15) == 0 {
-      for _ in 0..rng.between(1, 4) { growth.push(rng.between(9, 18)) }
+      for _ in 0..rng.between(1, 4) { growth.push(rng.between(9, 17)) }
     }
 
     trend = trend * 2 / 3 + rng.between(-16, 16)
-    growth.push((60 + trend + rng.between(-30, 30)).clamp(26, 95))
+    growth.push((60 + trend + rng.between(-30, 30)).clamp(28, 95))
   }
 
   for landmark in landmarks { growth[years_ago(landmark.year)] = 8 }

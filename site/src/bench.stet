@@ -1,0 +1,103 @@
+// The workbench, where a timber is slid along the chain and pinned.
+import icons { Icon }
+import ./clues
+import ./layout { Site }
+import ./rings { Fit, match_percent, present }
+import ./strip { Strip }
+import ./visit
+
+pub view Bench() {
+  <section class="bench" aria-label="The bench">
+    <header>
+      <div class="words" role="status">
+        if visit.picked is some(site) { <AboutTimber site={site}/> } else { <AboutChain/> }
+      </div>
+      if visit.picked is some(site) and visit.standing(site) == :ready {
+        <Controls site={site}/>
+      } else if not visit.survey.is_complete() {
+        <Onward/>
+      }
+    </header>
+    <Strip/>
+  </section>
+}
+
+view AboutChain() {
+  first_year = present - visit.survey.chain.size + 1
+
+  if visit.is_at_oak {
+    <h2>"The fresh oak"</h2>
+    <p>
+      "It was cut at the end of {present}. Count in from the bark, and its {visit.house.oak.size} rings take you to {present - visit.house.oak.size + 1}."
+    </p>
+  } else {
+    <h2>"The chain reaches back to {first_year}"</h2>
+    if visit.survey.is_complete() {
+      <p>"Every timber is dated, with one ring for each of {visit.survey.chain.size} years."</p>
+    } else if visit.survey.dates.is_empty() {
+      <p>
+        "Each bar is one ring of the freshly cut oak: tall for a good year, short for a bad one. Pick a glowing beam to match against it."
+      </p>
+    } else {
+      <p>"Pick a glowing beam. The others are too old for the chain so far."</p>
+    }
+  }
+}
+
+view AboutTimber(site: Site) {
+  timber = visit.house.timber(site)
+
+  <h2>
+    "{site.label()} "
+    <small>"{timber.rings.size} rings. {clues.toolmarks(timber.cut).clue}."</small>
+  </h2>
+  match visit.standing(site) {
+    :out_of_reach => <p>
+      "The chain doesn't reach far enough back for this one yet. Date a younger timber first."
+    </p>
+    :dated => <p class="found">
+      "Its tree grew from {timber.first_year()}, and was cut at the end of {visit.bark_year}."
+    </p>
+    :ready if visit.was_refused => <p class="refused">
+      "That's no better than chance, so it isn't {visit.bark_year}. Keep sliding."
+    </p>
+    :ready if visit.survey.fit(site, visit.bark_year).is_match() => <p class="found">
+      "That's a match. Pin it!"
+    </p>
+    :ready => <p>"Drag it until it mirrors the chain above. Line up the dark, narrow years."</p>
+  }
+}
+
+view Controls(site: Site) {
+  live fit = visit.survey.fit(site, visit.bark_year)
+
+  <div class="controls">
+    <Gauge fit={@fit}/>
+    <button class="icon" aria-label="A year earlier" on.click={visit.slide_by(-1)}>
+      <Icon name={icons.chevron_left}/>
+    </button>
+    <button class="icon" aria-label="A year later" on.click={visit.slide_by(1)}>
+      <Icon name={icons.chevron_right}/>
+    </button>
+    <button class="pin" class.primary={@fit.is_match()} on.click={visit.pin()}>
+      <Icon name={icons.pin}/>"Pin it here"
+    </button>
+  </div>
+}
+
+view Gauge(fit: Fit) {
+  <div class="gauge" class.matching={fit.is_match()}>
+    <span>"{fit.agreeing} of {fit.overlap} rings agree"</span>
+    <div class="track">
+      <div class="level" style.width="{fit.percent()}%"></div>
+      <div class="mark" style.left="{match_percent}%"></div>
+    </div>
+  </div>
+}
+
+view Onward() {
+  <button class="primary" autofocus={visit.picked is not none} on.click={visit.pick_next()}>
+    if visit.survey.dates.is_empty() { "Find a beam" } else { "Next beam" }
+    <Icon name={icons.arrow_right}/>
+  </button>
+}

@@ -1,0 +1,127 @@
+import test_tabs { BrowserTab, css, open_tab, wait }
+import ./builder
+import ./playing { advice, bark_year, date, pick, slide_back_to, strip }
+
+with test_tabs
+
+fn number(tab: BrowserTab, selector: Str, attribute: Str) -> F64 {
+  tab.attribute(css(selector), attribute)?.to_float() else panic("{selector} has no {attribute}")
+}
+
+test "a timber is slid until it matches, and pinning it carries the chain back" {
+  tab = open_tab("/")
+  expect tab.is_visible("The chain reaches back to 1891") and tab.count(css(".chain .bar")) == 136
+  tab.click("Find a beam")
+  expect tab.texts(css(".bench h2"))
+    == ["Hall ridge beam 89 rings. Sawn at a mill, so cut in 1880 or later."]
+  expect tab.is_focused(strip) and tab.count(css(".sample.matching")) == 0
+  slide_back_to(tab, 1960)
+  tab.click("A year earlier")
+  expect advice(tab) == "That's a match. Pin it!" and tab.count(css(".sample.matching")) == 1
+  tab.click("Pin it here")
+  expect advice(tab).starts_with("Its tree grew from 1871, and was cut at the end of 1959.")
+  expect tab.count(css(".chain .bar")) == 156 and tab.is_focused("Next beam")
+  expect tab.texts(css(".decade")).first_items(2) == ["1950", "1940"]
+  tab.click("Whole house")
+  expect tab.is_visible("The chain reaches back to 1871") and tab.texts(css(".tag")) == ["1959"]
+}
+
+test "the bars, the dots and the count are those of the rings themselves" {
+  house = builder.build(1)
+  widths = house.timber(:hall_ridge).rings
+  tab = open_tab("/")
+  pick(tab, "Hall ridge beam")
+  for year in [2026, 1959, 1941] {
+    slide_back_to(tab, year)
+    under = house.oak[2026 - year..].first_items(89)
+    agreeing =
+      List.filled_by(under.size, ring => under[ring] - widths[ring]).count(gap => -9 <= gap <= 9)
+    expect tab.texts(css(".gauge")) == ["{agreeing} of {under.size} rings agree"]
+    expect tab.count(css(".agrees")) == agreeing
+    expect tab.attribute(css(".sample"), "transform") == "translate({(year - 2026) * 7} 108)"
+  }
+
+  for ring in [0, 1, 38, 88] {
+    bar = ".bar[x='{-7 * ring - 3}']"
+    expect number(tab, ".sample {bar}", "height").is_near(F64(widths[ring]) * 0.64, 0.01)
+    expect number(tab, ".chain {bar}", "height").is_near(F64(house.oak[ring]) * 0.64, 0.01)
+  }
+}
+
+test "a wrong pin is refused, until the timber is moved" {
+  tab = open_tab("/")
+  date(tab, "Hall ridge beam", 1960)
+  expect advice(tab) == "That's no better than chance, so it isn't 1960. Keep sliding."
+  expect tab.count(css(".chain .bar")) == 136
+  tab.click("A year later")
+  expect bark_year(tab) == 1961 and advice(tab).starts_with("Drag it")
+}
+
+test "a timber stops at the present, and where only forty rings overlap" {
+  tab = open_tab("/")
+  pick(tab, "Hall ridge beam")
+  tab.press("right")
+  expect bark_year(tab) == 2026
+  tab.press("home")
+  tab.press("left")
+  expect bark_year(tab) == 1930 and tab.has_text(css(".gauge"), " of 40 rings")
+}
+
+test "only the timbers that the chain reaches glow, and the others can't be slid" {
+  tab = open_tab("/")
+  expect tab.count(css(".beam.ready")) == 1
+  pick(tab, "Loom room purlin")
+  expect advice(tab).starts_with("The chain doesn't reach") and not tab.is_visible("Pin it here")
+  tab.press("enter")
+  expect tab.texts(css(".bark-year")) == ["?"] and tab.count(css(".agrees")) == 0
+  date(tab, "Hall ridge beam", 1959)
+  expect tab.attribute(css(".beam.ready"), "aria-label") == "Loom room purlin"
+}
+
+test "a double click on the pin stays with the timber, which can't then be moved" {
+  tab = open_tab("/")
+  pick(tab, "Hall ridge beam")
+  slide_back_to(tab, 1959)
+  tab.double_click("Pin it here")
+  tab.press_in(strip, "left")
+  expect bark_year(tab) == 1959 and tab.has_text(css(".bench h2"), "Hall ridge beam")
+}
+
+test "picking the same timber again leaves it where it was slid to" {
+  tab = open_tab("/")
+  pick(tab, "Hall ridge beam")
+  slide_back_to(tab, 1990)
+  pick(tab, "Hall ridge beam")
+  expect bark_year(tab) == 1990
+}
+
+test "a drag moves the timber with the pointer, and no further once it's let go" {
+  tab = open_tab("/")
+  pick(tab, "Hall ridge beam")
+  wait(1s)
+  tab.point_at(strip, 0.0, 140.0)
+  tab.pointer_down()
+  tab.point_at(strip, -500.0, 140.0)
+  tab.point_at(strip, -469.0, 20.0)
+  expect bark_year(tab) == 1959
+  tab.pointer_up()
+  tab.point_at(strip, -100.0, 140.0)
+  expect bark_year(tab) == 1959
+}
+
+test "a second finger is ignored, and an interrupted drag can be taken up again" {
+  tab = open_tab("/")
+  tab.resize(390, 800)
+  pick(tab, "Hall ridge beam")
+  wait(1s)
+  tab.finger_down(strip, -50.0, 140.0)
+  tab.finger_move(strip, -190.0, 140.0)
+  tab.finger_down(strip, -100.0, 140.0, finger: 2)
+  tab.finger_move(strip, -30.0, 140.0, finger: 2)
+  expect bark_year(tab) == 2006
+  tab.cancel_touch()
+  tab.finger_down(strip, -50.0, 140.0)
+  tab.finger_move(strip, -120.0, 140.0)
+  tab.finger_up()
+  expect bark_year(tab) == 1996
+}

@@ -1,0 +1,38 @@
+// What helps the visitor to find a timber's place on the chain.
+import ./layout { Site }
+import ./rings { Year, least_overlap, present }
+import ./survey { Survey }
+
+// How a timber was worked, which says roughly when. The search starts at `search_from`.
+pub table Toolmarks | clue: Str                                 | search_from: Year {
+  axe               | "Hewn with an axe, so cut before 1790"    | 1790
+  pit_saw           | "Sawn by hand, so cut from 1790 to 1879"  | 1880
+  mill_saw          | "Sawn at a mill, so cut in 1880 or later" | present
+}
+
+pub fn toolmarks(cut: Year) -> Toolmarks {
+  if cut < 1790 { return :axe }
+  if cut < 1880 { :pit_saw } else { :mill_saw }
+}
+
+// The year nearest to `wanted` at which a timber still overlaps the chain enough to be compared.
+pub fn within_chain(survey: Survey, wanted: Int) -> Year {
+  Year(wanted.clamp(max(1, min(present, present - survey.chain.size + least_overlap)), present))
+}
+
+// Sliding can always get a timber to its true year, once the chain has reached it.
+pub proof fn true_year_is_within_chain(survey: Survey, site: Site) {
+  spec cut = survey.house.timber(site).cut
+  claim if survey.is_ready(site) { within_chain(survey, cut) == cut }
+}
+
+// Where a timber lies when it's first put on the bench.
+pub fn starting_year(survey: Survey, site: Site) -> Year {
+  // It never starts out already solved.
+  claim result > survey.house.timber(site).cut
+
+  within_chain(survey, toolmarks(survey.house.timber(site).cut).search_from)
+}
+
+expect toolmarks(1789) == :axe and toolmarks(1790) == :pit_saw
+expect toolmarks(1879) == :pit_saw and toolmarks(1880) == :mill_saw

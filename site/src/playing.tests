@@ -1,0 +1,37 @@
+// Steps that the page tests share. They play the first house, where the family says 1804, the oak
+// has 136 rings, and the timbers are these.
+import test_tabs { BrowserTab, css }
+
+pub const strip = css("#strip")
+
+// These are in an order that they can be dated in, with the year that each was cut.
+pub const answers: List<(Text, Int)> = [
+  ("Hall ridge beam", 1959), ("Loom room purlin", 1926),
+  ("Dairy purlin", 1896), ("Dairy sill", 1896), ("Dairy joist", 1896),
+  ("Loom room joist", 1844), ("Loom room wall plate", 1844),
+  ("Hall purlin", 1803), ("Hall girder", 1803), ("Parlor sill", 1803), ("Parlor ridge beam", 1803),
+  ("Kitchen purlin", 1766), ("Kitchen ridge beam", 1766),
+  ("Parlor purlin", 1763), ("Kitchen joist", 1705),
+]
+
+pub fn pick(tab: BrowserTab, label: Str) {
+  tab.press_in(css(".beam[aria-label='{label}']"), "enter")
+}
+
+pub fn bark_year(tab: BrowserTab) -> Int {
+  tab.texts(css(".bark-year"))[0].to_int() else panic("the timber isn't at a year")
+}
+
+pub fn slide_back_to(tab: BrowserTab, year: Int) {
+  distance = bark_year(tab) - year
+  for _ in 0..distance / 10 { tab.press_in(strip, "shift+left") }
+  for _ in 0..distance % 10 { tab.press_in(strip, "left") }
+}
+
+pub fn date(tab: BrowserTab, label: Str, year: Int) {
+  pick(tab, label)
+  slide_back_to(tab, year)
+  tab.click("Pin it here")
+}
+
+pub fn advice(tab: BrowserTab) -> Text { tab.texts(css(".bench .words p")).join(" ") }

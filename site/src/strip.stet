@@ -1,0 +1,163 @@
+// The chain and the picked timber, with one bar for each ring. The chain's bars stand up and the
+// timber's hang down, so where they match, one is the other's reflection.
+import ./layout { Site }
+import ./rings { Width, Year, agree, least_overlap, present, years_ago }
+import ./visit
+import ./weather { landmarks, widest_lean_ring }
+
+const height = 190
+const year_width = 7
+const chain_base = 96
+const sample_base = 108
+
+// The drawing is far wider than any screen, and is cropped. Its middle is a little to the left of
+// the bark, since that's where the timber is.
+const view_box = "-3150 0 6000 {height}"
+
+// A drag, by where it began.
+data Grip { pointer: Int, x: F64, year: Year }
+
+fn x_of(year: Int) -> Int { (year - present) * year_width }
+
+pub view Strip() {
+  var grip: Grip? = none
+
+  live is_movable = visit.picked is some(site) and visit.standing(site) == :ready
+  live first_year = present - visit.survey.chain.size + 1
+
+  // The chain holds still during a drag, and afterward the view catches up with the timber.
+  live viewed_year = match visit.picked {
+    none => @first_year + 80
+    some(site) if visit.standing(site) == :out_of_reach => @first_year
+    else => @grip?.year else visit.bark_year
+  }
+
+  fn grab(event: PointerEvent) {
+    if event.button != 0 or not @is_movable or @grip is not none { return }
+    @grip = Grip { pointer: event.id, x: event.x, year: visit.bark_year }
+  }
+
+  fn drag(event: PointerEvent) {
+    held = @grip else return
+    if held.pointer != event.id { return }
+    pixels_a_year = F64(year_width) * event.height / F64(height)
+    visit.slide_to(
+      held.year + ((event.x - held.x) / pixels_a_year).round().to_int_clamped(-999, 999)
+    )
+  }
+
+  fn let_go(event: PointerEvent) {
+    if @grip?.pointer == event.id { @grip = none }
+  }
+
+  <svg
+    id="strip"
+    class.movable={@is_movable}
+    class.held={@grip is not none}
+    viewBox={view_box}
+    preserveAspectRatio="xMidYMid slice"
+    role={if @is_movable { "slider" } else { "img" }}
+    tabindex={if @is_movable { 0 } else { -1 }}
+    aria-label={if @is_movable { "Year of the bark ring" } else { "The chain of rings" }}
+    aria-valuemin={if @is_movable { @first_year + least_overlap - 1 }}
+    aria-valuemax={if @is_movable { present }}
+    aria-valuenow={if @is_movable { visit.bark_year }}
+    on.pointerdown={grab(event)}
+    on.pointermove={drag(event)}
+    on.pointerup={let_go(event)}
+    on.pointercancel={let_go(event)}
+    on.keydown={if @is_movable { handle_key(event) }}
+  >
+    <g class="viewed" style.transform="translateX({-x_of(@viewed_year)}px)">
+      <Years first_year={@first_year}/>
+      <g class="chain" transform="translate(0 {chain_base}) scale(1 -1)">
+        <Bars widths={visit.survey.chain}/>
+      </g>
+      if visit.picked is some(site) {
+        if visit.standing(site) == :out_of_reach {
+          <Sample site={site} year={@first_year - 6}/>
+        } else {
+          <Sample site={site} year={visit.bark_year}/>
+        }
+      }
+    </g>
+  </svg>
+}
+
+fn handle_key(event: KeyEvent) {
+  if event.ctrl or event.alt or event.meta { return }
+  step = if event.shift { 10 } else { 1 }
+  match event.key {
+    "ArrowLeft" | "ArrowDown" => visit.slide_by(-step)
+    "ArrowRight" | "ArrowUp" => visit.slide_by(step)
+    "PageDown" => visit.slide_by(-10)
+    "PageUp" => visit.slide_by(10)
+    "Home" => visit.slide_to(0)
+    "End" => visit.slide_to(present)
+    "Enter" => visit.pin()
+    else => return
+  }
+
+  event.prevent_default()
+}
+
+view Years(first_year: Int) {
+  for year in first_year..=present if year % 10 == 0 {
+    <g class="year" transform="translate({x_of(year)} 0)">
+      <path d="M 0 18 V {height}"/>
+      <text y="13">"{year}"</text>
+    </g>
+  }
+  for landmark in landmarks if landmark.year >= first_year key landmark.year {
+    <g class="landmark" transform="translate({x_of(landmark.year)} 0)">
+      <path d="M 0 31 V {chain_base - 12}"/>
+      <text y="28">{landmark.name}</text>
+    </g>
+  }
+}
+
+// The bark ring is at the origin, and older rings are to its left.
+view Bars(widths: List<Width>) {
+  for ring, width in widths key ring {
+    if width <= widest_lean_ring {
+      <rect class="stripe" x={-ring * year_width - 3} width="6" height="64"/>
+    }
+    <rect
+      class="bar {shade(width)}"
+      x={-ring * year_width - 3}
+      width="6"
+      height={F64(width) * 0.64}
+    />
+  }
+}
+
+fn shade(width: Width) -> Literal {
+  if width <= widest_lean_ring { return "lean" }
+  if width < 72 { "fair" } else { "rich" }
+}
+
+view Sample(site: Site, year: Int) {
+  live widths = visit.house.timber(site).rings
+  live is_match = Year.of(year) is some(bark) and visit.survey.fit(site, bark).is_match()
+  live length = @widths.size * year_width
+
+  <g
+    class="sample {visit.standing(site).name}"
+    class.matching={@is_match}
+    transform="translate({x_of(year)} {sample_base})"
+  >
+    <rect class="core" x={-@length} y="-1" width={@length + 10} height="72" rx="5"/>
+    <rect class="bark" x="4" y="-1" width="9" height="72" rx="3"/>
+    <Bars widths={@widths}/>
+    for ring, width in @widths key ring {
+      other = visit.survey.chain.get(years_ago(Year(year)) + ring) else continue
+      if agree(width, other) {
+        <circle class="agrees" cx={-ring * year_width} cy="-6.5" r="2.6"/>
+      }
+    }
+    <text x="19" y="31">"bark"</text>
+    <text class="bark-year" x="19" y="48">
+      if visit.standing(site) == :out_of_reach { "?" } else { "{year}" }
+    </text>
+  </g>
+}
