@@ -1,4 +1,6 @@
+import widgets/tooltips { Tooltips }
 import ./bench { Bench }
+import ./notebook { Notebook }
 import ./scene { Scene }
 
 view Page() {
@@ -9,5 +11,7 @@ view Page() {
     </header>
     <Scene/>
     <Bench/>
+    <Notebook/>
+    <Tooltips/>
   </main>
 }

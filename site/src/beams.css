@@ -8,5 +8,5 @@
 .beam.out_of_reach:not(.picked, :hover) .shadow { opacity: 0.42 }
 .shadow { fill: #1c120b; opacity: 0 }
 
-.tag rect { fill: var(--paper); stroke: var(--ink); stroke-width: 2 }
-.tag text { font-size: 38px; font-weight: 700; text-anchor: middle; fill: var(--ink); text-rendering: geometricPrecision }
+.tag rect { fill: var(--tone); stroke: var(--paper); stroke-width: 3 }
+.tag text { font-size: 38px; font-weight: 700; text-anchor: middle; fill: white; text-rendering: geometricPrecision }

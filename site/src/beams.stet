@@ -4,6 +4,7 @@ import ./end_grain { EndGrain, MeasuringLine }
 import ./layout { Site }
 import ./measurements { beam_size, oak_middle, oak_size }
 import ./rings { present }
+import ./telling
 import ./visit
 
 // A beam is drawn a hundred units wide. It was squared with its pith near one corner, and a little
@@ -23,7 +24,7 @@ pub view Beam(site: Site) {
     role="button"
     tabindex="0"
     aria-label={site.label()}
-    aria-description={description(visit.standing(site))}
+    aria-description={visit.standing(site).label}
     on.click={visit.pick(site)}
     on.keydown.enter={visit.pick(site)}
     on.keydown.space.prevent={visit.pick(site)}
@@ -37,7 +38,7 @@ pub view Beam(site: Site) {
     </g>
     <rect class="shadow" x="-50" y="-50" width="100" height="100"/>
     if @cut is some(year) and not @is_picked {
-      <g class="tag">
+      <g class="tag tone-{telling.timber_tone(visit.survey, site).name}">
         <rect x="-54" y="46" width="108" height="48" rx="9"/><text y="84">"{year}"</text>
       </g>
     }
@@ -47,12 +48,6 @@ pub view Beam(site: Site) {
       </g>
     }
   </g>
-}
-
-table description(standing: visit.Standing) -> Str {
-  :out_of_reach => "Too old for the chain so far"
-  :ready        => "Ready to be dated"
-  :dated        => "Dated"
 }
 
 // Oak darkens as it ages.

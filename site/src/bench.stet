@@ -4,6 +4,7 @@ import ./clues
 import ./layout { Site }
 import ./rings { Fit, match_percent, present }
 import ./strip { Strip }
+import ./telling
 import ./visit
 
 pub view Bench() {
@@ -55,8 +56,11 @@ view AboutTimber(site: Site) {
     :out_of_reach => <p>
       "The chain doesn't reach far enough back for this one yet. Date a younger timber first."
     </p>
-    :dated => <p class="found">
-      "Its tree grew from {timber.first_year()}, and was cut at the end of {visit.bark_year}."
+    :dated => <p>
+      <b class="found">
+        "It grew from {timber.first_year()}, and was cut at the end of {visit.bark_year}. "
+      </b>
+      {telling.about_timber(visit.survey, site)}
     </p>
     :ready if visit.was_refused => <p class="refused">
       "That's no better than chance, so it isn't {visit.bark_year}. Keep sliding."

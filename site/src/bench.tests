@@ -19,7 +19,7 @@ test "a timber is slid until it matches, and pinning it carries the chain back" 
   tab.click("A year earlier")
   expect advice(tab) == "That's a match. Pin it!" and tab.count(css(".sample.matching")) == 1
   tab.click("Pin it here")
-  expect advice(tab).starts_with("Its tree grew from 1871, and was cut at the end of 1959.")
+  expect advice(tab).starts_with("It grew from 1871, and was cut at the end of 1959.")
   expect tab.count(css(".chain .bar")) == 156 and tab.is_focused("Next beam")
   expect tab.texts(css(".decade")).first_items(2) == ["1950", "1940"]
   tab.click("Whole house")

@@ -10,7 +10,11 @@ import ./survey { Survey }
 type Subject = whole_house | oak | timber(Site)
 
 // How far along a timber is.
-pub type Standing = out_of_reach | ready | dated
+pub table Standing | label: Str {
+  out_of_reach     | "too old for the chain so far"
+  ready            | "ready to be dated"
+  dated            | "dated"
+}
 
 var subject = Subject.whole_house
 var slid_to: Year = present

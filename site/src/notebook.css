@@ -1,0 +1,55 @@
+.notebook {
+  grid-area: notebook;
+  display: grid;
+  align-content: space-evenly;
+  gap: 0.5rem;
+  padding: 0.6rem 1rem;
+  overflow-y: auto;
+  border-left: 3px solid #7a5233;
+}
+
+figure, blockquote { margin: 0; padding: 0; border: 0; color: inherit }
+blockquote { font: italic 1.05rem / 1.25 var(--font-heading) }
+figcaption { margin: 0; font-size: 0.8rem; color: var(--faded-ink) }
+
+ul { margin: 0; padding: 0; list-style: none }
+li { margin: 0 }
+
+.key { display: flex; flex-wrap: wrap; justify-content: center; gap: 0 0.75rem; font-size: 0.75rem }
+.key li::before {
+  content: "";
+  display: inline-block;
+  width: 0.65rem;
+  height: 0.65rem;
+  margin-right: 0.3rem;
+  border-radius: 2px;
+  background: var(--tone);
+}
+.key .attic::before, .key .cellar::before {
+  width: 1.1rem;
+  height: 0.25rem;
+  border-top: 3px solid var(--faded-ink);
+  border-radius: 0;
+  vertical-align: middle;
+}
+.key .cellar::before { border-top-style: dashed }
+
+.rooms li { display: flex; align-items: center; gap: 0.25rem; padding-block: 0.25rem; border-top: 1px solid var(--rule) }
+.rooms div { flex: 1; display: flex; flex-wrap: wrap; align-items: baseline; gap: 0 0.4rem; line-height: 1.2 }
+.rooms b { font: 700 0.95rem / 1.2 var(--font-heading) }
+.verdict { font-size: 0.78rem; color: var(--faded-ink) }
+
+.chip {
+  flex: none;
+  width: 2.5rem;
+  height: 1.6rem;
+  border: 1px dashed #b59a70;
+  border-radius: 0.35rem;
+  color: var(--faded-ink);
+  font-size: 0.78rem;
+  font-weight: 700;
+  text-align: center;
+}
+.chip.ready { border: 1px solid #b9801c; background: var(--lamplight); color: var(--ink) }
+.chip.dated { border: 0; background: var(--tone); color: white }
+.chip[aria-current] { outline: 2px solid var(--ink); outline-offset: 1px }

@@ -1,0 +1,54 @@
+// The family's story, beside what the timbers have said so far.
+import ./layout { Room, Site }
+import ./plan { Plan }
+import ./telling { Tone }
+import ./visit
+
+const keyed: List<Tone> = [:as_told, :older, :added, :repair, :reused]
+
+pub view Notebook() {
+  <aside class="notebook" aria-label="Findings">
+    <figure>
+      <blockquote>"“The whole house went up in one summer, in {visit.house.legend}.”"</blockquote>
+      <figcaption>"So say the {visit.house.family}s. Are they right?"</figcaption>
+    </figure>
+    <Plan/>
+    <ul class="key" aria-label="Key to the plan">
+      for tone in keyed { <li class="tone-{tone.name}">{tone.label}</li> }
+      <li class="attic">"Attic"</li>
+      <li class="cellar">"Cellar"</li>
+    </ul>
+    <ul class="rooms">
+      for room in Room.all {
+        <li>
+          <div>
+            <b>{room.label}</b>
+            <span class="verdict">{telling.about_room(visit.survey, room)}</span>
+          </div>
+          for site in room.sites() { <Chip site={site}/> }
+        </li>
+      }
+    </ul>
+  </aside>
+}
+
+view Chip(site: Site) {
+  tone = telling.timber_tone(visit.survey, site)
+  cut = visit.survey.dates.get(site)
+  standing = visit.standing(site)
+  state = if cut is some(year) {
+    "cut in {year}, {tone.label.lower_ascii()}"
+  } else {
+    standing.label
+  }
+
+  <button
+    class="chip plain tone-{tone.name} {standing.name}"
+    aria-label="{site.label()}, {state}"
+    aria-current={if visit.picked == site { "true" }}
+    data-tip="{site.label()}, {state}"
+    on.click={visit.pick(site)}
+  >
+    if cut is some(year) { "{year}" } else { "?" }
+  </button>
+}

@@ -1,0 +1,17 @@
+.plan { display: block; width: 100%; max-width: 30rem; margin-inline: auto }
+
+.floor { fill: color-mix(in srgb, var(--tone) 30%, white); transition: fill 0.8s }
+.floor.tone-undated { fill: #fffaf0 }
+
+.timber { stroke: var(--tone); stroke-width: 20; transition: stroke 0.8s }
+.timber.cellar { stroke-dasharray: 40 14 }
+.timber.picked { stroke-width: 34 }
+.timber.picked.tone-undated { stroke: var(--faded-ink) }
+
+.walls { fill: none; stroke: var(--ink); stroke-width: 14 }
+.opening { stroke: var(--paper); stroke-width: 17 }
+.door { fill: none; stroke: var(--ink); stroke-width: 4 }
+
+text { font: 44px var(--font-heading); text-anchor: middle; fill: var(--ink) }
+.year rect { fill: #fffaf0; stroke: var(--ink); stroke-width: 3 }
+.year text { font-size: 56px; font-weight: 700 }
