@@ -6,6 +6,7 @@ import ./rings { Fit, match_percent, present }
 import ./strip { Strip }
 import ./telling
 import ./visit
+import ./whole_chain { WholeChain }
 
 pub view Bench() {
   <section class="bench" aria-label="The bench">
@@ -19,20 +20,18 @@ pub view Bench() {
         <Onward/>
       }
     </header>
-    <Strip/>
+    if visit.picked is some(site) { <Strip site={site} key={site}/> } else { <WholeChain/> }
   </section>
 }
 
 view AboutChain() {
-  first_year = present - visit.survey.chain.size + 1
-
   if visit.is_at_oak {
     <h2>"The fresh oak"</h2>
     <p>
       "It was cut at the end of {present}. Count in from the bark, and its {visit.house.oak.size} rings take you to {present - visit.house.oak.size + 1}."
     </p>
   } else {
-    <h2>"The chain reaches back to {first_year}"</h2>
+    <h2>"The chain reaches back to {visit.survey.first_year()}"</h2>
     if visit.survey.is_complete() {
       <p>"Every timber is dated, with one ring for each of {visit.survey.chain.size} years."</p>
     } else if visit.survey.dates.is_empty() {
@@ -40,7 +39,7 @@ view AboutChain() {
         "Each bar is one ring of the freshly cut oak: tall for a good year, short for a bad one. Pick a glowing beam to match against it."
       </p>
     } else {
-      <p>"Pick a glowing beam. The others are too old for the chain so far."</p>
+      <p>"Pick a glowing beam. The chain overlaps each of those enough to date it."</p>
     }
   }
 }

@@ -10,8 +10,9 @@ fn number(tab: BrowserTab, selector: Str, attribute: Str) -> F64 {
 
 test "a timber is slid until it matches, and pinning it carries the chain back" {
   tab = open_tab("/")
-  expect tab.is_visible("The chain reaches back to 1891") and tab.count(css(".chain .bar")) == 136
+  expect tab.is_visible("The chain reaches back to 1891")
   tab.click("Find a beam")
+  expect tab.count(css(".chain .bar")) == 136
   expect tab.texts(css(".bench h2"))
     == ["Hall ridge beam 89 rings. Sawn at a mill, so cut in 1880 or later."]
   expect tab.is_focused(strip) and tab.count(css(".sample.matching")) == 0

@@ -5,6 +5,8 @@
   gap: 0.5rem;
   padding: 0.6rem 1rem;
   overflow-y: auto;
+  background: #fffaf0;
+  color: var(--ink);
   border-left: 3px solid #7a5233;
 }
 

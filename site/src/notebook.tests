@@ -38,6 +38,7 @@ test "a room is colored by its second timber from one winter, and not before" {
 test "the finished plan shows the additions, the repairs and the reused wood" {
   set_time_limit(2m)
   tab = open_tab("/")
+  tab.set_reduced_motion(true)
   play(tab, 0, 15)
   expect advice(tab).ends_with(
     "That's 62 years before the kitchen went up, so it was reused. See the empty mortise?"

@@ -19,18 +19,15 @@ data Grip { pointer: Int, x: F64, year: Year }
 
 fn x_of(year: Int) -> Int { (year - present) * year_width }
 
-pub view Strip() {
+pub view Strip(site: Site) {
   var grip: Grip? = none
 
-  live is_movable = visit.picked is some(site) and visit.standing(site) == :ready
-  live first_year = present - visit.survey.chain.size + 1
+  live is_movable = visit.standing(site) == :ready
+  live is_reached = visit.standing(site) != :out_of_reach
+  live first_year = visit.survey.first_year()
 
   // The chain holds still during a drag, and afterward the view catches up with the timber.
-  live viewed_year = match visit.picked {
-    none => @first_year + 80
-    some(site) if visit.standing(site) == :out_of_reach => @first_year
-    else => @grip?.year else visit.bark_year
-  }
+  live viewed_year = if @is_reached { @grip?.year else visit.bark_year } else { @first_year }
 
   fn grab(event: PointerEvent) {
     if event.button != 0 or not @is_movable or @grip is not none { return }
@@ -73,13 +70,7 @@ pub view Strip() {
       <g class="chain" transform="translate(0 {chain_base}) scale(1 -1)">
         <Bars widths={visit.survey.chain}/>
       </g>
-      if visit.picked is some(site) {
-        if visit.standing(site) == :out_of_reach {
-          <Sample site={site} year={@first_year - 6}/>
-        } else {
-          <Sample site={site} year={visit.bark_year}/>
-        }
-      }
+      <Sample site={site} year={if @is_reached { visit.bark_year } else { @first_year - 12 }}/>
     </g>
   </svg>
 }

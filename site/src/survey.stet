@@ -2,7 +2,7 @@
 import ./envelope { is_inside }
 import ./house { House }
 import ./layout { Site }
-import ./rings { Fit, Width, Year, least_overlap, years_ago }
+import ./rings { Fit, Width, Year, least_overlap, present, years_ago }
 import ./timber { Timber }
 
 pub type Survey {
@@ -32,6 +32,9 @@ pub fn Survey.new(take house: House) -> Survey {
 
   Survey { chain: house.oak, house, dates: Map() }
 }
+
+// The year of the chain's oldest ring.
+pub fn Survey.first_year(self) -> Int { present - @chain.size + 1 }
 
 // How a timber lies along the chain, if its bark ring is put at `year`.
 pub fn Survey.fit(self, site: Site, year: Year) -> Fit {

@@ -1,0 +1,92 @@
+// The whole chain at once, over the timbers that it's made of. Everything is placed by percentages,
+// so that it fits any width without stretching the text.
+import ./rings { present }
+import ./telling
+import ./visit
+import ./weather { widest_lean_ring }
+
+// The chain takes this much of the width, which leaves room for the labels.
+const left = 3.0
+const span = 87.0
+
+// How far across a year begins.
+fn across(year: Int) -> F64 {
+  years = visit.survey.chain.size
+  left + span * F64(year - visit.survey.first_year()) / F64(years)
+}
+
+pub view WholeChain() {
+  live chain = visit.survey.chain
+  live oldest_last = visit.survey.dates.keys().sorted_by(site => -visit.house.timber(site).cut)
+  live row_height = min(11.0, 52.0 / F64(@oldest_last.size + 1))
+  live step = if @chain.size > 200 { 50 } else { 20 }
+
+  <svg
+    class="whole-chain"
+    role="img"
+    aria-label="The chain, from {visit.survey.first_year()} to {present}"
+  >
+    for year in visit.survey.first_year()..=present if year % @step == 0 {
+      middle = "{(across(year) + across(year + 1)) / 2.0}%"
+      <line x1={middle} x2={middle} y1="18" y2="100%"/>
+      <text class="axis" x={middle} y="13">"{year}"</text>
+    }
+    for ago, width in @chain key ago {
+      height = F64(width) * 0.3
+      <rect
+        class="bar"
+        class.lean={width <= widest_lean_ring}
+        x="{across(present - ago)}%"
+        y="{42.0 - height}%"
+        width="{0.85 * span / F64(@chain.size)}%"
+        height="{height}%"
+      />
+    }
+    <g class="tone-oak" data-tip="The fresh oak">
+      <Link
+        from={present - visit.house.oak.size + 1}
+        to={present}
+        row={0}
+        row_height={@row_height}
+        is_labeled={true}
+      />
+    </g>
+    for at, site in @oldest_last key site {
+      timber = visit.house.timber(site)
+      <g
+        class="tone-{telling.timber_tone(visit.survey, site).name}"
+        data-tip="{site.label()}, {timber.first_year()} to {timber.cut}"
+      >
+        <Link
+          from={timber.first_year()}
+          to={timber.cut}
+          row={at + 1}
+          row_height={@row_height}
+          is_labeled={at == 0 or visit.house.timber(@oldest_last[at - 1]).cut != timber.cut}
+        />
+      </g>
+    }
+    if @oldest_last.is_empty() {
+      <text class="note" x="{left + span / 2.0}%" y="76%">
+        "The oak is the first link. Each beam that you date adds another."
+      </text>
+    }
+  </svg>
+}
+
+// One timber's years. Those that were cut in the same winter share a label.
+view Link(from: Int, to: Int, row: Int, row_height: F64, is_labeled: Bool) {
+  top = 45.0 + F64(row) * row_height
+
+  <rect
+    class="link"
+    x="{across(from)}%"
+    y="{top}%"
+    width="{across(to + 1) - across(from)}%"
+    height="{row_height * 0.8}%"
+    rx="2"
+  />
+  if is_labeled {
+    <text class="cut" x="{across(to + 1)}%" y="{top + row_height * 0.4}%" dx="4">"{to}"</text>
+  }
+}
