@@ -67,6 +67,9 @@ view AboutTimber(site: Site) {
     :ready if visit.survey.fit(site, visit.bark_year).is_match() => <p class="found">
       "That's a match. Pin it!"
     </p>
+    :ready if visit.hint is some(years) => <p>
+      "The bark ring is somewhere from {years.first} to {years.last}."
+    </p>
     :ready => <p>"Drag it until it mirrors the chain above. Line up the dark, narrow years."</p>
   }
 }
@@ -76,6 +79,10 @@ view Controls(site: Site) {
 
   <div class="controls">
     <Gauge fit={@fit}/>
+    <button class="ghost hint" disabled={@fit.is_match()} on.click={visit.give_hint()}>
+      <Icon name={icons.lightbulb}/>
+      if visit.hint is none { "Hint" } else { "Show me" }
+    </button>
     <button class="icon" aria-label="A year earlier" on.click={visit.slide_by(-1)}>
       <Icon name={icons.chevron_left}/>
     </button>

@@ -1,6 +1,6 @@
 import test_tabs { BrowserTab, css, open_tab, wait }
 import ./builder
-import ./playing { advice, bark_year, date, pick, slide_back_to, strip }
+import ./playing { advice, bark_year, date, pick, slide_to, strip }
 
 with test_tabs
 
@@ -16,7 +16,7 @@ test "a timber is slid until it matches, and pinning it carries the chain back" 
   expect tab.texts(css(".bench h2"))
     == ["Hall ridge beam 89 rings. Sawn at a mill, so cut in 1880 or later."]
   expect tab.is_focused(strip) and tab.count(css(".sample.matching")) == 0
-  slide_back_to(tab, 1960)
+  slide_to(tab, 1960)
   tab.click("A year earlier")
   expect advice(tab) == "That's a match. Pin it!" and tab.count(css(".sample.matching")) == 1
   tab.click("Pin it here")
@@ -33,7 +33,7 @@ test "the bars, the dots and the count are those of the rings themselves" {
   tab = open_tab("/")
   pick(tab, "Hall ridge beam")
   for year in [2026, 1959, 1941] {
-    slide_back_to(tab, year)
+    slide_to(tab, year)
     under = house.oak[2026 - year..].first_items(89)
     agreeing =
       List.filled_by(under.size, ring => under[ring] - widths[ring]).count(gap => -9 <= gap <= 9)
@@ -61,6 +61,7 @@ test "a wrong pin is refused, until the timber is moved" {
 test "a timber stops at the present, and where only forty rings overlap" {
   tab = open_tab("/")
   pick(tab, "Hall ridge beam")
+  tab.press("end")
   tab.press("right")
   expect bark_year(tab) == 2026
   tab.press("home")
@@ -82,7 +83,7 @@ test "only the timbers that the chain reaches glow, and the others can't be slid
 test "a double click on the pin stays with the timber, which can't then be moved" {
   tab = open_tab("/")
   pick(tab, "Hall ridge beam")
-  slide_back_to(tab, 1959)
+  slide_to(tab, 1959)
   tab.double_click("Pin it here")
   tab.press_in(strip, "left")
   expect bark_year(tab) == 1959 and tab.has_text(css(".bench h2"), "Hall ridge beam")
@@ -91,7 +92,7 @@ test "a double click on the pin stays with the timber, which can't then be moved
 test "picking the same timber again leaves it where it was slid to" {
   tab = open_tab("/")
   pick(tab, "Hall ridge beam")
-  slide_back_to(tab, 1990)
+  slide_to(tab, 1990)
   pick(tab, "Hall ridge beam")
   expect bark_year(tab) == 1990
 }
@@ -103,7 +104,8 @@ test "a drag moves the timber with the pointer, and no further once it's let go"
   tab.point_at(strip, 0.0, 140.0)
   tab.pointer_down()
   tab.point_at(strip, -500.0, 140.0)
-  tab.point_at(strip, -469.0, 20.0)
+  expect bark_year(tab) == 1930
+  tab.point_at(strip, 98.0, 20.0)
   expect bark_year(tab) == 1959
   tab.pointer_up()
   tab.point_at(strip, -100.0, 140.0)
@@ -116,13 +118,30 @@ test "a second finger is ignored, and an interrupted drag can be taken up again"
   pick(tab, "Hall ridge beam")
   wait(1s)
   tab.finger_down(strip, -50.0, 140.0)
-  tab.finger_move(strip, -190.0, 140.0)
+  tab.finger_move(strip, -85.0, 140.0)
   tab.finger_down(strip, -100.0, 140.0, finger: 2)
   tab.finger_move(strip, -30.0, 140.0, finger: 2)
-  expect bark_year(tab) == 2006
+  expect bark_year(tab) == 1940
   tab.cancel_touch()
   tab.finger_down(strip, -50.0, 140.0)
-  tab.finger_move(strip, -120.0, 140.0)
+  tab.finger_move(strip, 20.0, 140.0)
   tab.finger_up()
-  expect bark_year(tab) == 1996
+  expect bark_year(tab) == 1950
+}
+
+test "one hint narrows the search, a second ends it, and the next timber starts without one" {
+  tab = open_tab("/")
+  pick(tab, "Hall ridge beam")
+  slide_to(tab, 2020)
+  tab.click("Hint")
+  expect advice(tab) == "The bark ring is somewhere from 1950 to 1964." and bark_year(tab) == 1965
+  expect number(tab, ".hinted", "x") == -536.0 and number(tab, ".hinted", "width") == 106.0
+  wait(1s)
+  tab.click("Show me")
+  expect bark_year(tab) == 1959 and tab.count(css(".tag")) == 0
+  tab.press("enter")
+  wait(1s)
+  tab.click("Next beam")
+  expect tab.has_text(css(".bench h2"), "Loom room purlin")
+  expect tab.is_visible("Hint") and tab.count(css(".hinted")) == 0
 }

@@ -3,11 +3,11 @@ import ./layout { Site }
 import ./rings { Year, least_overlap, present }
 import ./survey { Survey }
 
-// How a timber was worked, which says roughly when. The search starts at `search_from`.
+// How a timber was worked, which says roughly when. The search starts in the middle of that time.
 pub table Toolmarks | clue: Str                                 | search_from: Year {
-  axe               | "Hewn with an axe, so cut before 1790"    | 1790
-  pit_saw           | "Sawn by hand, so cut from 1790 to 1879"  | 1880
-  mill_saw          | "Sawn at a mill, so cut in 1880 or later" | present
+  axe               | "Hewn with an axe, so cut before 1790"    | 1750
+  pit_saw           | "Sawn by hand, so cut from 1790 to 1879"  | 1835
+  mill_saw          | "Sawn at a mill, so cut in 1880 or later" | 1945
 }
 
 pub fn toolmarks(cut: Year) -> Toolmarks {
@@ -29,9 +29,21 @@ pub proof fn true_year_is_within_chain(survey: Survey, site: Site) {
 // Where a timber lies when it's first put on the bench.
 pub fn starting_year(survey: Survey, site: Site) -> Year {
   // It never starts out already solved.
-  claim result > survey.house.timber(site).cut
+  claim result != survey.house.timber(site).cut
 
-  within_chain(survey, toolmarks(survey.house.timber(site).cut).search_from)
+  cut = survey.house.timber(site).cut
+  middle = within_chain(survey, toolmarks(cut).search_from)
+  if middle == cut { within_chain(survey, cut + 17) } else { middle }
+}
+
+pub data Years { first: Int, last: Int }
+
+// A hint: fifteen years, one of which is the answer.
+pub fn years_around(cut: Year) -> Years {
+  claim result.first <= cut <= result.last and result.last - result.first == 14
+
+  first = cut - cut % 15
+  Years { first, last: first + 14 }
 }
 
 expect toolmarks(1789) == :axe and toolmarks(1790) == :pit_saw

@@ -22,15 +22,16 @@ pub fn bark_year(tab: BrowserTab) -> Int {
   tab.texts(css(".bark-year"))[0].to_int() else panic("the timber isn't at a year")
 }
 
-pub fn slide_back_to(tab: BrowserTab, year: Int) {
+pub fn slide_to(tab: BrowserTab, year: Int) {
   distance = bark_year(tab) - year
-  for _ in 0..distance / 10 { tab.press_in(strip, "shift+left") }
-  for _ in 0..distance % 10 { tab.press_in(strip, "left") }
+  arrow = if distance > 0 { "left" } else { "right" }
+  for _ in 0..distance.abs() / 10 { tab.press_in(strip, "shift+{arrow}") }
+  for _ in 0..distance.abs() % 10 { tab.press_in(strip, arrow) }
 }
 
 pub fn date(tab: BrowserTab, label: Str, year: Int) {
   pick(tab, label)
-  slide_back_to(tab, year)
+  slide_to(tab, year)
   tab.click("Pin it here")
 }
 

@@ -18,6 +18,7 @@ text { font-size: 11px; fill: var(--faded-ink) }
 .landmark path { stroke: #7d2f1b; stroke-dasharray: 1 3 }
 .landmark text { font: italic 12px var(--font-heading); fill: #7d2f1b }
 
+.hinted { fill: var(--lamplight); opacity: 0.7 }
 .stripe { fill: #7d2f1b; opacity: 0.2 }
 .lean { fill: #4a1d0e }
 .fair { fill: #bd8a4e }

@@ -66,6 +66,15 @@ pub view Strip(site: Site) {
     on.keydown={if @is_movable { handle_key(event) }}
   >
     <g class="viewed" style.transform="translateX({-x_of(@viewed_year)}px)">
+      if @is_movable and visit.hint is some(years) {
+        <rect
+          class="hinted"
+          x={x_of(years.first) - 4}
+          y="18"
+          width={x_of(years.last) - x_of(years.first) + 8}
+          height={height}
+        />
+      }
       <Years first_year={@first_year}/>
       <g class="chain" transform="translate(0 {chain_base}) scale(1 -1)">
         <Bars widths={visit.survey.chain}/>

@@ -22,6 +22,9 @@ var slid_to: Year = present
 // Whether she has tried to pin the timber where it now lies, and it didn't match.
 pub var was_refused = false
 
+// The years that a hint has narrowed the picked timber down to.
+pub var hint: clues.Years? = none
+
 pub var survey = Survey(builder.build(1))
 
 pub live house = @survey.house
@@ -43,6 +46,7 @@ pub fn standing(site: Site) -> Standing {
 pub fn pick(site: Site) {
   if @picked != site {
     @subject = :timber(site)
+    @hint = none
     slide_to(clues.starting_year(@survey, site))
   }
 
@@ -70,6 +74,21 @@ pub fn slide_to(year: Int) {
 }
 
 pub fn slide_by(years: Int) { slide_to(@slid_to + years) }
+
+// The first hint narrows the search, and the second ends it.
+pub fn give_hint() {
+  site = @picked else return
+  cut = @house.timber(site).cut
+  if @hint is not none {
+    slide_to(cut)
+    Window.focus("strip")
+    return
+  }
+
+  years = clues.years_around(cut)
+  @hint = years
+  slide_to(if @slid_to < years.first { years.first - 1 } else { min(@slid_to, years.last + 1) })
+}
 
 pub fn pin() {
   site = @picked else return
