@@ -8,15 +8,3 @@
   height: 100dvh;
   --strip-height: 190px;
 }
-
-.top {
-  grid-area: top;
-  display: flex;
-  align-items: center;
-  gap: 0.75rem;
-  padding: 0.5rem 1rem;
-  background: var(--night);
-  color: var(--paper);
-}
-
-.top h1 { margin: 0; font-size: 1.4rem; font-weight: 600; color: inherit }

@@ -5,6 +5,7 @@ import ./layout { Site }
 import ./measurements { beam_size, oak_middle, oak_size }
 import ./rings { present }
 import ./telling
+import ./estate
 import ./visit
 
 // A beam is drawn a hundred units wide. It was squared with its pith near one corner, and a little
@@ -12,9 +13,9 @@ import ./visit
 const grain_placement = "translate(-27 27) rotate(-45)"
 
 pub view Beam(site: Site) {
-  live timber = visit.house.timber(site)
+  live timber = estate.house.timber(site)
   live is_picked = visit.picked == site
-  live cut = visit.survey.dates.get(site)
+  live cut = estate.survey.dates.get(site)
   place = measurements.place(site)
 
   <g
@@ -38,7 +39,7 @@ pub view Beam(site: Site) {
     </g>
     <rect class="shadow" x="-50" y="-50" width="100" height="100"/>
     if @cut is some(year) and not @is_picked {
-      <g class="tag tone-{telling.timber_tone(visit.survey, site).name}">
+      <g class="tag tone-{telling.timber_tone(estate.survey, site).name}">
         <rect x="-54" y="46" width="108" height="48" rx="9"/><text y="84">"{year}"</text>
       </g>
     }
@@ -81,9 +82,9 @@ pub view Oak() {
   >
     <circle class="halo" r="102"/>
     <g transform="rotate(-45)">
-      <EndGrain widths={visit.house.oak} color="#f6e0b0"/>
+      <EndGrain widths={estate.house.oak} color="#f6e0b0"/>
       if visit.is_at_oak {
-        <MeasuringLine widths={visit.house.oak} cut={present}/>
+        <MeasuringLine widths={estate.house.oak} cut={present}/>
       }
     </g>
   </g>

@@ -5,6 +5,7 @@ import ./layout { Site }
 import ./rings { Fit, match_percent, present }
 import ./strip { Strip }
 import ./telling
+import ./estate
 import ./visit
 import ./whole_chain { WholeChain }
 
@@ -16,7 +17,7 @@ pub view Bench() {
       </div>
       if visit.picked is some(site) and visit.standing(site) == :ready {
         <Controls site={site}/>
-      } else if not visit.survey.is_complete() {
+      } else if not estate.survey.is_complete() {
         <Onward/>
       }
     </header>
@@ -28,13 +29,13 @@ view AboutChain() {
   if visit.is_at_oak {
     <h2>"The fresh oak"</h2>
     <p>
-      "It was cut at the end of {present}. Count in from the bark, and its {visit.house.oak.size} rings take you to {present - visit.house.oak.size + 1}."
+      "It was cut at the end of {present}. Count in from the bark, and its {estate.house.oak.size} rings take you to {present - estate.house.oak.size + 1}."
     </p>
   } else {
-    <h2>"The chain reaches back to {visit.survey.first_year()}"</h2>
-    if visit.survey.is_complete() {
-      <p>"Every timber is dated, with one ring for each of {visit.survey.chain.size} years."</p>
-    } else if visit.survey.dates.is_empty() {
+    <h2>"The chain reaches back to {estate.survey.first_year()}"</h2>
+    if estate.survey.is_complete() {
+      <p>"Every timber is dated, with one ring for each of {estate.survey.chain.size} years."</p>
+    } else if estate.survey.dates.is_empty() {
       <p>
         "Each bar is one ring of the freshly cut oak: tall for a good year, short for a bad one. Pick a glowing beam to match against it."
       </p>
@@ -45,7 +46,7 @@ view AboutChain() {
 }
 
 view AboutTimber(site: Site) {
-  timber = visit.house.timber(site)
+  timber = estate.house.timber(site)
 
   <h2>
     "{site.label()} "
@@ -59,12 +60,12 @@ view AboutTimber(site: Site) {
       <b class="found">
         "It grew from {timber.first_year()}, and was cut at the end of {visit.bark_year}. "
       </b>
-      {telling.about_timber(visit.survey, site)}
+      {telling.about_timber(estate.survey, site)}
     </p>
     :ready if visit.was_refused => <p class="refused">
       "That's no better than chance, so it isn't {visit.bark_year}. Keep sliding."
     </p>
-    :ready if visit.survey.fit(site, visit.bark_year).is_match() => <p class="found">
+    :ready if estate.survey.fit(site, visit.bark_year).is_match() => <p class="found">
       "That's a match. Pin it!"
     </p>
     :ready if visit.hint is some(years) => <p>
@@ -75,7 +76,7 @@ view AboutTimber(site: Site) {
 }
 
 view Controls(site: Site) {
-  live fit = visit.survey.fit(site, visit.bark_year)
+  live fit = estate.survey.fit(site, visit.bark_year)
 
   <div class="controls">
     <Gauge fit={@fit}/>
@@ -107,7 +108,7 @@ view Gauge(fit: Fit) {
 
 view Onward() {
   <button class="primary" autofocus={visit.picked is not none} on.click={visit.pick_next()}>
-    if visit.survey.dates.is_empty() { "Find a beam" } else { "Next beam" }
+    if estate.survey.dates.is_empty() { "Find a beam" } else { "Next beam" }
     <Icon name={icons.arrow_right}/>
   </button>
 }

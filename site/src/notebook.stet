@@ -2,6 +2,7 @@
 import ./layout { Room, Site }
 import ./plan { Plan }
 import ./telling { Tone }
+import ./estate
 import ./visit
 
 const keyed: List<Tone> = [:as_told, :older, :added, :repair, :reused]
@@ -9,8 +10,8 @@ const keyed: List<Tone> = [:as_told, :older, :added, :repair, :reused]
 pub view Notebook() {
   <aside class="notebook" aria-label="Findings">
     <figure>
-      <blockquote>"“The whole house went up in one summer, in {visit.house.legend}.”"</blockquote>
-      <figcaption>"So say the {visit.house.family}s. Are they right?"</figcaption>
+      <blockquote>"“The whole house went up in one summer, in {estate.house.legend}.”"</blockquote>
+      <figcaption>"So say the {estate.house.family}s. Are they right?"</figcaption>
     </figure>
     <Plan/>
     <ul class="key" aria-label="Key to the plan">
@@ -23,7 +24,7 @@ pub view Notebook() {
         <li>
           <div>
             <b>{room.label}</b>
-            <span class="verdict">{telling.about_room(visit.survey, room)}</span>
+            <span class="verdict">{telling.about_room(estate.survey, room)}</span>
           </div>
           for site in room.sites() { <Chip site={site}/> }
         </li>
@@ -33,8 +34,8 @@ pub view Notebook() {
 }
 
 view Chip(site: Site) {
-  tone = telling.timber_tone(visit.survey, site)
-  cut = visit.survey.dates.get(site)
+  tone = telling.timber_tone(estate.survey, site)
+  cut = estate.survey.dates.get(site)
   standing = visit.standing(site)
   state = if cut is some(year) {
     "cut in {year}, {tone.label.lower_ascii()}"

@@ -4,6 +4,7 @@ import ./findings
 import ./layout { Room, Site }
 import ./measurements
 import ./telling
+import ./estate
 import ./visit
 
 const front_wall = 520
@@ -22,7 +23,7 @@ view Floor(room: Room) {
   wing = measurements.wing(room)
 
   <rect
-    class="floor tone-{telling.room_tone(visit.survey, room).name}"
+    class="floor tone-{telling.room_tone(estate.survey, room).name}"
     x={wing.west}
     y={front_wall - wing.depth}
     width={wing.width()}
@@ -34,7 +35,7 @@ view TimberLine(site: Site) {
   depth = measurements.wing(site.room).depth
 
   <path
-    class="timber {site.level.name} tone-{telling.timber_tone(visit.survey, site).name}"
+    class="timber {site.level.name} tone-{telling.timber_tone(estate.survey, site).name}"
     class.picked={visit.picked == site}
     data-site={site.name}
     d="M {measurements.place(site).x} {front_wall} v {-depth}"
@@ -48,7 +49,7 @@ view Walls(room: Room) {
   <rect class="walls" x={wing.west} y={back_wall} width={wing.width()} height={wing.depth}/>
   if room != Room.all[0] { <path class="opening" d="M {wing.west} 380 v 70"/> }
   <text class="name" x={wing.middle()} y={front_wall + 66}>{room.label}</text>
-  if findings.year_built(visit.survey, room) is some(year) {
+  if findings.year_built(estate.survey, room) is some(year) {
     <g class="year" transform="translate({wing.middle()} {back_wall + wing.depth / 2})">
       <rect x="-76" y="-38" width="152" height="76" rx="14"/>
       <text y="19">"{year}"</text>

@@ -2,6 +2,7 @@
 // timber's hang down, so where they match, one is the other's reflection.
 import ./layout { Site }
 import ./rings { Width, Year, agree, least_overlap, present, years_ago }
+import ./estate
 import ./visit
 import ./weather { landmarks, widest_lean_ring }
 
@@ -24,7 +25,7 @@ pub view Strip(site: Site) {
 
   live is_movable = visit.standing(site) == :ready
   live is_reached = visit.standing(site) != :out_of_reach
-  live first_year = visit.survey.first_year()
+  live first_year = estate.survey.first_year()
 
   // The chain holds still during a drag, and afterward the view catches up with the timber.
   live viewed_year = if @is_reached { @grip?.year else visit.bark_year } else { @first_year }
@@ -77,7 +78,7 @@ pub view Strip(site: Site) {
       }
       <Years first_year={@first_year}/>
       <g class="chain" transform="translate(0 {chain_base}) scale(1 -1)">
-        <Bars widths={visit.survey.chain}/>
+        <Bars widths={estate.survey.chain}/>
       </g>
       <Sample site={site} year={if @is_reached { visit.bark_year } else { @first_year - 12 }}/>
     </g>
@@ -137,8 +138,8 @@ fn shade(width: Width) -> Literal {
 }
 
 view Sample(site: Site, year: Int) {
-  live widths = visit.house.timber(site).rings
-  live is_match = Year.of(year) is some(bark) and visit.survey.fit(site, bark).is_match()
+  live widths = estate.house.timber(site).rings
+  live is_match = Year.of(year) is some(bark) and estate.survey.fit(site, bark).is_match()
   live length = @widths.size * year_width
 
   <g
@@ -150,7 +151,7 @@ view Sample(site: Site, year: Int) {
     <rect class="bark" x="4" y="-1" width="9" height="72" rx="3"/>
     <Bars widths={@widths}/>
     for ring, width in @widths key ring {
-      other = visit.survey.chain.get(years_ago(Year(year)) + ring) else continue
+      other = estate.survey.chain.get(years_ago(Year(year)) + ring) else continue
       if agree(width, other) {
         <circle class="agrees" cx={-ring * year_width} cy="-6.5" r="2.6"/>
       }

@@ -1,11 +1,11 @@
-// What the visitor is looking at, and what she has found.
-import ./builder
+// What the visitor is looking at, and what she's doing with it.
 import ./camera
 import ./clues
+import ./estate
 import ./layout { Site }
 import ./measurements
+import ./progress { Pin }
 import ./rings { Year, present }
-import ./survey { Survey }
 
 type Subject = whole_house | oak | timber(Site)
 
@@ -17,7 +17,7 @@ pub table Standing | label: Str {
 }
 
 var subject = Subject.whole_house
-var slid_to: Year = present
+var slid_to = present
 
 // Whether she has tried to pin the timber where it now lies, and it didn't match.
 pub var was_refused = false
@@ -25,29 +25,31 @@ pub var was_refused = false
 // The years that a hint has narrowed the picked timber down to.
 pub var hint: clues.Years? = none
 
-pub var survey = Survey(builder.build(1))
-
-pub live house = @survey.house
 pub live is_at_oak = @subject == :oak
 pub live picked: Site? = if @subject is :timber(site) { site } else { none }
 
-// The year that the picked timber's bark ring lies against.
-pub live bark_year = if @picked is some(site) {
-  @survey.dates.get(site) else @slid_to
-} else {
-  @slid_to
+// The year that the picked timber's bark ring lies against. Another tab can shorten the chain, so
+// it's kept within that here.
+pub live bark_year = pinned_year() else clues.within_chain(estate.survey, @slid_to)
+
+fn pinned_year() -> Year? { estate.survey.dates.get(try @picked) }
+
+task arrive {
+  restart on estate.number
+
+  step_back()
 }
 
 pub fn standing(site: Site) -> Standing {
-  if @survey.dates.has(site) { return :dated }
-  if @survey.is_ready(site) { :ready } else { :out_of_reach }
+  if estate.survey.dates.has(site) { return :dated }
+  if estate.survey.is_ready(site) { :ready } else { :out_of_reach }
 }
 
 pub fn pick(site: Site) {
   if @picked != site {
     @subject = :timber(site)
     @hint = none
-    slide_to(clues.starting_year(@survey, site))
+    slide_to(clues.starting_year(estate.survey, site))
   }
 
   camera.close_in(measurements.place(site), measurements.beam_size)
@@ -55,7 +57,7 @@ pub fn pick(site: Site) {
 }
 
 pub fn pick_next() {
-  if @survey.next_timber() is some(site) { pick(site) } else { step_back() }
+  if estate.survey.next_timber() is some(site) { pick(site) } else { step_back() }
 }
 
 pub fn look_at_oak() {
@@ -69,16 +71,16 @@ pub fn step_back() {
 }
 
 pub fn slide_to(year: Int) {
-  @slid_to = clues.within_chain(@survey, year)
+  @slid_to = year
   @was_refused = false
 }
 
-pub fn slide_by(years: Int) { slide_to(@slid_to + years) }
+pub fn slide_by(years: Int) { slide_to(@bark_year + years) }
 
 // The first hint narrows the search, and the second ends it.
 pub fn give_hint() {
   site = @picked else return
-  cut = @house.timber(site).cut
+  cut = estate.house.timber(site).cut
   if @hint is not none {
     slide_to(cut)
     Window.focus("strip")
@@ -87,11 +89,12 @@ pub fn give_hint() {
 
   years = clues.years_around(cut)
   @hint = years
-  slide_to(if @slid_to < years.first { years.first - 1 } else { min(@slid_to, years.last + 1) })
+  slide_to(@bark_year.clamp(years.first - 1, years.last + 1))
 }
 
 pub fn pin() {
   site = @picked else return
   if standing(site) != :ready { return }
-  @was_refused = not @survey.pin(site, @slid_to)
+  @was_refused = not estate.survey.fit(site, @bark_year).is_match()
+  if not @was_refused { estate.record(Pin { site, year: @bark_year }) }
 }

@@ -2,7 +2,7 @@
 // so that it fits any width without stretching the text.
 import ./rings { present }
 import ./telling
-import ./visit
+import ./estate
 import ./weather { widest_lean_ring }
 
 // The chain takes this much of the width, which leaves room for the labels.
@@ -11,22 +11,22 @@ const span = 87.0
 
 // How far across a year begins.
 fn across(year: Int) -> F64 {
-  years = visit.survey.chain.size
-  left + span * F64(year - visit.survey.first_year()) / F64(years)
+  years = estate.survey.chain.size
+  left + span * F64(year - estate.survey.first_year()) / F64(years)
 }
 
 pub view WholeChain() {
-  live chain = visit.survey.chain
-  live oldest_last = visit.survey.dates.keys().sorted_by(site => -visit.house.timber(site).cut)
+  live chain = estate.survey.chain
+  live oldest_last = estate.survey.dates.keys().sorted_by(site => -estate.house.timber(site).cut)
   live row_height = min(11.0, 52.0 / F64(@oldest_last.size + 1))
   live step = if @chain.size > 200 { 50 } else { 20 }
 
   <svg
     class="whole-chain"
     role="img"
-    aria-label="The chain, from {visit.survey.first_year()} to {present}"
+    aria-label="The chain, from {estate.survey.first_year()} to {present}"
   >
-    for year in visit.survey.first_year()..=present if year % @step == 0 {
+    for year in estate.survey.first_year()..=present if year % @step == 0 {
       middle = "{(across(year) + across(year + 1)) / 2.0}%"
       <line x1={middle} x2={middle} y1="18" y2="100%"/>
       <text class="axis" x={middle} y="13">"{year}"</text>
@@ -44,7 +44,7 @@ pub view WholeChain() {
     }
     <g class="tone-oak" data-tip="The fresh oak">
       <Link
-        from={present - visit.house.oak.size + 1}
+        from={present - estate.house.oak.size + 1}
         to={present}
         row={0}
         row_height={@row_height}
@@ -52,9 +52,9 @@ pub view WholeChain() {
       />
     </g>
     for at, site in @oldest_last key site {
-      timber = visit.house.timber(site)
+      timber = estate.house.timber(site)
       <g
-        class="tone-{telling.timber_tone(visit.survey, site).name}"
+        class="tone-{telling.timber_tone(estate.survey, site).name}"
         data-tip="{site.label()}, {timber.first_year()} to {timber.cut}"
       >
         <Link
@@ -62,7 +62,7 @@ pub view WholeChain() {
           to={timber.cut}
           row={at + 1}
           row_height={@row_height}
-          is_labeled={at == 0 or visit.house.timber(@oldest_last[at - 1]).cut != timber.cut}
+          is_labeled={at == 0 or estate.house.timber(@oldest_last[at - 1]).cut != timber.cut}
         />
       </g>
     }

@@ -1,0 +1,28 @@
+// Which house is open, and how far its survey has got. The address names the house, and the survey
+// follows from what's saved, so every tab agrees.
+import router
+import storage
+import ./builder { HouseNumber }
+import ./progress { Pin, Progress }
+
+live saved = storage.slot("rings-in-the-rafters", Progress {})
+
+// This is read once, so that work in another tab doesn't change which house this one shows.
+var last_house = @saved.value.last_house
+
+pub live number = number_in_address() else @last_house
+pub live house = builder.build(@number)
+pub live survey = @saved.value.resume(@number, @house)
+pub live next_number = @number % builder.house_count + 1
+
+fn number_in_address() -> HouseNumber? { HouseNumber.of(try router.query("house")?.to_int()) }
+
+pub fn record(pin: Pin) {
+  open = @number
+  @saved.change(it => it.add(open, pin))
+}
+
+pub fn forget() {
+  open = @number
+  @saved.change(it => it.forget(open))
+}

@@ -1,0 +1,83 @@
+import test_tabs { BrowserTab, css, open_blank_tab, open_tab, wait }
+import ./playing { advice, bark_year, date, pick }
+
+with test_tabs
+
+fn status(tab: BrowserTab) -> Text { tab.texts(css(".progress")).join("") }
+
+test "dates outlast a reload" {
+  tab = open_tab("/")
+  date(tab, "Hall ridge beam", 1959)
+  tab.reload()
+  expect status(tab) == "House 1: 1 of 15 timbers dated"
+  expect tab.is_visible("The chain reaches back to 1871")
+}
+
+test "each house has its own family and dates, and the page reopens on the last one worked on" {
+  tab = open_tab("/")
+  date(tab, "Hall ridge beam", 1959)
+  tab.click("Another house")
+  expect status(tab) == "House 2: 0 of 15 timbers dated" and tab.count(css(".picked")) == 0
+  expect tab.is_visible("So say the Thackerays. Are they right?")
+  tab.click("Find a beam")
+  for button in ["Hint", "Show me", "Pin it here"] {
+    wait(1s)
+    tab.click(button)
+  }
+
+  tab.back()
+  expect status(tab) == "House 1: 1 of 15 timbers dated" and tab.texts(css(".tag")) == ["1959"]
+  expect status(open_tab("/")) == "House 2: 1 of 15 timbers dated"
+}
+
+test "an address that names no house opens the usual one" {
+  tab = open_tab("/?house={each("0", "1000", "oak", "")}")
+  expect status(tab) == "House 1: 0 of 15 timbers dated"
+}
+
+test "the last house leads round to the first" {
+  tab = open_tab("/?house=999")
+  tab.click("Another house")
+  expect status(tab) == "House 1: 0 of 15 timbers dated"
+}
+
+test "starting over asks first" {
+  tab = open_tab("/")
+  expect tab.is_disabled("Start over")
+  date(tab, "Hall ridge beam", 1959)
+  tab.click("Start over")
+  tab.press("escape")
+  expect status(tab) == "House 1: 1 of 15 timbers dated"
+  tab.click("Start over")
+  tab.click("Forget the dates")
+  expect status(tab) == "House 1: 0 of 15 timbers dated"
+  expect tab.is_visible("The chain reaches back to 1891")
+}
+
+test "two tabs work on one chain, and one can start over under the other" {
+  (first, second) = (open_tab("/"), open_tab("/"))
+  pick(second, "Hall ridge beam")
+  date(first, "Hall ridge beam", 1959)
+  expect bark_year(second) == 1959 and not second.is_visible("Pin it here")
+  date(second, "Loom room purlin", 1926)
+  expect status(first) == "House 1: 2 of 15 timbers dated"
+  first.click("Start over")
+  first.click("Forget the dates")
+  expect advice(second).starts_with("The chain doesn't reach")
+}
+
+test "a saved date that the rings don't bear out is dropped" {
+  tab = open_blank_tab()
+  pins = `{"site": "hall_ridge", "year": 1959}, {"site": "loom_purlin", "year": 1927}, {"site": "kitchen_joist", "year": 1705}`
+  tab.store(:local, "rings-in-the-rafters", `{"pins": [[1, [` + pins + `]]]}`)
+  tab.visit("/")
+  expect tab.texts(css(".tag")) == ["1959"]
+}
+
+test "a timber can be dated even if nothing can be saved" {
+  tab = open_tab("/")
+  tab.set_storage_full(true)
+  date(tab, "Hall ridge beam", 1959)
+  date(tab, "Loom room purlin", 1926)
+  expect status(tab) == "House 1: 2 of 15 timbers dated"
+}

@@ -1,0 +1,41 @@
+import icons { Icon }
+import widgets/dialog
+import ./estate
+import ./layout { Site }
+import ./visit
+
+pub view TopBar() {
+  <header class="top">
+    <img src="/icon.svg" alt="" width="28" height="28"/>
+    <h1>"Rings in the Rafters"</h1>
+    <p class="progress">
+      "House {estate.number}: {estate.survey.dates.size} of {Site.all.size} timbers dated"
+    </p>
+    <button
+      class="ghost"
+      aria-label="Start over"
+      disabled={estate.survey.dates.is_empty()}
+      on.click={await start_over()}
+    >
+      <Icon name={icons.rotate_ccw}/><span>"Start over"</span>
+    </button>
+    <a class="button ghost" aria-label="Another house" href="?house={estate.next_number}">
+      <Icon name={icons.signpost}/><span>"Another house"</span>
+    </a>
+  </header>
+}
+
+fn start_over() {
+  asked_about = estate.number
+  is_sure = await dialog.confirm(
+    "Start this house over?",
+    detail: "Its timbers will be undated again. Other houses keep their dates.",
+    accept: "Forget the dates",
+    is_destructive: true,
+  )
+
+  // Back can change the house while the question is open.
+  if not is_sure or estate.number != asked_about { return }
+  estate.forget()
+  visit.step_back()
+}
