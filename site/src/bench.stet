@@ -1,7 +1,9 @@
 // The workbench, where a timber is slid along the chain and pinned.
 import icons { Icon }
+import ./chronicle
 import ./clues
 import ./layout { Site }
+import ./replay { ReplayControls }
 import ./rings { Fit, match_percent, present }
 import ./strip { Strip }
 import ./telling
@@ -17,7 +19,9 @@ pub view Bench() {
       </div>
       if visit.picked is some(site) and visit.standing(site) == :ready {
         <Controls site={site}/>
-      } else if not estate.survey.is_complete() {
+      } else if estate.survey.is_complete() and visit.is_at_whole_house {
+        <ReplayControls/>
+      } else {
         <Onward/>
       }
     </header>
@@ -31,11 +35,12 @@ view AboutChain() {
     <p>
       "It was cut at the end of {present}. Count in from the bark, and its {estate.house.oak.size} rings take you to {present - estate.house.oak.size + 1}."
     </p>
+  } else if estate.survey.is_complete() {
+    <h2>{chronicle.headline(estate.survey)}</h2>
+    <p>{chronicle.summary(estate.survey)}</p>
   } else {
     <h2>"The chain reaches back to {estate.survey.first_year()}"</h2>
-    if estate.survey.is_complete() {
-      <p>"Every timber is dated, with one ring for each of {estate.survey.chain.size} years."</p>
-    } else if estate.survey.dates.is_empty() {
+    if estate.survey.dates.is_empty() {
       <p>
         "Each bar is one ring of the freshly cut oak: tall for a good year, short for a bad one. Pick a glowing beam to match against it."
       </p>
@@ -108,7 +113,13 @@ view Gauge(fit: Fit) {
 
 view Onward() {
   <button class="primary" autofocus={visit.picked is not none} on.click={visit.pick_next()}>
-    if estate.survey.dates.is_empty() { "Find a beam" } else { "Next beam" }
+    if estate.survey.is_complete() {
+      "See the verdict"
+    } else if estate.survey.dates.is_empty() {
+      "Find a beam"
+    } else {
+      "Next beam"
+    }
     <Icon name={icons.arrow_right}/>
   </button>
 }

@@ -1,4 +1,4 @@
-import test_tabs { BrowserTab, css, open_tab }
+import test_tabs { BrowserTab, css, open_tab, wait }
 import ./playing { advice, answers, date }
 
 with test_tabs
@@ -58,6 +58,9 @@ test "the finished plan shows the additions, the repairs and the reused wood" {
     == "1896 1896 1896 1766 1766 1705 1803 1959 1803 1803 1803 1763 1926 1844 1844"
   expect tab.count(css(".mortise")) == 2
     and tab.count(css("[aria-label='Kitchen joist'] .mortise")) == 1
+  wait(1s)
+  tab.click("See the verdict")
+  expect tab.is_visible("The Ashdowns are right about 2 rooms of 5")
   tab.click("Hall ridge beam, cut in 1959, repair")
   expect advice(tab).ends_with("By then the hall had stood since 1804, so this is a repair.")
 }

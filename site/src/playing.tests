@@ -1,6 +1,10 @@
 // Steps that the page tests share. They play the first house, where the family says 1804, the oak
 // has 136 rings, and the timbers are these.
-import test_tabs { BrowserTab, css }
+import json
+import test_tabs { BrowserTab, css, open_blank_tab }
+import ./builder { HouseNumber }
+import ./layout { Site }
+import ./progress { Pin, Progress }
 
 pub const strip = css("#strip")
 
@@ -36,3 +40,17 @@ pub fn date(tab: BrowserTab, label: Str, year: Int) {
 }
 
 pub fn advice(tab: BrowserTab) -> Text { tab.texts(css(".bench .words p")).join(" ") }
+
+// Opens a house in which the youngest `count` timbers have been dated.
+pub fn open_with_dates(number: HouseNumber, count: Size) -> BrowserTab {
+  house = builder.build(number)
+  var progress = Progress {}
+  for site in Site.all.sorted_by(site => -house.timber(site).cut).first_items(count) {
+    progress.add(number, Pin { site, year: house.timber(site).cut })
+  }
+
+  tab = open_blank_tab()
+  tab.store(:local, "rings-in-the-rafters", json.encode(progress))
+  tab.visit("/")
+  tab
+}

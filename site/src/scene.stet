@@ -6,6 +6,7 @@ import ./end_grain { GrainDefinitions }
 import ./landscape { Landscape }
 import ./layout { Room, Site }
 import ./measurements { picture_height, picture_width }
+import ./replay
 import ./visit
 import ./wings { Cutaway, Materials }
 
@@ -17,13 +18,16 @@ pub view Scene() {
         <GrainDefinitions/>
         <Landscape/>
         for room in Room.all {
-          <g class="wing"><Cutaway room={room}/></g>
+          <g class="wing" class.unbuilt={replay.is_unbuilt(room)}><Cutaway room={room}/></g>
         }
-        <Oak/>
-        for site in Site.all { <Beam site={site}/> }
+        <g class="fitting" class.absent={replay.year is not none}><Oak/></g>
+        for site in Site.all {
+          <g class="fitting" class.absent={replay.is_absent(site)}><Beam site={site}/></g>
+        }
       </svg>
     </Camera>
-    if camera.is_close {
+    <replay.Caption/>
+    if camera.is_close or not visit.is_at_whole_house {
       <button class="step-back" on.click={visit.step_back()}>
         <Icon name={icons.house}/>"Whole house"
       </button>

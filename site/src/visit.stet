@@ -25,6 +25,7 @@ pub var was_refused = false
 // The years that a hint has narrowed the picked timber down to.
 pub var hint: clues.Years? = none
 
+pub live is_at_whole_house = @subject == :whole_house
 pub live is_at_oak = @subject == :oak
 pub live picked: Site? = if @subject is :timber(site) { site } else { none }
 

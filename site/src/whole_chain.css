@@ -1,6 +1,7 @@
 .whole-chain { display: block; width: 100%; height: var(--strip-height); background: var(--paper-shade) }
 
 line { stroke: var(--rule) }
+.shown-year { stroke: var(--ink); stroke-width: 2 }
 .axis { font-size: 11px; text-anchor: middle; fill: var(--faded-ink) }
 .note { font: italic 13px var(--font-heading); text-anchor: middle; fill: var(--faded-ink) }
 .cut { font-size: 10px; font-weight: 700; dominant-baseline: central; fill: var(--ink) }

@@ -1,5 +1,6 @@
 // The whole chain at once, over the timbers that it's made of. Everything is placed by percentages,
 // so that it fits any width without stretching the text.
+import ./replay
 import ./rings { present }
 import ./telling
 import ./estate
@@ -9,11 +10,16 @@ import ./weather { widest_lean_ring }
 const left = 3.0
 const span = 87.0
 
+// A label is about this many years wide.
+const label_years = 10
+
 // How far across a year begins.
 fn across(year: Int) -> F64 {
   years = estate.survey.chain.size
   left + span * F64(year - estate.survey.first_year()) / F64(years)
 }
+
+fn middle_of(year: Int) -> Text { "{(across(year) + across(year + 1)) / 2.0}%" }
 
 pub view WholeChain() {
   live chain = estate.survey.chain
@@ -27,7 +33,7 @@ pub view WholeChain() {
     aria-label="The chain, from {estate.survey.first_year()} to {present}"
   >
     for year in estate.survey.first_year()..=present if year % @step == 0 {
-      middle = "{(across(year) + across(year + 1)) / 2.0}%"
+      middle = middle_of(year)
       <line x1={middle} x2={middle} y1="18" y2="100%"/>
       <text class="axis" x={middle} y="13">"{year}"</text>
     }
@@ -62,9 +68,14 @@ pub view WholeChain() {
           to={timber.cut}
           row={at + 1}
           row_height={@row_height}
-          is_labeled={at == 0 or estate.house.timber(@oldest_last[at - 1]).cut != timber.cut}
+          is_labeled={
+            at == 0 or estate.house.timber(@oldest_last[at - 1]).cut - timber.cut >= label_years
+          }
         />
       </g>
+    }
+    if replay.year is some(year) {
+      <line class="shown-year" x1={middle_of(year)} x2={middle_of(year)} y1="18" y2="100%"/>
     }
     if @oldest_last.is_empty() {
       <text class="note" x="{left + span / 2.0}%" y="76%">
@@ -74,7 +85,7 @@ pub view WholeChain() {
   </svg>
 }
 
-// One timber's years. Those that were cut in the same winter share a label.
+// One timber's years. It has no label if the one above would be in the way.
 view Link(from: Int, to: Int, row: Int, row_height: F64, is_labeled: Bool) {
   top = 45.0 + F64(row) * row_height
 
@@ -87,6 +98,8 @@ view Link(from: Int, to: Int, row: Int, row_height: F64, is_labeled: Bool) {
     rx="2"
   />
   if is_labeled {
-    <text class="cut" x="{across(to + 1)}%" y="{top + row_height * 0.4}%" dx="4">"{to}"</text>
+    <text class="cut" x="{across(to + 1)}%" y="{top + row_height * 0.4}%" dx="4" dy="2">
+      "{to}"
+    </text>
   }
 }

@@ -1,0 +1,71 @@
+// The house's story in order, as the timbers tell it.
+import ./findings
+import ./layout { Room, Site }
+import ./survey { Survey }
+
+pub data Event { year: Int, text: Text }
+
+// Rooms that went up in one summer share an event.
+pub fn events(survey: Survey) -> List<Event> {
+  built = Set.of(Room.all.filter_map(room => findings.year_built(survey, room)))
+  var found = List<Event>()
+  for year in built { found.push(raising(survey, year)) }
+  found.extend(Site.all.filter_map(site => mishap(survey, site)))
+  found.sorted_by(event => event.year)
+}
+
+fn raising(survey: Survey, year: Int) -> Event {
+  rooms =
+    Room.all.filter(room => findings.year_built(survey, room) is some(built) and built == year)
+  verb = if rooms.size == 1 { "goes" } else { "go" }
+  aside = if year == survey.house.legend { ", in the summer that the family remembers" } else { "" }
+  Event { year, text: "The {names(rooms)} {verb} up{aside}." }
+}
+
+fn mishap(survey: Survey, site: Site) -> Event? {
+  part = site.label().lower_ascii()
+  match try findings.role(survey, site) {
+    :original => none
+    :repair => Event {
+      year: try findings.year_installed(survey, site),
+      text: "The {part} is replaced.",
+    }
+    :reused => Event {
+      year: try survey.dates.get(site),
+      text: "A tree is cut for some other building. One day it will be the {part}.",
+    }
+  }
+}
+
+// Such as "kitchen, hall and parlor".
+fn names(rooms: [Room]) -> Text {
+  words = rooms.map(room => room.label.lower_ascii())
+  last = words.last() else return ""
+  if words.size == 1 { last } else { "{words[..words.size - 1].join(", ")} and {last}" }
+}
+
+pub fn headline(survey: Survey) -> Text {
+  count = rooms_judged(survey, :as_told).size
+  "The {survey.house.family}s are right about {count.with_noun("room", "rooms")} of {Room.all.size}"
+}
+
+pub fn summary(survey: Survey) -> Text {
+  [
+    sentence(rooms_judged(survey, :as_told), "did go up in {survey.house.legend}"),
+    sentence(rooms_judged(survey, :older), "already stood"),
+    sentence(rooms_judged(survey, :added), "came later"),
+  ]
+    .filter_map(it => it)
+    .join(" ")
+}
+
+fn rooms_judged(survey: Survey, verdict: findings.Verdict) -> List<Room> {
+  Room.all.filter(room => findings.verdict(survey, room) == verdict)
+}
+
+fn sentence(rooms: [Room], ending: Str) -> Text? {
+  if rooms.is_empty() { none } else { "The {names(rooms)} {ending}." }
+}
+
+expect names([:hall]) == "hall"
+expect names([:kitchen, :hall, :loom_room]) == "kitchen, hall and loom room"

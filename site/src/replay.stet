@@ -1,0 +1,91 @@
+// Once every timber is dated, the house can be seen as it stood in any year.
+import icons { Icon }
+import ./camera
+import ./chronicle
+import ./estate
+import ./findings
+import ./layout { Room, Site }
+import ./rings { present }
+import ./visit
+
+// While it plays, a year passes this quickly, and each event is held for this long.
+const year_time = 25ms
+const event_time = 2200ms
+
+var chosen_year = present
+
+live is_offered = estate.survey.is_complete() and visit.is_at_whole_house
+live events = chronicle.events(estate.survey)
+
+// The year that's shown, unless that's the present.
+pub live year: Int? = if @is_offered and @chosen_year < present { @chosen_year } else { none }
+
+task return_to_present {
+  restart on @is_offered, estate.number
+
+  play.stop()
+  @chosen_year = present
+}
+
+pub fn is_unbuilt(room: Room) -> Bool { is_before(findings.year_built(estate.survey, room)) }
+pub fn is_absent(site: Site) -> Bool { is_before(findings.year_installed(estate.survey, site)) }
+
+fn is_before(moment: rings.Year?) -> Bool {
+  @year is some(shown) and moment is some(then) and shown < then
+}
+
+action play() {
+  skip if running
+
+  camera.show_all()
+  if @chosen_year == present { @chosen_year = @events.first()?.year else present }
+  while @chosen_year < present {
+    await sleep(
+      if @events.any(event => event.year == @chosen_year) { event_time } else { year_time }
+    )
+    @chosen_year += 1
+  }
+}
+
+fn choose(wanted: Int) {
+  play.stop()
+  @chosen_year = wanted
+}
+
+pub view ReplayControls() {
+  <div class="replay">
+    <input
+      type="range"
+      aria-label="Year shown"
+      min={estate.survey.first_year()}
+      max={present}
+      value={@chosen_year}
+      on.input={choose(value)}
+    />
+    <button class="primary" on.click={if play.running { play.stop() } else { play() }}>
+      if play.running {
+        <Icon name={icons.pause}/>"Pause"
+      } else {
+        <Icon name={icons.play}/>"Watch it grow"
+      }
+    </button>
+  </div>
+}
+
+// The year that's shown, and the last thing that had happened by then.
+pub view Caption() {
+  shown = @year else return
+  latest = @events.last_where(event => event.year <= shown)?.year
+
+  <div class="caption">
+    <b>"{shown}"</b>
+    <p>
+      if latest is some(then) {
+        if then < shown { "{then}: " }
+        {@events.filter(event => event.year == then).map(event => event.text).join(" ")}
+      } else {
+        "The oldest timbers are still young trees."
+      }
+    </p>
+  </div>
+}
