@@ -11,6 +11,7 @@
   --faded-ink: #6f5b48;
   --night: #241a15;
   --agreed: #2f6f2c;
+  --pointed: #0f7fa8;
   --lamplight: #ffd27a;
 }
 

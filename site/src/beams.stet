@@ -1,6 +1,6 @@
 // The timbers in the picture, each of which can be picked.
 import ./clues
-import ./end_grain { EndGrain, MeasuringLine }
+import ./end_grain { EndGrain, MeasuringLine, PointedRing }
 import ./layout { Site }
 import ./measurements { beam_size, oak_middle, oak_size }
 import ./rings { present }
@@ -34,6 +34,7 @@ pub view Beam(site: Site) {
     <g clip-path="url(#squared)">
       <g transform={grain_placement}>
         <EndGrain widths={@timber.rings} color={color(clues.toolmarks(@timber.cut))}/>
+        if @is_picked and visit.pointed_ring is some(ring) { <PointedRing widths={@timber.rings} ring={ring}/> }
       </g>
       if @timber.installed > @timber.cut + 1 { <EmptyMortise/> }
     </g>

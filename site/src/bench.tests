@@ -145,3 +145,18 @@ test "one hint narrows the search, a second ends it, and the next timber starts 
   expect tab.has_text(css(".bench h2"), "Loom room purlin")
   expect tab.is_visible("Hint") and tab.count(css(".hinted")) == 0
 }
+
+test "pointing at a bar picks out that ring in the beam" {
+  widths = builder.build(1).timber(:hall_ridge).rings
+  tab = open_tab("/")
+  pick(tab, "Hall ridge beam")
+  wait(2s)
+  tab.point_at(strip, -212.0, 140.0)
+  expect number(tab, ".pointed", "x") == -214.0
+  scale =
+    tab.attribute(css(".pointed-ring"), "transform")?.strip_prefix("scale(")?.strip_suffix(")")
+  radius = 88.0 * (F64(widths[31..].sum()) + F64(widths[30]) / 2.0) / F64(widths.sum())
+  expect (scale?.to_float() else 0.0).is_near(radius, 0.001)
+  tab.point_at(strip, 100.0, 140.0)
+  expect tab.count(css(".pointed, .pointed-ring")) == 0
+}

@@ -1,3 +1,5 @@
+.pointed-ring { fill: none; stroke: var(--pointed) }
+
 .measuring-line {
   fill: #fffaf0;
   stroke: #33200f;

@@ -39,6 +39,18 @@ pub view MeasuringLine(widths: List<Width>, cut: Year?) {
   </g>
 }
 
+// Picks out one ring, counted in from the bark.
+pub view PointedRing(widths: List<Width>, ring: Size) {
+  band = grain.bands(widths).get(ring) else return
+
+  <path
+    class="pointed-ring"
+    d={grain.outline(widths.sum())}
+    transform="scale({band.middle()})"
+    stroke-width={max(band.width(), 0.35) / band.middle()}
+  />
+}
+
 pub view GrainDefinitions() {
   <defs>
     <clipPath id="squared"><rect x="-50" y="-50" width="100" height="100" rx="2"/></clipPath>

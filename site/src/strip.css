@@ -25,6 +25,7 @@ text { font-size: 11px; fill: var(--faded-ink) }
 .rich { fill: #d9a95c }
 
 .core { fill: #fffaf0; stroke: #b59a70; transition: fill 0.2s }
+.pointed { fill: none; stroke: var(--pointed); stroke-width: 2 }
 .bark { fill: #3d2816 }
 .bark-year { font-size: 15px; font-weight: 700; fill: var(--ink) }
 .agrees { fill: var(--agreed) }

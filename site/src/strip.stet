@@ -13,12 +13,23 @@ const sample_base = 108
 
 // The drawing is far wider than any screen, and is cropped. Its middle is a little to the left of
 // the bark, since that's where the timber is.
-const view_box = "-3150 0 6000 {height}"
+const middle = -150
+const view_box = "{middle - 3000} 0 6000 {height}"
 
 // A drag, by where it began.
 data Grip { pointer: Int, x: F64, year: Year }
 
 fn x_of(year: Int) -> Int { (year - present) * year_width }
+
+// The drawing is scaled to the element's height.
+fn years_in(pixels: F64, event: PointerEvent) -> Int {
+  (pixels * F64(height) / event.height / F64(year_width)).round().to_int_clamped(-9999, 9999)
+}
+
+fn ring_under(event: PointerEvent) -> Size? {
+  bark_x = event.width / 2.0 - F64(middle) * event.height / F64(height)
+  Size.of(years_in(bark_x - event.x, event))
+}
 
 pub view Strip(site: Site) {
   var grip: Grip? = none
@@ -27,21 +38,20 @@ pub view Strip(site: Site) {
   live is_reached = visit.standing(site) != :out_of_reach
   live first_year = estate.survey.first_year()
 
+  live sample_year = if @is_reached { visit.bark_year } else { @first_year - 4 }
+
   // The chain holds still during a drag, and afterward the view catches up with the timber.
-  live viewed_year = if @is_reached { @grip?.year else visit.bark_year } else { @first_year }
+  live viewed_year = @grip?.year else @sample_year
 
   fn grab(event: PointerEvent) {
     if event.button != 0 or not @is_movable or @grip is not none { return }
     @grip = Grip { pointer: event.id, x: event.x, year: visit.bark_year }
   }
 
-  fn drag(event: PointerEvent) {
+  fn follow(event: PointerEvent) {
+    if @grip is none { visit.point_at(ring_under(event)) }
     held = @grip else return
-    if held.pointer != event.id { return }
-    pixels_a_year = F64(year_width) * event.height / F64(height)
-    visit.slide_to(
-      held.year + ((event.x - held.x) / pixels_a_year).round().to_int_clamped(-999, 999)
-    )
+    if held.pointer == event.id { visit.slide_to(held.year + years_in(event.x - held.x, event)) }
   }
 
   fn let_go(event: PointerEvent) {
@@ -61,8 +71,9 @@ pub view Strip(site: Site) {
     aria-valuemax={if @is_movable { present }}
     aria-valuenow={if @is_movable { visit.bark_year }}
     on.pointerdown={grab(event)}
-    on.pointermove={drag(event)}
+    on.pointermove={follow(event)}
     on.pointerup={let_go(event)}
+    on.pointerleave={visit.point_at(none)}
     on.pointercancel={let_go(event)}
     on.keydown={if @is_movable { handle_key(event) }}
   >
@@ -80,7 +91,7 @@ pub view Strip(site: Site) {
       <g class="chain" transform="translate(0 {chain_base}) scale(1 -1)">
         <Bars widths={estate.survey.chain}/>
       </g>
-      <Sample site={site} year={if @is_reached { visit.bark_year } else { @first_year - 12 }}/>
+      <Sample site={site} year={@sample_year}/>
     </g>
   </svg>
 }
@@ -155,6 +166,9 @@ view Sample(site: Site, year: Int) {
       if agree(width, other) {
         <circle class="agrees" cx={-ring * year_width} cy="-6.5" r="2.6"/>
       }
+    }
+    if visit.pointed_ring is some(ring) and ring < @widths.size {
+      <rect class="pointed" x={-ring * year_width - 4} y="-1" width="8" height="72" rx="2"/>
     }
     <text x="19" y="31">"bark"</text>
     <text class="bark-year" x="19" y="48">

@@ -25,6 +25,9 @@ pub var was_refused = false
 // The years that a hint has narrowed the picked timber down to.
 pub var hint: clues.Years? = none
 
+// The ring whose bar is under the pointer, counted in from the bark.
+pub var pointed_ring: Size? = none
+
 pub live is_at_whole_house = @subject == :whole_house
 pub live is_at_oak = @subject == :oak
 pub live picked: Site? = if @subject is :timber(site) { site } else { none }
@@ -50,6 +53,7 @@ pub fn pick(site: Site) {
   if @picked != site {
     @subject = :timber(site)
     @hint = none
+    @pointed_ring = none
     slide_to(clues.starting_year(estate.survey, site))
   }
 
@@ -75,6 +79,8 @@ pub fn slide_to(year: Int) {
   @slid_to = year
   @was_refused = false
 }
+
+pub fn point_at(ring: Size?) { @pointed_ring = ring }
 
 pub fn slide_by(years: Int) { slide_to(@bark_year + years) }
 
