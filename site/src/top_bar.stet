@@ -1,16 +1,22 @@
 import icons { Icon }
 import widgets/dialog
 import ./estate
+import ./guide { Guide }
 import ./layout { Site }
 import ./visit
 
 pub view TopBar() {
+  var is_guide_open = false
+
   <header class="top">
     <img src="/icon.svg" alt="" width="28" height="28"/>
     <h1>"Rings in the Rafters"</h1>
     <p class="progress">
       "House {estate.number}: {estate.survey.dates.size} of {Site.all.size} timbers dated"
     </p>
+    <button class="ghost" aria-label="How it works" on.click={@is_guide_open = true}>
+      <Icon name={icons.book_open}/><span>"How it works"</span>
+    </button>
     <button
       class="ghost"
       aria-label="Start over"
@@ -23,6 +29,7 @@ pub view TopBar() {
       <Icon name={icons.signpost}/><span>"Another house"</span>
     </a>
   </header>
+  if @is_guide_open { <Guide on.close={@is_guide_open = false}/> }
 }
 
 fn start_over() {
