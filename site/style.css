@@ -19,7 +19,7 @@ body { background: var(--paper); color: var(--ink) }
 h1, h2, h3 { font-family: var(--font-heading); color: var(--ink); letter-spacing: 0 }
 
 /* The plan, the notebook, the chain and the tags on the beams all take their colors from these. */
-.tone-undated { --tone: #dccdb2 }
+.tone-undated { --tone: #7a523340 }
 .tone-unexplained { --tone: #6f5b48 }
 .tone-as_told { --tone: #3b7a3f }
 .tone-older { --tone: #2f5f9e }

@@ -1,4 +1,5 @@
-import test_tabs { css, open_tab }
+import test_tabs { css, open_tab, wait }
+import ./playing
 
 with test_tabs
 
@@ -14,4 +15,24 @@ test "the guide opens and closes" {
   expect tab.is_visible("How to date a house")
   tab.click("Back to the house")
   expect not tab.is_visible("How to date a house")
+}
+
+test "nothing spills or overlaps on a phone, a tablet or a low laptop screen" {
+  (width, height) = each((360, 740), (820, 1100), (1366, 650))
+  tab = playing.open_with_dates(3, 6)
+  tab.resize(width, height)
+  tab.click("Next beam")
+  wait(2s)
+  expect not tab.overflows_horizontally(css("html"))
+  (plan, key) = (tab.bounding_box(css(".plan")), tab.bounding_box(css(".key")))
+  expect plan.y + plan.height <= key.y
+
+  // The beam and the rings that are being matched are in view together.
+  strip = tab.bounding_box(playing.strip)
+  expect tab.bounding_box(css("#camera")).y >= 0.0 and strip.y + strip.height <= F64(height) + 1.0
+}
+
+test "clicking and typing at random does no harm" {
+  set_time_limit(2m)
+  playing.open_with_dates(2, each(0, 14, 15)).run_random_steps(30)
 }

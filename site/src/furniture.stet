@@ -29,7 +29,6 @@ view Kitchen() {
   <path d="M 206 525 V 176 h 38 V 525" fill="#8f4f3a"/>
   <path d="M 201 176 h 48" stroke="#6e3b2c" stroke-width="9"/>
   <path
-    class="smoke"
     d="M 225 164 q -16 -20 2 -36 t -4 -40"
     fill="none"
     stroke="#d9d4d0"

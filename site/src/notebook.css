@@ -1,8 +1,9 @@
 .notebook {
   grid-area: notebook;
   display: grid;
-  align-content: space-evenly;
-  gap: 0.5rem;
+  grid-auto-rows: max-content;
+  align-content: safe center;
+  gap: clamp(0.35rem, 6vh - 2.6rem, 1.5rem);
   padding: 0.6rem 1rem;
   overflow-y: auto;
   background: #fffaf0;
@@ -55,3 +56,8 @@ li { margin: 0 }
 .chip.ready { border: 1px solid #b9801c; background: var(--lamplight); color: var(--ink) }
 .chip.dated { border: 0; background: var(--tone); color: white }
 .chip[aria-current] { outline: 2px solid var(--ink); outline-offset: 1px }
+
+@media (max-width: 60rem) {
+  .notebook { padding-block: 1rem; border-top: 3px solid #7a5233; border-left: 0 }
+  .chip { width: 2.75rem; height: 2.25rem }
+}

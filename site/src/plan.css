@@ -1,5 +1,10 @@
 .plan { display: block; width: 100%; max-width: 30rem; margin-inline: auto }
 
+/* A low window gets a smaller plan, so that the list of rooms still fits beside the house. */
+@media (min-width: 60.01rem) {
+  .plan { max-height: max(7rem, 100vh - 35rem) }
+}
+
 .floor { fill: color-mix(in srgb, var(--tone) 30%, white); transition: fill 0.8s }
 .floor.tone-undated { fill: #fffaf0 }
 

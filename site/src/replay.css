@@ -15,3 +15,9 @@
 
 .caption b { font: 700 2.4rem / 1 var(--font-heading) }
 .caption p { margin: 0; font: italic 1rem / 1.25 var(--font-heading) }
+
+@media (max-width: 40rem) {
+  .caption { max-width: 88% }
+  .caption b { font-size: 1.6rem }
+  .caption p { font-size: 0.85rem }
+}

@@ -10,3 +10,8 @@ line { stroke: var(--rule) }
 .bar.lean { fill: #4a1d0e }
 .link { fill: var(--tone) }
 .tone-oak { --tone: #7a5233 }
+
+/* A phone has no room for the labels. The same years are in the list of rooms. */
+@media (max-width: 40rem) {
+  .cut { display: none }
+}
