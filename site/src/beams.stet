@@ -1,11 +1,12 @@
 // The timbers in the picture, each of which can be picked.
+import ./camera
 import ./clues
 import ./end_grain { EndGrain, MeasuringLine, PointedRing }
+import ./estate
 import ./layout { Site }
 import ./measurements { beam_size, oak_middle, oak_size }
 import ./rings { present }
 import ./telling
-import ./estate
 import ./visit
 
 // A beam is drawn a hundred units wide. It was squared with its pith near one corner, and a little
@@ -21,6 +22,7 @@ pub view Beam(site: Site) {
   <g
     class="beam {visit.standing(site).name}"
     class.picked={@is_picked}
+    class.near={camera.is_close}
     transform="translate({place.x} {place.y}) scale({F64(beam_size) / 100.0})"
     role="button"
     tabindex="0"
@@ -30,11 +32,16 @@ pub view Beam(site: Site) {
     on.keydown.enter={visit.pick(site)}
     on.keydown.space.prevent={visit.pick(site)}
   >
+    if visit.standing(site) == :ready and not @is_picked {
+      <circle class="glow" r="125" fill="url(#glow)"/>
+    }
     <rect class="halo" x="-56" y="-56" width="112" height="112" rx="7"/>
     <g clip-path="url(#squared)">
       <g transform={grain_placement}>
         <EndGrain widths={@timber.rings} color={color(clues.toolmarks(@timber.cut))}/>
-        if @is_picked and visit.pointed_ring is some(ring) { <PointedRing widths={@timber.rings} ring={ring}/> }
+        if @is_picked and visit.pointed_ring is some(ring) {
+          <PointedRing widths={@timber.rings} ring={ring}/>
+        }
       </g>
       if @timber.installed > @timber.cut + 1 { <EmptyMortise/> }
     </g>
@@ -73,6 +80,7 @@ pub view Oak() {
   <g
     class="beam"
     class.picked={visit.is_at_oak}
+    class.near={camera.is_close}
     transform="translate({oak_middle.x} {oak_middle.y}) scale({F64(oak_size) / 190.0})"
     role="button"
     tabindex="0"
@@ -87,6 +95,10 @@ pub view Oak() {
       if visit.is_at_oak {
         <MeasuringLine widths={estate.house.oak} cut={present}/>
       }
+    </g>
+    <g class="oak-tag">
+      <rect x="-165" y="112" width="330" height="52" rx="9"/>
+      <text y="151">"Fresh oak, {present}"</text>
     </g>
   </g>
 }

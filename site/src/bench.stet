@@ -2,12 +2,12 @@
 import icons { Icon }
 import ./chronicle
 import ./clues
+import ./estate
 import ./layout { Site }
 import ./replay { ReplayControls }
 import ./rings { Fit, match_percent, present }
 import ./strip { Strip }
 import ./telling
-import ./estate
 import ./visit
 import ./whole_chain { WholeChain }
 

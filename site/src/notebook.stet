@@ -1,8 +1,8 @@
 // The family's story, beside what the timbers have said so far.
+import ./estate
 import ./layout { Room, Site }
 import ./plan { Plan }
 import ./telling { Tone }
-import ./estate
 import ./visit
 
 const keyed: List<Tone> = [:as_told, :older, :added, :repair, :reused]

@@ -1,10 +1,10 @@
 // The ground plan, colored by what has been found. Beams run from the front of the house to the
 // back, so each is drawn as far east as its end is in the picture.
+import ./estate
 import ./findings
 import ./layout { Room, Site }
 import ./measurements
 import ./telling
-import ./estate
 import ./visit
 
 const front_wall = 520

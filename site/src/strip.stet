@@ -1,8 +1,8 @@
 // The chain and the picked timber, with one bar for each ring. The chain's bars stand up and the
 // timber's hang down, so where they match, one is the other's reflection.
+import ./estate
 import ./layout { Site }
 import ./rings { Width, Year, agree, least_overlap, present, years_ago }
-import ./estate
 import ./visit
 import ./weather { landmarks, widest_lean_ring }
 
@@ -51,7 +51,9 @@ pub view Strip(site: Site) {
   fn follow(event: PointerEvent) {
     if @grip is none { visit.point_at(ring_under(event)) }
     held = @grip else return
-    if held.pointer == event.id { visit.slide_to(held.year + years_in(event.x - held.x, event)) }
+    if held.pointer == event.id {
+      visit.slide_to(held.year + years_in(event.x - held.x, event))
+    }
   }
 
   fn let_go(event: PointerEvent) {

@@ -1,9 +1,9 @@
 // The whole chain at once, over the timbers that it's made of. Everything is placed by percentages,
 // so that it fits any width without stretching the text.
+import ./estate
 import ./replay
 import ./rings { present }
 import ./telling
-import ./estate
 import ./weather { widest_lean_ring }
 
 // The chain takes this much of the width, which leaves room for the labels.
