@@ -26,6 +26,11 @@ pub proof fn true_year_is_within_chain(survey: Survey, site: Site) {
   claim if survey.is_ready(site) { within_chain(survey, cut) == cut }
 }
 
+// Nor can sliding take it to where so few rings overlap that they might agree by luck.
+pub proof fn sliding_keeps_the_overlap(survey: Survey, site: Site, wanted: Int) {
+  claim if survey.is_ready(site) { survey.fit(site, within_chain(survey, wanted)).overlap >= 40 }
+}
+
 // Where a timber lies when it's first put on the bench.
 pub fn starting_year(survey: Survey, site: Site) -> Year {
   // It never starts out already solved.

@@ -55,6 +55,17 @@ pub fn Survey.is_ready(self, site: Site) -> Bool {
   not @dates.has(site) and @house.timber(site).offset() + least_overlap <= @chain.size
 }
 
+// The same promise as the guide words it, with none of the code's own limits or tests in it.
+pub proof fn true_year_is_the_clear_best(survey: Survey, site: Site, other_year: Year) {
+  spec cut = survey.house.timber(site).cut
+  spec (right, wrong) = (survey.fit(site, cut), survey.fit(site, other_year))
+  claim if survey.is_ready(site) {
+    right.overlap >= 40 and right.agreeing * 100 >= right.overlap * 85
+  }
+
+  claim if other_year != cut and wrong.overlap >= 40 { wrong.agreeing * 100 <= wrong.overlap * 60 }
+}
+
 pub fn Survey.is_complete(self) -> Bool { Site.all.all(site => @dates.has(site)) }
 
 // Dates a timber, if its rings match at that year, and adds its older rings to the chain. Only the
