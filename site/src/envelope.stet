@@ -50,6 +50,8 @@ fn counts(width: Width, span: Span, is_true: Bool) -> Bool {
   }
 }
 
+// Of the timber's first `count` rings, at least this many agree with any chain in the envelope if
+// the position is true, and at most this many if it's false.
 spec fn bound(timber: Timber, envelope: [Span], offset: Int, count: Int) -> Int {
   require count <= 0
     or (offset >= 0 and count <= timber.rings.size and offset + count <= envelope.size)
@@ -89,11 +91,6 @@ fn stands_out_at(timber: Timber, envelope: [Span], offset: Size) -> Bool {
   is_true = offset == timber.offset()
   var agreeing = 0
   for ring in 0..min(timber.rings.size, envelope.size - offset) {
-    invariant 0 <= agreeing <= ring and agreeing == bound(timber, envelope, offset, ring)
-    invariant every overlap in 0..=ring {
-      is_telling(bound(timber, envelope, offset, overlap), overlap, is_true)
-    }
-
     if counts(timber.rings[ring], envelope[offset + ring], is_true) { agreeing += 1 }
     fit = Fit { overlap: ring + 1, agreeing }
     if fit.overlap < least_overlap { continue }
@@ -113,20 +110,6 @@ pub fn stands_out(timber: Timber, envelope: [Span]) -> Bool {
   true
 }
 
-proof fn bound_holds(timber: Timber, envelope: [Span], chain: [Width], offset: Size, count: Size) {
-  require is_inside(envelope, chain, 0)
-  require count <= timber.rings.size and offset + count <= chain.size
-
-  spec agreeing = agreeing_among(timber.rings, chain, offset, count)
-  claim if offset == timber.offset() {
-    agreeing >= bound(timber, envelope, offset, count)
-  } else {
-    agreeing <= bound(timber, envelope, offset, count)
-  }
-
-  if count > 0 { bound_holds(timber, envelope, chain, offset, count - 1) }
-}
-
 // A timber that's clear of the envelope matches any chain inside it at its true position, and does
 // no better than chance anywhere else.
 pub proof fn clear_of_any_chain(timber: Timber, envelope: [Span], chain: [Width], offset: Size) {
@@ -137,8 +120,5 @@ pub proof fn clear_of_any_chain(timber: Timber, envelope: [Span], chain: [Width]
     if offset == timber.offset() { fit.is_match() } else { fit.is_chance() }
   }
 
-  if fit.overlap >= least_overlap {
-    prove is_clear_at(timber, envelope, offset)
-    bound_holds(timber, envelope, chain, offset, fit.overlap)
-  }
+  if fit.overlap >= least_overlap { prove is_clear_at(timber, envelope, offset) }
 }

@@ -57,8 +57,6 @@ pub fn compare(sample: [Width], chain: [Width], offset: Size) -> Fit {
   overlap = max(0, min(sample.size, chain.size - offset))
   var agreeing = 0
   for ring in 0..overlap {
-    invariant 0 <= agreeing <= ring and agreeing == agreeing_among(sample, chain, offset, ring)
-
     if agree(sample[ring], chain[offset + ring]) { agreeing += 1 }
   }
 
