@@ -96,7 +96,7 @@ pub view Oak() {
         <MeasuringLine widths={estate.house.oak} cut={present}/>
       }
     </g>
-    <g class="oak-tag">
+    <g class="oak-tag" transform="translate(-50 0)">
       <rect x="-165" y="112" width="330" height="52" rx="9"/>
       <text y="151">"Fresh oak, {present}"</text>
     </g>

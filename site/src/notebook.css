@@ -57,6 +57,10 @@ li { margin: 0 }
 .chip.dated { border: 0; background: var(--tone); color: white }
 .chip[aria-current] { outline: 2px solid var(--ink); outline-offset: 1px }
 
+@media (max-height: 45rem) {
+  .rooms li { padding-block: 0.12rem }
+}
+
 @media (max-width: 60rem) {
   .notebook { padding-block: 1rem; border-top: 3px solid #7a5233; border-left: 0 }
   .chip { width: 2.75rem; height: 2.25rem }
