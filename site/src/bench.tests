@@ -1,12 +1,8 @@
-import test_tabs { BrowserTab, css, open_tab, wait }
+import test_tabs { css, open_tab, wait }
 import ./builder
-import ./playing { advice, bark_year, date, pick, slide_to, strip }
+import ./playing { advice, bark_year, date, number_in, pick, slide_to, strip }
 
 with test_tabs
-
-fn number(tab: BrowserTab, selector: Str, attribute: Str) -> F64 {
-  tab.attribute(css(selector), attribute)?.to_float() else panic("{selector} has no {attribute}")
-}
 
 test "a timber is slid until it matches, and pinning it carries the chain back" {
   tab = open_tab("/")
@@ -39,13 +35,14 @@ test "the bars, the dots and the count are those of the rings themselves" {
       List.filled_by(under.size, ring => under[ring] - widths[ring]).count(gap => -9 <= gap <= 9)
     expect tab.texts(css(".gauge")) == ["{agreeing} of {under.size} rings agree"]
     expect tab.count(css(".agrees")) == agreeing
+    expect number_in(tab, ".level", "style") == F64(agreeing * 100 / under.size)
     expect tab.attribute(css(".sample"), "transform") == "translate({(year - 2026) * 7} 108)"
   }
 
   for ring in [0, 1, 38, 88] {
     bar = ".bar[x='{-7 * ring - 3}']"
-    expect number(tab, ".sample {bar}", "height").is_near(F64(widths[ring]) * 0.64, 0.01)
-    expect number(tab, ".chain {bar}", "height").is_near(F64(house.oak[ring]) * 0.64, 0.01)
+    expect number_in(tab, ".sample {bar}", "height").is_near(F64(widths[ring]) * 0.64, 0.01)
+    expect number_in(tab, ".chain {bar}", "height").is_near(F64(house.oak[ring]) * 0.64, 0.01)
   }
 }
 
@@ -135,7 +132,7 @@ test "one hint narrows the search, a second ends it, and the next timber starts 
   slide_to(tab, 2020)
   tab.click("Hint")
   expect advice(tab) == "The bark ring is somewhere from 1950 to 1964." and bark_year(tab) == 1965
-  expect number(tab, ".hinted", "x") == -536.0 and number(tab, ".hinted", "width") == 106.0
+  expect number_in(tab, ".hinted", "x") == -536.0 and number_in(tab, ".hinted", "width") == 106.0
   wait(1s)
   tab.click("Show me")
   expect bark_year(tab) == 1959 and tab.count(css(".tag")) == 0
@@ -152,11 +149,21 @@ test "pointing at a bar picks out that ring in the beam" {
   pick(tab, "Hall ridge beam")
   wait(2s)
   tab.point_at(strip, -212.0, 140.0)
-  expect number(tab, ".pointed", "x") == -214.0
-  scale =
-    tab.attribute(css(".pointed-ring"), "transform")?.strip_prefix("scale(")?.strip_suffix(")")
+  expect number_in(tab, ".pointed", "x") == -214.0
   radius = 88.0 * (F64(widths[31..].sum()) + F64(widths[30]) / 2.0) / F64(widths.sum())
-  expect (scale?.to_float() else 0.0).is_near(radius, 0.001)
+  expect number_in(tab, ".pointed-ring", "transform").is_near(radius, 0.001)
   tab.point_at(strip, 100.0, 140.0)
   expect tab.count(css(".pointed, .pointed-ring")) == 0
+}
+
+test "the years and the landmarks stand over their own rings" {
+  tab = open_tab("/")
+  pick(tab, "Hall ridge beam")
+  expect tab.attribute(css("#strip .year", text: "2000"), "transform") == "translate(-182 0)"
+  expect tab.texts(css(".landmark")) == ["The long drought", "The dry year"]
+
+  // That was 1976, fifty rings in from the oak's bark.
+  expect tab.attribute(css(".landmark", text: "The long drought"), "transform")
+    == "translate(-350 0)"
+  expect tab.count(css(".chain .lean[x='-353']")) == 1
 }

@@ -1,5 +1,5 @@
 import test_tabs { BrowserTab, css, open_tab, wait }
-import ./playing { advice, answers, date }
+import ./playing { advice, answers, date, number_in }
 
 with test_tabs
 
@@ -21,6 +21,16 @@ test "the plan starts blank" {
   expect tab.texts(css(".chip")) == List.filled(15, Text("?"))
   expect tones(tab, ".floor").all(tone => tone == "undated")
   expect tones(tab, ".timber").all(tone => tone == "undated")
+}
+
+test "the plan tells cellar timbers from attic ones, and draws each in its own room" {
+  tab = open_tab("/")
+  expect tab.count(css(".timber.cellar")) == 6 and tab.count(css(".timber.attic")) == 9
+  for site in Site.all {
+    floor = ":nth-child({Int(site.room) + 1} of .floor)"
+    from_wall = number_in(tab, "[data-site={site.name}]", "d") - number_in(tab, floor, "x")
+    expect 0.0 < from_wall < number_in(tab, floor, "width")
+  }
 }
 
 test "a room is colored by its second timber from one winter, and not before" {
@@ -56,6 +66,8 @@ test "the finished plan shows the additions, the repairs and the reused wood" {
     == "added added added older older reused as_told repair as_told as_told as_told reused repair added added"
   expect tab.texts(css(".chip")).join(" ")
     == "1896 1896 1896 1766 1766 1705 1803 1959 1803 1803 1803 1763 1926 1844 1844"
+  expect tab.texts(css(".tag.tone-repair")) == ["1959", "1926"]
+  expect tab.texts(css(".tag.tone-reused")) == ["1763"]
   expect tab.count(css(".mortise")) == 2
     and tab.count(css("[aria-label='Kitchen joist'] .mortise")) == 1
   wait(1s)

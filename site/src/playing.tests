@@ -54,3 +54,12 @@ pub fn open_with_dates(number: HouseNumber, count: Size) -> BrowserTab {
   tab.visit("/")
   tab
 }
+
+// The number in an attribute such as "12.5%" or "scale(3)". If there are several, it's the first.
+pub fn number_in(tab: BrowserTab, selector: Str, attribute: Str) -> F64 {
+  text = tab.attribute(css(selector), attribute) else panic("{selector} has no {attribute}")
+  from = text.bytes.find_where(c => c is '0'..='9' | '-') else panic("{text} has no number")
+  digits = text.bytes[from..]
+  to = digits.find_where(c => c is not '0'..='9' | '-' | '.') else digits.size
+  digits[..to].utf8()?.to_float() else panic("{text} has no number")
+}

@@ -1,5 +1,6 @@
 import test_tabs { BrowserTab, css, open_tab, wait }
 import ./builder
+import ./playing { number_in, pick }
 
 with test_tabs
 
@@ -54,4 +55,19 @@ test "the oak's decades are labeled back from the present" {
   tab = open_tab("/")
   tab.press_in("The fresh oak", "enter")
   expect tab.texts(css(".decade")).first_items(3) == ["2020", "2010", "2000"]
+  expect playing.advice(tab).ends_with("its 136 rings take you to 1891.")
+}
+
+test "a beam's rings are drawn to scale, and are counted from the pith until it's dated" {
+  widths = builder.build(1).timber(:hall_ridge).rings
+  tab = open_tab("/")
+  pick(tab, "Hall ridge beam")
+  for ring in [0, 1, 38, 88] {
+    line = ".picked .ring:nth-child({ring + 1})"
+    outer_edge =
+      number_in(tab, line, "transform") * (1.0 + number_in(tab, line, "stroke-width") / 2.0)
+    expect outer_edge.is_near(88.0 * F64(widths[ring..].sum()) / F64(widths.sum()), 0.001)
+  }
+
+  expect tab.texts(css(".decade")).join(" ") == "80 70 60 50 40 30 20 10"
 }

@@ -1,12 +1,8 @@
-import test_tabs { BrowserTab, css, open_tab }
-import ./playing { answers, date }
+import test_tabs { css, open_tab }
+import ./builder
+import ./playing { answers, date, number_in }
 
 with test_tabs
-
-fn percent(tab: BrowserTab, target: Str, attribute: Str) -> F64 {
-  text = tab.attribute(target, attribute) else panic("there's no {attribute}")
-  text.strip_suffix("%")?.to_float() else panic("it isn't a percentage")
-}
 
 test "each dated timber is drawn under the years that it grew" {
   tab = open_tab("/")
@@ -16,8 +12,18 @@ test "each dated timber is drawn under the years that it grew" {
 
   // The chain now has the 235 years from 1792, and the ridge beam has the 89 from 1871.
   expect tab.count(css(".whole-chain .bar")) == 235
-  ridge = css("[data-tip='Hall ridge beam, 1871 to 1959'] .link")
-  expect percent(tab, ridge, "x").is_near(3.0 + 87.0 * 79.0 / 235.0, 0.001)
-  expect percent(tab, ridge, "width").is_near(87.0 * 89.0 / 235.0, 0.001)
+  ridge = "[data-tip='Hall ridge beam, 1871 to 1959'] .link"
+  expect number_in(tab, ridge, "x").is_near(3.0 + 87.0 * 79.0 / 235.0, 0.001)
+  expect number_in(tab, ridge, "width").is_near(87.0 * 89.0 / 235.0, 0.001)
   expect tab.count(css(".link")) == 5 and tab.texts(css(".cut")) == ["2026", "1959", "1926", "1896"]
+}
+
+test "the bars run from the oldest ring on the left to the present on the right" {
+  oak = builder.build(1).oak
+  tab = open_tab("/")
+  for ago in [0, 50, 135] {
+    bar = ".whole-chain :nth-child({ago + 1} of .bar)"
+    expect number_in(tab, bar, "x").is_near(3.0 + 87.0 * F64(135 - ago) / 136.0, 0.001)
+    expect number_in(tab, bar, "height").is_near(F64(oak[ago]) * 0.3, 0.001)
+  }
 }
