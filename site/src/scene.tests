@@ -71,3 +71,14 @@ test "a beam's rings are drawn to scale, and are counted from the pith until it'
 
   expect tab.texts(css(".decade")).join(" ") == "80 70 60 50 40 30 20 10"
 }
+
+test "a beam that's out of the frame can be picked by keyboard, even in mid flight" {
+  tab = open_tab("/")
+  pick(tab, "Dairy sill")
+  wait(each(800ms, 2s))
+  pick(tab, "Parlor ridge beam")
+  wait(2s)
+  (beam, frame) = (tab.bounding_box(css(".picked .halo")), tab.bounding_box(css("#camera")))
+  expect (beam.x + beam.width / 2.0).is_near(frame.x + frame.width / 2.0, 2.0)
+  expect (beam.y + beam.height / 2.0).is_near(frame.y + frame.height / 2.0, 2.0)
+}
