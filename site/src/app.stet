@@ -1,9 +1,16 @@
 import widgets/dialog { ConfirmDialog }
 import widgets/tooltips { Tooltips }
 import ./bench { Bench }
+import ./estate
 import ./notebook { Notebook }
+import ./progress { Progress }
 import ./scene { Scene }
 import ./top_bar { TopBar }
+
+// Dates are forgotten only after the visitor has said yes, and nothing else writes to the save.
+claim before estate.forget() { dialog.confirm returned true }
+claim never uses Progress.forget except [estate.forget]
+claim never uses Storage.set except [estate.record, estate.forget]
 
 view Page() {
   <main class="page light">

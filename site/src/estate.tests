@@ -1,5 +1,5 @@
 import test_tabs { BrowserTab, css, open_blank_tab, open_tab, wait }
-import ./playing { advice, bark_year, date, pick }
+import ./playing { advice, bark_year, date, open_with_houses, pick, save_key }
 
 with test_tabs
 
@@ -52,6 +52,52 @@ test "starting over asks first" {
   tab.click("Forget the dates")
   expect status(tab) == "House 1: 0 of 15 timbers dated"
   expect tab.is_visible("The chain reaches back to 1891")
+}
+
+test "starting over forgets the open house, and other houses keep their dates" {
+  tab = open_with_houses([1, 2, 3], 4)
+
+  // This is neither the first house nor the last one worked on.
+  tab.visit("/?house=2")
+  tab.click("Start over")
+  tab.click("Forget the dates")
+  for (number, dated) in [(1, 4), (2, 0), (3, 4)] {
+    tab.visit("/?house={number}")
+    expect status(tab) == "House {number}: {dated} of 15 timbers dated"
+  }
+}
+
+test "going back to another house closes the question, and forgets neither" {
+  tab = open_with_houses([2, 1], 4)
+  tab.visit("/?house=1")
+  tab.click("Another house")
+  tab.click("Start over")
+  expect tab.is_visible("Forget the dates")
+  tab.back()
+  expect not tab.is_visible("Forget the dates")
+  expect status(tab) == "House 1: 4 of 15 timbers dated"
+  tab.forward()
+  expect status(tab) == "House 2: 4 of 15 timbers dated"
+}
+
+test "tabs on different houses stay on them, and don't save over each other" {
+  first = open_with_houses([1, 2], 1)
+  second = open_tab("/?house=1")
+  first.click("Start over")
+  date(second, "Loom room purlin", 1926)
+  expect status(first) == "House 2: 1 of 15 timbers dated"
+  first.click("Forget the dates")
+  expect status(first) == "House 2: 0 of 15 timbers dated"
+  expect status(second) == "House 1: 2 of 15 timbers dated"
+}
+
+test "a pin keeps a date that another tab saved before this one heard of it" {
+  tab = open_tab("/")
+  other = `[2,[{"site":"hall_ridge","year":1950}]]`
+  tab.store(:local, save_key, `{"pins":[` + other + `]}`, is_heard: false)
+  date(tab, "Hall ridge beam", 1959)
+  expect tab.stored(:local, save_key)
+    == `{"last_house":1,"pins":[` + other + `,[1,[{"site":"hall_ridge","year":1959}]]]}`
 }
 
 test "two tabs work on one chain, and one can start over under the other" {

@@ -7,6 +7,7 @@ import ./layout { Site }
 import ./progress { Pin, Progress }
 
 pub const strip = css("#strip")
+pub const save_key = "rings-in-the-rafters"
 
 // These are in an order that they can be dated in, with the year that each was cut.
 pub const answers: List<(Text, Int)> = [
@@ -41,18 +42,29 @@ pub fn date(tab: BrowserTab, label: Str, year: Int) {
 
 pub fn advice(tab: BrowserTab) -> Text { tab.texts(css(".bench .words p")).join(" ") }
 
-// Opens a house in which the youngest `count` timbers have been dated.
-pub fn open_with_dates(number: HouseNumber, count: Size) -> BrowserTab {
-  house = builder.build(number)
-  var progress = Progress {}
-  for site in Site.all.sorted_by(site => -house.timber(site).cut).first_items(count) {
-    progress.add(number, Pin { site, year: house.timber(site).cut })
-  }
-
+// Opens the page in a browser that has this text saved.
+pub fn open_with_save(text: Str) -> BrowserTab {
   tab = open_blank_tab()
-  tab.store(:local, "rings-in-the-rafters", json.encode(progress))
+  tab.store(:local, save_key, text)
   tab.visit("/")
   tab
+}
+
+// Opens the last of these houses. In each, the youngest `count` timbers have been dated.
+pub fn open_with_houses(numbers: [HouseNumber], count: Size) -> BrowserTab {
+  var progress = Progress {}
+  for number in numbers {
+    house = builder.build(number)
+    for site in Site.all.sorted_by(site => -house.timber(site).cut).first_items(count) {
+      progress.add(number, Pin { site, year: house.timber(site).cut })
+    }
+  }
+
+  open_with_save(json.encode(progress))
+}
+
+pub fn open_with_dates(number: HouseNumber, count: Size) -> BrowserTab {
+  open_with_houses([number], count)
 }
 
 // The number in an attribute such as "12.5%" or "scale(3)". If there are several, it's the first.
