@@ -120,6 +120,14 @@ test "a saved date that the rings don't bear out is dropped" {
   expect tab.texts(css(".tag")) == ["1959"]
 }
 
+test "a timber whose saved date was wrong can be dated again, and that date lasts" {
+  tab = playing.open_with_save(`{"pins": [[1, [{"site": "hall_ridge", "year": 1958}]]]}`)
+  expect status(tab) == "House 1: 0 of 15 timbers dated"
+  date(tab, "Hall ridge beam", 1959)
+  tab.reload()
+  expect tab.texts(css(".tag")) == ["1959"]
+}
+
 test "a timber can be dated even if nothing can be saved" {
   tab = open_tab("/")
   tab.set_storage_full(true)

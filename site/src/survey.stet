@@ -79,6 +79,9 @@ pub fn Survey.pin(edit self, site: Site, year: Year) -> Bool {
   }
 
   claim @chain.starts_with(old @chain)
+  claim if result {
+    @chain.size == max(old @chain.size, @house.timber(site).reach())
+  }
 
   if @dates.has(site) or not @fit(site, year).is_match() { return false }
   widths = @house.timber(site).rings
