@@ -5,7 +5,7 @@ import storage
 import ./builder { HouseNumber }
 import ./progress { Pin, Progress }
 
-live saved = storage.slot("rings-in-the-rafters", Progress {})
+live saved = storage.slot("rings-in-the-rafters", Progress {}, from_text: Progress.read)
 
 // This is read once, so that work in another tab doesn't change which house this one shows.
 var last_house = @saved.value.last_house

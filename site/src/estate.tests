@@ -120,6 +120,26 @@ test "a saved date that the rings don't bear out is dropped" {
   expect tab.texts(css(".tag")) == ["1959"]
 }
 
+test "an impossible year in one house costs no other date, now or at the next save" {
+  good = `[1, [{"site": "hall_ridge", "year": 1959}]]`
+  damaged = `[2, [{"site": "hall_ridge", "year": 9999}, {"site": "dairy_sill", "year": 1850}]]`
+  tab = playing.open_with_save(`{"last_house": 1, "pins": [` + good + ", " + damaged + "]}")
+  expect tab.texts(css(".tag")) == ["1959"]
+  date(tab, "Loom room purlin", 1926)
+  expect tab.stored(:local, save_key)
+    == `{"last_house":1,"pins":[[1,[{"site":"hall_ridge","year":1959},{"site":"loom_purlin","year":1926}]],[2,[{"site":"dairy_sill","year":1850}]]]}`
+}
+
+test "a save that can't be read at all is set aside, and the page starts afresh" {
+  cut_short = `{"pins": [[1, [{"site": "hall_ri`
+  tab = playing.open_with_save(cut_short)
+  expect status(tab) == "House 1: 0 of 15 timbers dated"
+  date(tab, "Hall ridge beam", 1959)
+  tab.reload()
+  expect status(tab) == "House 1: 1 of 15 timbers dated"
+  expect tab.stored(:local, "{save_key}.unread") == cut_short
+}
+
 test "a timber whose saved date was wrong can be dated again, and that date lasts" {
   tab = playing.open_with_save(`{"pins": [[1, [{"site": "hall_ridge", "year": 1958}]]]}`)
   expect status(tab) == "House 1: 0 of 15 timbers dated"

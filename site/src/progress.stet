@@ -1,5 +1,5 @@
 // What's kept in the browser between visits.
-import json { Json }
+import json { Json, RawJson }
 import ./builder { HouseNumber }
 import ./house { House }
 import ./layout { Site }
@@ -13,6 +13,30 @@ pub data Progress { last_house: HouseNumber = 1, pins: Map<Int, List<Pin>> = Map
 
 pub Pin is Json
 pub Progress is Json
+
+// Every house shares one saved text, so a fault in one part of it mustn't cost her the rest.
+pub fn Progress.read(text: Str) -> Progress? { json.try_decode<Progress>(text) else salvage(text) }
+
+// A save whose parts haven't been read yet.
+data Parts is Json { last_house: RawJson? = none, pins: List<RawJson> }
+
+// Keeps each pin that can be read. It's none if the text has no list of houses at all.
+fn salvage(text: Str) -> Progress? {
+  parts = try json.try_decode<Parts>(text)
+  var progress = Progress {}
+  for entry in parts.pins {
+    (number, pins) = json.try_decode<(HouseNumber, List<RawJson>)>(entry.text()) else continue
+    for pin in pins {
+      progress.add(number, json.try_decode<Pin>(pin.text()) else continue)
+    }
+  }
+
+  if parts.last_house is some(last) and json.try_decode<HouseNumber>(last.text()) is some(number) {
+    progress.last_house = number
+  }
+
+  progress
+}
 
 pub fn Progress.pins_of(self, number: HouseNumber) -> [Pin] { @pins.get(number) else [] }
 
@@ -78,7 +102,7 @@ spec fn is_dated(house: House, pins: [Pin], site: Site) -> Bool {
 
 // What's saved reads back as it was.
 pub proof fn a_save_reads_back(progress: Progress) {
-  claim json.try_decode<Progress>(json.encode(progress)) == progress
+  claim Progress.read(json.encode(progress)) == progress
 }
 
 // Whatever was saved before, even if it's wrong, a match that she pins is kept. It costs her no
