@@ -1,15 +1,44 @@
+import codec
+import sha256 { Sha256 }
+
 test "a number always gives the same house, and the next gives another" {
   expect build(5) == build(5)
   expect build(5).oak != build(6).oak
 }
 
+// All that a visitor can see of a house, or can have saved about it.
+fn description(house: House) -> Text {
+  var text = "{house.family} {house.legend}, oak {numbers(house.oak)}\n"
+  for room in Room.all { text.add("{room.name} {house.history.year_built(room)}\n") }
+  for site in Site.all {
+    timber = house.timber(site)
+    text.add("{site.name} {timber.cut} {timber.installed}: {numbers(timber.rings)}\n")
+  }
+
+  text
+}
+
+fn numbers(widths: [rings.Width]) -> Text { widths.map(width => "{width}").join(" ") }
+
+// A save holds only a house's number and its dates, so if this fails, people will lose their
+// progress. Undo the change to the builder, the weather or `House.keep`, and don't update the hash.
+test "every number gives the house that it has given since the page came out" {
+  set_time_limit(3m)
+  var hash = Sha256()
+  for number in 1..=999 { hash.add(description(build(number))) }
+  expect codec.hex(hash.digest())
+    == "92058b93be1b0218b4fe0d2b8f01c16158d3616fbbf05e39adfaea0c01488ae0"
+}
+
 test "every house has some truth in its legend, an addition, two repairs and two reused timbers" {
-  number = HouseNumber(each(1, 2, 3, 4, 5, 6, 7, 8, 500, house_count))
-  house = build(number)
-  history = house.history
-  expect history.built.has(house.legend) and history.built.any(year => year > house.legend)
-  expect Site.all.count(site => house.timber(site).installed > history.year_built(site.room)) == 2
-  expect history.timbers.count(timber => timber.installed > timber.cut + 1) == 2
+  set_time_limit(3m)
+  for number in 1..=house_count {
+    house = build(number)
+    history = house.history
+    expect history.built.has(house.legend) and history.built.any(year => year > house.legend)
+    expect Site.all.count(site => house.timber(site).installed > history.year_built(site.room)) == 2
+    expect history.timbers.count(timber => timber.installed > timber.cut + 1) == 2
+  }
 }
 
 test "no room goes up apart from the rest of the house" {

@@ -30,6 +30,12 @@ test "each house has its own family and dates, and the page reopens on the last 
   expect status(open_tab("/")) == "House 2: 1 of 15 timbers dated"
 }
 
+// The dates come from the builder as the tests run it, and the page runs it as JavaScript.
+test "a finished house of each story opens finished" {
+  opened = HouseNumber(each(1, 2, 3, 4, 5, 6, 7, 8, 999))
+  expect status(playing.open_with_dates(opened, 15)) == "House {opened}: 15 of 15 timbers dated"
+}
+
 test "an address that names no house opens the usual one" {
   tab = open_tab("/?house={each("0", "1000", "oak", "")}")
   expect status(tab) == "House 1: 0 of 15 timbers dated"
