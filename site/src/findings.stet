@@ -7,14 +7,23 @@ import ./survey { Survey }
 pub type Verdict = unknown | older | as_told | added
 pub type Role = original | reused | repair
 
+// Whether she has dated two of a room's timbers to one winter. Each finding is given as soon as
+// that's so, and no sooner.
+pub spec fn has_dated_pair(survey: Survey, room: Room) -> Bool {
+  any a: Site {
+    a.room == room and any b: Site {
+      a != b
+        and b.room == room
+        and survey.dates.has(a)
+        and survey.dates.get(a) == survey.dates.get(b)
+    }
+  }
+}
+
 // A room went up in the summer after two of its timbers were cut.
 pub fn year_built(survey: Survey, room: Room) -> Year? {
   claim if result is some(year) { year == survey.house.history.year_built(room) }
-  claim (result is not none) == any a: Site {
-    a.room == room and any b: Site {
-      survey.dates.has(a) and survey.dates.has(b) and survey.house.history.are_pair(a, b)
-    }
-  }
+  claim (result is not none) == has_dated_pair(survey, room)
 
   paired = try Site.all.first_where(site => site.room == room and has_twin(survey.dates, site))
   (try survey.dates.get(paired)) + 1
@@ -36,6 +45,8 @@ pub fn verdict(survey: Survey, room: Room) -> Verdict {
     :added => built > survey.house.legend
   }
 
+  claim (result != :unknown) == has_dated_pair(survey, room)
+
   year = year_built(survey, room) else return :unknown
   if year == survey.house.legend { return :as_told }
   if year < survey.house.legend { :older } else { :added }
@@ -52,6 +63,8 @@ pub fn role(survey: Survey, site: Site) -> Role? {
     some(:repair) => timber.installed > room_year
   }
 
+  claim (result is not none) == (survey.dates.has(site) and has_dated_pair(survey, site.room))
+
   cut = try survey.dates.get(site)
   built = try year_built(survey, site.room)
   if cut + 1 == built { return :original }
@@ -64,6 +77,8 @@ pub fn year_installed(survey: Survey, site: Site) -> Year? {
   } else {
     not survey.is_complete()
   }
+
+  claim (result is not none) == (survey.dates.has(site) and has_dated_pair(survey, site.room))
 
   // The page never says that a beam went in before its tree was cut.
   claim if result is some(year) { survey.dates.get(site) is some(cut) and cut < year }

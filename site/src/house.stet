@@ -59,6 +59,9 @@ pub type House {
 
 pub fn House.keep(take draft: Draft) -> House {
   claim if succeeds { result.history == draft.history and result.oak == draft.oak }
+  claim if succeeds {
+    result.legend == draft.legend and result.family == draft.family
+  }
 
   Draft { family, legend, oak, history } = take draft
   if not history.is_readable() { fail Flaw.unreadable }
@@ -74,6 +77,12 @@ pub fn House.keep(take draft: Draft) -> House {
 }
 
 pub fn House.timber(self, site: Site) -> read Timber { @history.timber(site) }
+
+// No beam went in before its tree was cut, or before there was a room to put it in.
+pub proof fn nothing_goes_in_early(house: House, site: Site) {
+  spec timber = house.timber(site)
+  claim timber.installed > timber.cut and timber.installed >= house.history.year_built(site.room)
+}
 
 pub fn is_linked(oak: [Width], history: History, site: Site) -> Bool {
   offset = history.timber(site).offset()

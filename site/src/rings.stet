@@ -25,7 +25,12 @@ pub type Width = Int where 1 <= it <= 100
 // The place of a year's ring in the chain.
 pub fn years_ago(year: Year) -> Size { present - year }
 
-pub fn agree(a: Width, b: Width) -> Bool { (a - b).abs() <= tolerance }
+pub fn agree(a: Width, b: Width) -> Bool {
+  // The other claims count by this function, so it has one of its own, with README.md's figure.
+  claim result == (a - 9 <= b <= a + 9)
+
+  (a - b).abs() <= tolerance
+}
 
 // How many of a sample's rings lie along the chain, and how many of those agree with it.
 pub data Fit { overlap: Size, agreeing: Size } where agreeing <= overlap
@@ -37,6 +42,10 @@ pub fn Fit.is_match(self) -> Bool {
 pub fn Fit.is_chance(self) -> Bool { @agreeing * 100 <= @overlap * chance_percent }
 
 pub fn Fit.percent(self) -> Int {
+  // The gauge reaches its mark just when there's a match.
+  claim 0 <= result <= 100
+  claim if @overlap >= 40 { (result >= 85) == @is_match() }
+
   if @overlap == 0 { 0 } else { @agreeing * 100 / @overlap }
 }
 

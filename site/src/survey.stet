@@ -34,7 +34,16 @@ pub fn Survey.new(take house: House) -> Survey {
 }
 
 // The year of the chain's oldest ring.
-pub fn Survey.first_year(self) -> Int { present - @chain.size + 1 }
+pub fn Survey.first_year(self) -> Int {
+  // It's the first year of the oak or of a dated timber, and none of those began earlier.
+  spec oak_first_year = present - @house.oak.size + 1
+  claim result <= oak_first_year
+    and every site, _ in @dates { result <= @house.timber(site).first_year() }
+  claim result == oak_first_year
+    or any site, _ in @dates { result == @house.timber(site).first_year() }
+
+  present - @chain.size + 1
+}
 
 // How a timber lies along the chain, if its bark ring is put at `year`.
 pub fn Survey.fit(self, site: Site, year: Year) -> Fit {
@@ -66,7 +75,11 @@ pub proof fn true_year_is_the_clear_best(survey: Survey, site: Site, other_year:
   claim if other_year != cut and wrong.overlap >= 40 { wrong.agreeing * 100 <= wrong.overlap * 60 }
 }
 
-pub fn Survey.is_complete(self) -> Bool { Site.all.all(site => @dates.has(site)) }
+pub fn Survey.is_complete(self) -> Bool {
+  claim result == every site: Site { @dates.get(site) == @house.timber(site).cut }
+
+  Site.all.all(site => @dates.has(site))
+}
 
 // Dates a timber, if its rings match at that year, and adds its older rings to the chain. Only the
 // rings decide this. The true year is never consulted.
