@@ -5,8 +5,29 @@ import ./survey { Survey }
 
 pub data Event { year: Int, text: Text }
 
+// Whether the replay shows a room in this year.
+pub fn is_standing(survey: Survey, room: Room, year: Int) -> Bool {
+  claim if survey.is_complete() { result == (survey.house.history.year_built(room) <= year) }
+
+  findings.year_built(survey, room) is some(built) and built <= year
+}
+
+// Whether it shows a timber.
+pub fn is_in_place(survey: Survey, site: Site, year: Int) -> Bool {
+  claim if survey.is_complete() { result == (survey.house.timber(site).installed <= year) }
+
+  // No beam is ever shown while its tree still grew, or hanging where there's no room yet.
+  claim if result {
+    survey.house.timber(site).cut < year and survey.house.history.year_built(site.room) <= year
+  }
+
+  findings.year_installed(survey, site) is some(installed) and installed <= year
+}
+
 // Rooms that went up in one summer share an event.
 pub fn events(survey: Survey) -> List<Event> {
+  claim every at in 1..result.size { result[at - 1].year <= result[at].year }
+
   built = Set.of(Room.all.filter_map(room => findings.year_built(survey, room)))
   var found = List<Event>()
   for year in built { found.push(raising(survey, year)) }
@@ -60,7 +81,24 @@ pub fn summary(survey: Survey) -> Text {
 }
 
 fn rooms_judged(survey: Survey, verdict: findings.Verdict) -> List<Room> {
-  Room.all.filter(room => findings.verdict(survey, room) == verdict)
+  claim if survey.is_complete() {
+    every room: Room {
+      built = survey.house.history.year_built(room)
+      result.has(room) == match verdict {
+        :unknown => false
+        :older => built < survey.house.legend
+        :as_told => built == survey.house.legend
+        :added => built > survey.house.legend
+      }
+    }
+  }
+
+  rooms = Room.all.filter(room => findings.verdict(survey, room) == verdict)
+  prove every room: Room {
+    rooms.has(room) == (findings.verdict(survey, room) == verdict)
+  }
+
+  rooms
 }
 
 fn sentence(rooms: [Room], ending: Str) -> Text? {

@@ -3,7 +3,6 @@ import icons { Icon }
 import ./camera
 import ./chronicle
 import ./estate
-import ./findings
 import ./layout { Room, Site }
 import ./rings { present }
 import ./visit
@@ -27,11 +26,12 @@ task return_to_present {
   @chosen_year = present
 }
 
-pub fn is_unbuilt(room: Room) -> Bool { is_before(findings.year_built(estate.survey, room)) }
-pub fn is_absent(site: Site) -> Bool { is_before(findings.year_installed(estate.survey, site)) }
+pub fn is_unbuilt(room: Room) -> Bool {
+  @year is some(shown) and not chronicle.is_standing(estate.survey, room, shown)
+}
 
-fn is_before(moment: rings.Year?) -> Bool {
-  @year is some(shown) and moment is some(then) and shown < then
+pub fn is_absent(site: Site) -> Bool {
+  @year is some(shown) and not chronicle.is_in_place(estate.survey, site, shown)
 }
 
 action play() {

@@ -1,5 +1,6 @@
 // Puts the findings into words.
-import ./findings
+import ./findings { has_dated_pair }
+import ./house { House }
 import ./layout { Room, Site }
 import ./survey { Survey }
 
@@ -14,7 +15,23 @@ pub table Tone | label: Str {
   reused       | "Reused wood"
 }
 
+// The colors that someone who knew the house's history would give it.
+spec fn true_room_tone(house: House, room: Room) -> Tone {
+  built = house.history.year_built(room)
+  if built < house.legend { return :older }
+  if built > house.legend { :added } else { :as_told }
+}
+
+spec fn true_timber_tone(house: House, site: Site) -> Tone {
+  timber = house.timber(site)
+  if timber.installed > house.history.year_built(site.room) { return :repair }
+  if timber.installed > timber.cut + 1 { :reused } else { true_room_tone(house, site.room) }
+}
+
 pub fn room_tone(survey: Survey, room: Room) -> Tone {
+  claim result
+    == if has_dated_pair(survey, room) { true_room_tone(survey.house, room) } else { :undated }
+
   match findings.verdict(survey, room) {
     :unknown => :undated
     :as_told => :as_told
@@ -24,6 +41,16 @@ pub fn room_tone(survey: Survey, room: Room) -> Tone {
 }
 
 pub fn timber_tone(survey: Survey, site: Site) -> Tone {
+  claim (result == :undated) == not survey.dates.has(site)
+  claim if survey.dates.has(site) {
+    result
+      == if has_dated_pair(survey, site.room) {
+        true_timber_tone(survey.house, site)
+      } else {
+        :unexplained
+      }
+  }
+
   if not survey.dates.has(site) { return :undated }
   match findings.role(survey, site) {
     none => :unexplained
