@@ -55,6 +55,17 @@ test "a wrong pin is refused, until the timber is moved" {
   expect bark_year(tab) == 1961 and advice(tab).starts_with("Drag it")
 }
 
+// In this house, the oak alone overlaps the purlin by just forty rings, so a timber that's pushed
+// back onto the oak lands on its true year.
+test "a refusal doesn't follow the timber when another tab shortens the chain" {
+  (first, second) = (playing.open_with_dates(623, 1), open_tab("/"))
+  date(first, "Loom room purlin", 1930)
+  expect advice(first) == "That's no better than chance, so it isn't 1930. Keep sliding."
+  second.click("Start over")
+  second.click("Forget the dates")
+  expect bark_year(first) == 1937 and advice(first) == "That's a match. Pin it!"
+}
+
 test "a timber stops at the present, and where only forty rings overlap" {
   tab = open_tab("/")
   pick(tab, "Hall ridge beam")

@@ -19,8 +19,8 @@ pub table Standing | label: Str {
 var subject = Subject.whole_house
 var slid_to = present
 
-// Whether she has tried to pin the timber where it now lies, and it didn't match.
-pub var was_refused = false
+// Where she last tried to pin the timber, if it didn't match and she hasn't slid it since.
+var refused_year: Year? = none
 
 // The years that a hint has narrowed the picked timber down to.
 pub var hint: clues.Years? = none
@@ -35,6 +35,9 @@ pub live picked: Site? = if @subject is :timber(site) { site } else { none }
 // The year that the picked timber's bark ring lies against. Another tab can shorten the chain, so
 // it's kept within that here.
 pub live bark_year = pinned_year() else clues.within_chain(estate.survey, @slid_to)
+
+// Whether a pin was refused where the timber now lies.
+pub live was_refused = @refused_year == @bark_year
 
 fn pinned_year() -> Year? { estate.survey.dates.get(try @picked) }
 
@@ -77,7 +80,7 @@ pub fn step_back() {
 
 pub fn slide_to(year: Int) {
   @slid_to = year
-  @was_refused = false
+  @refused_year = none
 }
 
 pub fn point_at(ring: Size?) { @pointed_ring = ring }
@@ -102,6 +105,9 @@ pub fn give_hint() {
 pub fn pin() {
   site = @picked else return
   if standing(site) != :ready { return }
-  @was_refused = not estate.survey.fit(site, @bark_year).is_match()
-  if not @was_refused { estate.record(Pin { site, year: @bark_year }) }
+  if estate.survey.fit(site, @bark_year).is_match() {
+    estate.record(Pin { site, year: @bark_year })
+  } else {
+    @refused_year = @bark_year
+  }
 }
