@@ -17,6 +17,14 @@ test "the guide opens and closes" {
   expect not tab.is_visible("How to date a house")
 }
 
+test "the guide gives the figures that are proved" {
+  tab = open_tab("/")
+  tab.click("How it works")
+  steps = tab.texts(css("dialog li"))
+  expect steps[1].ends_with("at least 85% of the rings agree, and at any other no more than 60% do.")
+  expect steps[2].ends_with("once the chain overlaps it by 40 years.")
+}
+
 test "nothing spills or overlaps on a phone, a tablet or a low laptop screen" {
   (width, height) = each((360, 740), (820, 1100), (1366, 650))
   tab = playing.open_with_dates(3, 6)

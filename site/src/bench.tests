@@ -31,14 +31,18 @@ test "the bars, the dots and the count are those of the rings themselves" {
   for year in [2026, 1959, 1941] {
     slide_to(tab, year)
     under = house.oak[2026 - year..].first_items(89)
-    agreeing =
-      List.filled_by(under.size, ring => under[ring] - widths[ring]).count(gap => -9 <= gap <= 9)
+    dots = List
+      .filled_by(under.size, ring => ring)
+      .filter(ring => -9 <= under[ring] - widths[ring] <= 9)
+      .map(ring => ".agrees[cx='{-7 * ring}']")
+    agreeing = dots.size
     expect tab.texts(css(".gauge")) == ["{agreeing} of {under.size} rings agree"]
-    expect tab.count(css(".agrees")) == agreeing
+    expect tab.count(css(".agrees")) == agreeing and tab.count(css(dots.join(", "))) == agreeing
     expect number_in(tab, ".level", "style") == F64(agreeing * 100 / under.size)
     expect tab.attribute(css(".sample"), "transform") == "translate({(year - 2026) * 7} 108)"
   }
 
+  expect number_in(tab, ".gauge .mark", "style") == 85.0
   for ring in [0, 1, 38, 88] {
     bar = ".bar[x='{-7 * ring - 3}']"
     expect number_in(tab, ".sample {bar}", "height").is_near(F64(widths[ring]) * 0.64, 0.01)
@@ -75,6 +79,18 @@ test "a timber stops at the present, and where only forty rings overlap" {
   tab.press("home")
   tab.press("left")
   expect bark_year(tab) == 1930 and tab.has_text(css(".gauge"), " of 40 rings")
+}
+
+test "each key slides by its own step, and the slider says where it is and how far it goes" {
+  tab = open_tab("/")
+  pick(tab, "Hall ridge beam")
+  for (key, year) in [("pageup", 1955), ("up", 1956), ("pagedown", 1946), ("down", 1945)] {
+    tab.press_in(strip, key)
+    expect bark_year(tab) == year and tab.attribute(strip, "aria-valuenow") == "{year}"
+  }
+
+  expect tab.attribute(strip, "aria-valuemin") == "1930"
+  expect tab.attribute(strip, "aria-valuemax") == "2026"
 }
 
 test "only the timbers that the chain reaches glow, and the others can't be slid" {
@@ -152,6 +168,13 @@ test "one hint narrows the search, a second ends it, and the next timber starts 
   tab.click("Next beam")
   expect tab.has_text(css(".bench h2"), "Loom room purlin")
   expect tab.is_visible("Hint") and tab.count(css(".hinted")) == 0
+}
+
+test "a first hint brings an early timber up to its years, and not into them" {
+  tab = open_tab("/")
+  pick(tab, "Hall ridge beam")
+  tab.click("Hint")
+  expect bark_year(tab) == 1949
 }
 
 test "pointing at a bar picks out that ring in the beam" {

@@ -53,3 +53,17 @@ pub fn years_around(cut: Year) -> Years {
 
 expect toolmarks(1789) == :axe and toolmarks(1790) == :pit_saw
 expect toolmarks(1879) == :pit_saw and toolmarks(1880) == :mill_saw
+
+test "a clue's words are true of every timber that has it" {
+  for cut in 1..=present {
+    years = if cut < 1790 {
+      "before 1790"
+    } else if cut <= 1879 {
+      "from 1790 to 1879"
+    } else {
+      "in 1880 or later"
+    }
+
+    expect toolmarks(cut).clue.ends_with("so cut {years}")
+  }
+}

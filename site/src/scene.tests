@@ -82,3 +82,14 @@ test "a beam that's out of the frame can be picked by keyboard, even in mid flig
   expect (beam.x + beam.width / 2.0).is_near(frame.x + frame.width / 2.0, 2.0)
   expect (beam.y + beam.height / 2.0).is_near(frame.y + frame.height / 2.0, 2.0)
 }
+
+test "a dated beam's decades are marked on the rings that grew in them" {
+  widths = builder.build(1).timber(:hall_ridge).rings
+  tab = playing.open_with_dates(1, 1)
+  pick(tab, "Hall ridge beam")
+  expect tab.texts(css(".decade")).join(" ") == "1950 1940 1930 1920 1910 1900 1890 1880"
+  for (nth, ring) in [(1, 9), (8, 79)] {
+    middle = 88.0 * (F64(widths[ring + 1..].sum()) + F64(widths[ring]) / 2.0) / F64(widths.sum())
+    expect number_in(tab, ":nth-child({nth} of .decade)", "transform").is_near(middle, 0.001)
+  }
+}

@@ -16,6 +16,12 @@ test "each dated timber is drawn under the years that it grew" {
   expect number_in(tab, ridge, "x").is_near(3.0 + 87.0 * 79.0 / 235.0, 0.001)
   expect number_in(tab, ridge, "width").is_near(87.0 * 89.0 / 235.0, 0.001)
   expect tab.count(css(".link")) == 5 and tab.texts(css(".cut")) == ["2026", "1959", "1926", "1896"]
+
+  // The oak has the last 136 years, and each label on the axis is over the middle of its own.
+  expect number_in(tab, ".tone-oak .link", "x").is_near(3.0 + 87.0 * 99.0 / 235.0, 0.001)
+  expect number_in(tab, ".tone-oak .link", "width").is_near(87.0 * 136.0 / 235.0, 0.001)
+  expect tab.texts(css(".axis")) == ["1800", "1850", "1900", "1950", "2000"]
+  expect number_in(tab, ":nth-child(3 of .axis)", "x").is_near(3.0 + 87.0 * 108.5 / 235.0, 0.001)
 }
 
 test "the bars run from the oldest ring on the left to the present on the right" {
@@ -25,5 +31,16 @@ test "the bars run from the oldest ring on the left to the present on the right"
     bar = ".whole-chain :nth-child({ago + 1} of .bar)"
     expect number_in(tab, bar, "x").is_near(3.0 + 87.0 * F64(135 - ago) / 136.0, 0.001)
     expect number_in(tab, bar, "height").is_near(F64(oak[ago]) * 0.3, 0.001)
+  }
+}
+
+test "a link has its own timber's color, and not its room's" {
+  tab = playing.open_with_dates(1, 15)
+  for (tip, tone) in [
+    ("Hall ridge beam, 1871 to 1959", "repair"),
+    ("Hall girder, 1714 to 1803", "as_told"),
+    ("Kitchen joist, 1621 to 1705", "reused"),
+  ] {
+    expect tab.count(css(".tone-{tone}[data-tip='{tip}']")) == 1
   }
 }
