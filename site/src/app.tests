@@ -21,7 +21,9 @@ test "the guide gives the figures that are proved" {
   tab = open_tab("/")
   tab.click("How it works")
   steps = tab.texts(css("dialog li"))
-  expect steps[1].ends_with("at least 85% of the rings agree, and at any other no more than 60% do.")
+  expect steps[1].ends_with(
+    "at least 85% of the rings agree, and at any other no more than 60% do."
+  )
   expect steps[2].ends_with("once the chain overlaps it by 40 years.")
 }
 

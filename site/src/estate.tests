@@ -41,6 +41,14 @@ test "an address that names no house opens the usual one" {
   expect status(tab) == "House 1: 0 of 15 timbers dated"
 }
 
+test "another house opens on the whole house, with no timber left on the bench" {
+  tab = open_tab("/")
+  pick(tab, "Hall ridge beam")
+  expect tab.count(css(".sample")) == 1
+  tab.click("Another house")
+  expect tab.count(css(".sample")) == 0 and tab.count(css(".whole-chain")) == 1
+}
+
 test "the last house leads round to the first" {
   tab = open_tab("/?house=999")
   tab.click("Another house")

@@ -54,3 +54,14 @@ pub table place(site: Site) -> Point {
   :loom_joist     => Point { x: 1424, y: 559 }
   :loom_plate     => Point { x: 1491, y: 371 }
 }
+
+// Each beam's end is drawn between its own room's walls, and in the attic or cellar that it's in.
+claim every site: Site {
+  (middle, walls) = (place(site), wing(site.room))
+  is_on_level = match site.level {
+    :attic => middle.y + beam_size / 2 <= ceiling
+    :cellar => ground <= middle.y - beam_size / 2 and middle.y + beam_size / 2 <= cellar_floor
+  }
+
+  is_on_level and walls.west <= middle.x - beam_size / 2 and middle.x + beam_size / 2 <= walls.east
+}

@@ -23,6 +23,50 @@ test "the plan starts blank" {
   expect tones(tab, ".timber").all(tone => tone == "undated")
 }
 
+test "the key names each color" {
+  tab = open_tab("/")
+  expect tab.texts(css(".key li")).first_items(5)
+    == ["As old as told", "Older still", "Addition", "Repair", "Reused wood"]
+  expect tones(tab, ".key li").first_items(5) == ["as_told", "older", "added", "repair", "reused"]
+}
+
+const style_sheet: [u8] = embed "../style.css"
+
+test "each tone has a color of its own" {
+  colors = Tone.all.map(tone => {
+    (_, rule) = style_sheet.cut_bytes(".tone-{tone.name} \{ --tone: ")
+    (rule else panic("{tone.name} has no color")).cut(' ').0.list()
+  })
+
+  expect Set.of(colors).size == Tone.all.size
+}
+
+test "an undated timber's chip says whether the chain reaches it" {
+  tab = open_tab("/")
+  expect tab.is_visible("Hall ridge beam, ready to be dated")
+  expect tab.is_visible("Loom room purlin, too old for the chain so far")
+}
+
+test "each year on the plan is in the room that it dates" {
+  tab = playing.open_with_dates(1, 15)
+  for (nth, year) in [(1, 1897), (2, 1767), (5, 1845)] {
+    floor = ":nth-child({nth} of .floor)"
+    label = ".plan :nth-child({nth} of .year)"
+    expect tab.texts(css(label)) == ["{year}"]
+    from_wall = number_in(tab, label, "transform") - number_in(tab, floor, "x")
+    expect 0.0 < from_wall < number_in(tab, floor, "width")
+  }
+}
+
+test "a room's own timber says how the room compares with the family's story" {
+  tab = playing.open_with_dates(1, 15)
+  playing.pick(tab, "Kitchen purlin")
+  expect advice(tab)
+    .ends_with("the kitchen went up in 1767, 37 years earlier than the family says.")
+  playing.pick(tab, "Hall girder")
+  expect advice(tab).ends_with("the hall went up in 1804, as told by the family.")
+}
+
 test "the plan tells cellar timbers from attic ones, and draws each in its own room" {
   tab = open_tab("/")
   expect tab.count(css(".timber.cellar")) == 6 and tab.count(css(".timber.attic")) == 9

@@ -40,6 +40,20 @@ test "each room and timber appears in the year that it went up, and no sooner" {
   }
 }
 
+test "it's the kitchen and its own three timbers that stand first" {
+  tab = open_with_dates(1, 15)
+  tab.type("Year shown", "1767")
+  expect tab.count(css(":nth-child(2 of .wing):not(.unbuilt)")) == 1
+  expect tab.count(css(".fitting:not(.absent) [aria-label^='Kitchen']")) == 3
+  expect caption(tab) == ["1767", "The kitchen goes up."]
+}
+
+test "the caption tells both of two things that happened in one year" {
+  tab = open_with_dates(142, 15)
+  tab.type("Year shown", "1842")
+  expect caption(tab) == ["1842", "The loom room goes up. The parlor ridge beam is replaced."]
+}
+
 test "the caption tells the last thing that had happened" {
   tab = open_with_dates(1, 15)
   tab.type("Year shown", "1700")
