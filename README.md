@@ -18,24 +18,36 @@ It's written in Stet, whose pages are experimental, and it has only been tried i
 
 ## The rules, and what's proved
 
-**Every ring is exactly one year.** A timber spans as many years as it has rings. The chain has one ring for each year, and that ring grew in that very year, in the oak or in a dated timber.
+**Every ring is exactly one year.** A timber spans as many years as it has rings. The chain has one ring for each year, and that ring grew in that very year, in the oak or in a dated timber. It begins in the first year of the oldest of those.
 
-**No beam was installed before its tree was cut.** No such timber can be made, and the year that's worked out for a timber's going in is always after its cutting date.
+**No beam was installed before its tree was cut.** No such timber can be made, and the year that's worked out for a timber's going in is always after its cutting date. In a kept house, none went in before its room was built. The replay counts a timber as in place only once its tree is cut and its room stands.
 
-**A house is kept only if each beam's true position is its clear best match.** The builder makes drafts, and each is checked before it's used. For any house that passes, and in whatever order its timbers are dated:
+**A house is kept only if each beam's true position is its clear best match.** The builder makes drafts, and each is checked at run time before it's used. Two rings agree when their widths, which run from 1 to 100, are within 9. For any house that passes, and in whatever order its timbers are dated:
 
 - Once the chain overlaps a timber by 40 rings, at least 85% of them agree at its true year. At any other year with that much overlap, no more than 60% do. Sliding can reach the true year, and can't leave less overlap.
 - A pin succeeds just when the timber is undated, the chain reaches it, and the year is the true one.
 - Until the house is finished, there's always a timber that can be dated.
 
-**The findings are what really happened.** Any year given for a room is the one in which it was built, and its verdict is right. So is each timber's being called original, reused or a repair. Once every timber is dated, none is left undecided.
+**The findings are what really happened.** Any year given for a room is the one in which it was built, and its verdict is right. So is each timber's being called original, reused or a repair, and so is the color that's chosen for each room and timber. A room is judged as soon as two of its timbers are dated to one winter, and no sooner, and its dated timbers are judged with it. Once every timber is dated, none is left undecided, the verdict picks out the right rooms, and the replay counts each room and timber as there from its true year.
+
+**Saved dates are kept, and each house has its own.**
+
+- What the page saves reads back as it was.
+- A house reopens with just those of its saved dates that are true, and that the chain reaches when they're pinned again in order.
+- Once a match is added to a save, the house reopens with that date, and its other dates are as they were. That holds even if the save had wrong ones.
+- Adding a date changes no other house's dates. Starting over forgets all of one house's, and none of another's.
+- The page starts a house over only after the visitor has answered yes. Only that and pinning write to the save. These two rest on Stet's experimental model of a page.
 
 ## What's only tested
 
-- That the builder finds a house at all. Each of the 999 takes at most 60 drafts.
-- That two rings "agree" when their widths are within 9 parts in 100, which the claims above take as given.
-- All that's drawn or put into words: the rings on a beam's end, the bars, the plan, the verdict and the replay. Page tests read those back.
-- Dragging, keys, touch, hints, saving, two tabs at once, and three sizes of screen.
+The proofs stop at the values that the rules work out. They don't cover what the page passes to the rules, or what it draws from their answers.
+
+- That the builder finds a house at all. Each of the 999 takes at most 60 drafts, and has an addition, two repairs and two reused timbers.
+- That each number gives the same house as when the page came out, which saved dates depend on. One hash covers every ring and year of all 999.
+- That a damaged save loses only the parts that can't be read.
+- That it's the open house that's saved, reopened or forgotten, and that the browser keeps the text.
+- All that's drawn or put into words: the rings on a beam's end, the bars, the plan, the clues, the verdict and the replay's captions. Page tests read those back, mostly in the first house.
+- Dragging, keys, touch, hints, two tabs at once, and three sizes of screen.
 
 ## Choices where the brief is silent
 
@@ -43,7 +55,8 @@ It's written in Stet, whose pages are experimental, and it has only been tried i
 - A pin adds only the rings that are older than the chain, and doesn't average the rest.
 - The page says when a timber is too old for the chain so far, so that nobody searches for a match that isn't there.
 - The oak was cut at the end of 2026. The named years, such as 1816, were really hard ones, but all the widths are made up. Trees here agree far better than real ones do, and don't grow more slowly with age.
-- Saved dates are pinned again on loading, and any that no longer match are dropped. So a change to the builder or the weather loses people's progress.
+- Saved dates are pinned again on loading, in the order that they were found. One that's wrong or can't be read is dropped, and so is any later one that the chain reached only through it. So a change to the builder or the weather would lose people's progress, and a test stops that.
+- If the saved text isn't JSON with a list of houses, every house starts afresh. At the next save, that text is set aside under `rings-in-the-rafters.unread`.
 
 ## The code
 
