@@ -162,6 +162,18 @@ test "a timber whose saved date was wrong can be dated again, and that date last
   expect tab.texts(css(".tag")) == ["1959"]
 }
 
+test "dates that a damaged one cut off from the chain come back when it's dated again" {
+  tab = playing.open_with_dates(1, 15)
+  finished = tab.stored(:local, save_key) else panic("nothing was saved")
+  tab.store(:local, save_key, finished.replace("1959", each("9999", "1958")))
+  tab.reload()
+  expect status(tab) == "House 1: 0 of 15 timbers dated"
+  date(tab, "Hall ridge beam", 1959)
+  expect status(tab) == "House 1: 15 of 15 timbers dated"
+  tab.reload()
+  expect status(tab) == "House 1: 15 of 15 timbers dated"
+}
+
 test "a timber can be dated even if nothing can be saved" {
   tab = open_tab("/")
   tab.set_storage_full(true)
