@@ -68,6 +68,11 @@ pub fn Progress.resume(self, number: HouseNumber, take house: House) -> Survey {
     result.dates.has(site) == is_dated(house, @pins_of(number), site)
   }
 
+  // She's never asked to date a timber whose true date is in the save.
+  claim every site: Site {
+    not (result.is_ready(site) and is_saved(house, @pins_of(number), site))
+  }
+
   spec given = house
   pins = @pins_of(number)
   var survey = Survey(house)
@@ -79,6 +84,10 @@ pub fn Progress.resume(self, number: HouseNumber, take house: House) -> Survey {
   }
 
   survey
+}
+
+spec fn is_saved(house: House, pins: [Pin], site: Site) -> Bool {
+  any pin in pins { pin.site == site and pin.year == house.timber(site).cut }
 }
 
 // A saved pin stands if its year is the true one, and the pins before it carry the chain far
