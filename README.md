@@ -33,8 +33,8 @@ It's written in Stet, whose pages are experimental, and it has only been tried i
 **Saved dates are kept, and each house has its own.**
 
 - What the page saves reads back as it was.
-- A house reopens with just those of its saved dates that are true, and that the chain reaches when they're pinned again in order.
-- Once a match is added to a save, the house reopens with that date, and its other dates are as they were. That holds even if the save had wrong ones.
+- A house reopens with just those of its saved dates that are true and that the chain reaches, whatever order they were saved in.
+- Once a match is added to a save, the house reopens with that date, with every date that it had, and with none that wasn't saved. That holds even if the save had wrong ones.
 - Adding a date changes no other house's dates. Starting over forgets all of one house's, and none of another's.
 - The page starts a house over only after the visitor has answered yes. Only that and pinning write to the save. These two rest on Stet's experimental model of a page.
 
@@ -44,7 +44,8 @@ The proofs stop at the values that the rules work out. They don't cover what the
 
 - That the builder finds a house at all. Each of the 999 takes at most 60 drafts, and has an addition, two repairs and two reused timbers.
 - That each number gives the same house as when the page came out, which saved dates depend on. One hash covers every ring and year of all 999.
-- That a damaged save loses only the parts that can't be read.
+- That a damaged save, if it's still JSON with a list of houses, loses only the parts that can't be read.
+- That a house reopens with the same rings in its chain.
 - That it's the open house that's saved, reopened or forgotten, and that the browser keeps the text.
 - All that's drawn or put into words: the rings on a beam's end, the bars, the plan, the clues, the verdict and the replay's captions. Page tests read those back, mostly in the first house.
 - Dragging, keys, touch, hints, two tabs at once, and three sizes of screen.
@@ -55,7 +56,7 @@ The proofs stop at the values that the rules work out. They don't cover what the
 - A pin adds only the rings that are older than the chain, and doesn't average the rest.
 - The page says when a timber is too old for the chain so far, so that nobody searches for a match that isn't there.
 - The oak was cut at the end of 2026. The named years, such as 1816, were really hard ones, but all the widths are made up. Trees here agree far better than real ones do, and don't grow more slowly with age.
-- Saved dates are pinned again on loading, in the order that they were found. One that's wrong or can't be read is dropped, and so is any later one that the chain reached only through it. So a change to the builder or the weather would lose people's progress, and a test stops that.
+- Saved dates are pinned again on loading, in the order that they were found. One that's wrong or can't be read is dropped. Those that the chain reached only through it are hidden until that timber is dated again. A change to the builder or the weather would lose people's progress, and a test stops that.
 - If the saved text isn't JSON with a list of houses, every house starts afresh. At the next save, that text is set aside under `rings-in-the-rafters.unread`.
 
 ## The code

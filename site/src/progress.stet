@@ -3,7 +3,7 @@ import json { Json, RawJson }
 import ./builder { HouseNumber }
 import ./house { House }
 import ./layout { Site }
-import ./rings { Year, present }
+import ./rings { Year }
 import ./survey { Survey }
 
 pub data Pin { site: Site, year: Year }
@@ -61,52 +61,37 @@ pub fn Progress.forget(edit self, number: HouseNumber) {
   @pins.swap_remove(number)
 }
 
-// Saved pins are made again, one at a time, so any that the rings don't bear out are dropped.
+// Saved pins are made again, the earliest first. One that the rings don't bear out is passed over,
+// and one that the chain doesn't reach waits until it does.
 pub fn Progress.resume(self, number: HouseNumber, take house: House) -> Survey {
-  claim result.house == house and result.chain.size == chain_length(house, @pins_of(number))
-  claim every site: Site {
-    result.dates.has(site) == is_dated(house, @pins_of(number), site)
-  }
+  claim terminates
+  claim result.house == house
+  claim every site, _ in result.dates { is_saved(house, @pins_of(number), site) }
 
   // She's never asked to date a timber whose true date is in the save.
   claim every site: Site {
     not (result.is_ready(site) and is_saved(house, @pins_of(number), site))
   }
 
-  spec given = house
-  pins = @pins_of(number)
-  var survey = Survey(house)
-  for at, pin in pins {
-    invariant survey.house == given and survey.chain.size == chain_length(given, pins[..at])
-    invariant every site: Site { survey.dates.has(site) == is_dated(given, pins[..at], site) }
+  spec pins = @pins_of(number)
+  var survey = Survey(house), waiting = @pins_of(number).list()
+  while waiting.find_where(pin => can_be_made(survey, pin)) is some(at) {
+    invariant every pin in waiting { pins.has(pin) }
+    invariant every pin in pins { waiting.has(pin) or survey.dates.has(pin.site) }
 
+    pin = waiting.remove(at)
     _ = survey.pin(pin.site, pin.year)
   }
 
   survey
 }
 
+fn can_be_made(survey: Survey, pin: Pin) -> Bool {
+  survey.is_ready(pin.site) and survey.fit(pin.site, pin.year).is_match()
+}
+
 spec fn is_saved(house: House, pins: [Pin], site: Site) -> Bool {
   any pin in pins { pin.site == site and pin.year == house.timber(site).cut }
-}
-
-// A saved pin stands if its year is the true one, and the pins before it carry the chain far
-// enough.
-spec fn stands(house: House, pin: Pin, chain_length: Int) -> Bool {
-  pin.year == house.timber(pin.site).cut and present - pin.year + 40 <= chain_length
-}
-
-spec fn chain_length(house: House, pins: [Pin]) -> Int {
-  last = pins.last() else return house.oak.size
-  before = chain_length(house, pins[..pins.size - 1])
-  if stands(house, last, before) { max(before, house.timber(last.site).reach()) } else { before }
-}
-
-spec fn is_dated(house: House, pins: [Pin], site: Site) -> Bool {
-  last = pins.last() else return false
-  earlier = pins[..pins.size - 1]
-  is_dated(house, earlier, site)
-    or (last.site == site and stands(house, last, chain_length(house, earlier)))
 }
 
 // What's saved reads back as it was.
@@ -125,11 +110,23 @@ pub proof fn a_match_is_kept(
 ) {
   require added.pins_of(number) == saved.pins_of(number) + [pin]
 
-  claim if saved.resume(number, house) returns before
-      and added.resume(number, house) returns after {
-    is_kept = not before.fit(pin.site, pin.year).is_match() or after.dates.get(pin.site) == pin.year
-    is_kept and every site: Site {
-      site == pin.site or after.dates.get(site) == before.dates.get(site)
-    }
+  spec (before, after) = (saved.resume(number, house), added.resume(number, house))
+  claim if before.fit(pin.site, pin.year).is_match() { after.dates.get(pin.site) == pin.year }
+  claim every site, year in before.dates { after.dates.get(site) == year }
+  claim every site, _ in after.dates {
+    site == pin.site or is_saved(house, saved.pins_of(number), site)
   }
+
+  prove every site: Site {
+    if is_saved(house, saved.pins_of(number), site) { is_saved(house, added.pins_of(number), site) }
+  }
+
+  prove every site: Site {
+    if before.dates.has(site) { after.dates.has(site) }
+  } by {
+    survey.catches_up(before, after, site)
+  }
+
+  survey.catches_up(before, after, pin.site)
+  prove added.pins_of(number)[saved.pins_of(number).size] == pin
 }

@@ -1,3 +1,5 @@
+import ./builder
+
 const ridge = `{"site": "hall_ridge", "year": 1959}`
 const sill = `{"site": "dairy_sill", "year": 1896}`
 
@@ -54,4 +56,20 @@ test "salvaging a sound save loses nothing" (steps: [(HouseNumber, Pin)], last: 
   for (number, pin) in steps { progress.add(number, pin) }
   progress.last_house = last
   expect salvage(json.encode(progress)) == progress
+}
+
+test "a sound save reopens with the very chain that she made, in whatever order" (
+  number: HouseNumber,
+  choices: [u8],
+) {
+  set_time_limit(2m)
+  var survey = Survey(builder.build(number)), progress = Progress {}
+  for choice in choices.first_items(Site.all.size) {
+    ready = Site.all.filter(site => survey.is_ready(site))
+    site = ready[Int(choice) % ready.size]
+    year = survey.house.timber(site).cut
+    expect survey.pin(site, year)
+    progress.add(number, Pin { site, year })
+    expect progress.resume(number, survey.house) == survey
+  }
 }

@@ -22,6 +22,17 @@ pub type Survey {
       or any site, _ in @dates { has_ring(@house.timber(site), ago, @chain[ago]) }
   }
   claim is_inside(@house.spans, @chain, 0)
+  // It has no weak link: any timber that it reaches overlaps the oak, or a younger dated timber.
+  claim every site: Site {
+    needed = @house.timber(site).offset() + least_overlap
+    needed > @chain.size
+      or needed <= @house.oak.size
+      or any other, _ in @dates { leads_to(@house.timber(other), @house.timber(site)) }
+  }
+
+spec fn leads_to(younger: Timber, older: Timber) -> Bool {
+  younger.offset() < older.offset() and older.offset() + least_overlap <= younger.reach()
+}
 
 spec fn has_ring(timber: Timber, ago: Int, width: Width) -> Bool {
   timber.offset() <= ago < timber.reach() and timber.rings[ago - timber.offset()] == width
@@ -117,4 +128,23 @@ pub fn Survey.next_timber(self) -> Site? {
   }
 
   youngest
+}
+
+// A survey that has passed over none of another's timbers has got at least as far.
+pub proof fn catches_up(ahead: Survey, behind: Survey, site: Site) {
+  require ahead.house == behind.house
+  require every dated, _ in ahead.dates { not behind.is_ready(dated) }
+  claim if ahead.dates.has(site) { behind.dates.has(site) }
+  claim if ahead.is_ready(site) { behind.is_ready(site) or behind.dates.has(site) }
+  decreases ahead.house.timber(site).offset()
+
+  prove every other: Site {
+    if ahead.dates.has(other) and leads_to(ahead.house.timber(other), ahead.house.timber(site)) {
+      behind.dates.has(other)
+    }
+  } by {
+    if leads_to(ahead.house.timber(other), ahead.house.timber(site)) {
+      catches_up(ahead, behind, other)
+    }
+  }
 }
