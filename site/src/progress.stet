@@ -118,15 +118,10 @@ pub proof fn a_match_is_kept(
   }
 
   prove every site: Site {
-    if is_saved(house, saved.pins_of(number), site) { is_saved(house, added.pins_of(number), site) }
-  }
-
-  prove every site: Site {
     if before.dates.has(site) { after.dates.has(site) }
   } by {
     survey.catches_up(before, after, site)
   }
 
   survey.catches_up(before, after, pin.site)
-  prove added.pins_of(number)[saved.pins_of(number).size] == pin
 }
