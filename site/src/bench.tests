@@ -170,6 +170,23 @@ test "one hint narrows the search, a second ends it, and the next timber starts 
   expect tab.is_visible("Hint") and tab.count(css(".hinted")) == 0
 }
 
+test "a double click on Hint doesn't give the answer away" {
+  tab = open_tab("/")
+  pick(tab, "Hall ridge beam")
+  wait(1s)
+  tab.double_click("Hint")
+  expect advice(tab) == "The bark ring is somewhere from 1950 to 1964." and bark_year(tab) == 1949
+}
+
+test "holding Enter on a beam picks it, and doesn't go on to pin it" {
+  tab = open_tab("/")
+  tab.focus("Hall ridge beam")
+  tab.key_down("enter")
+  tab.key_repeat("enter")
+  tab.key_up("enter")
+  expect advice(tab).starts_with("Drag it")
+}
+
 test "a first hint brings an early timber up to its years, and not into them" {
   tab = open_tab("/")
   pick(tab, "Hall ridge beam")
