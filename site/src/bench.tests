@@ -1,4 +1,4 @@
-import test_tabs { css, open_tab, wait }
+import test_tabs { BrowserTab, css, open_tab, wait }
 import ./builder
 import ./playing { advice, bark_year, date, number_in, pick, slide_to, strip }
 
@@ -185,6 +185,38 @@ test "holding Enter on a beam picks it, and doesn't go on to pin it" {
   tab.key_repeat("enter")
   tab.key_up("enter")
   expect advice(tab).starts_with("Drag it")
+}
+
+type Press = click | double_click | enter | held_enter
+
+// What the bench shows after each step of dating the first timber and going on to the second.
+fn bench_after_each(press: Press) -> List<Text> {
+  tab = open_tab("/", browser: press.name)
+  ["Find a beam", "Hint", "Show me", "Pin it here", "Next beam", "Pin it here"].map(button => {
+    wait(600ms)
+    press_by(tab, button, press)
+    tab.texts(css(".bench header, .bark-year")).join(" ")
+  })
+}
+
+fn press_by(tab: BrowserTab, button: Str, press: Press) {
+  match press {
+    :click => tab.click(button)
+    :double_click => tab.double_click(button)
+    :enter => tab.press_in(button, "enter")
+    :held_enter => {
+      tab.focus(button)
+      tab.key_down("enter")
+      for _ in 0..3 { tab.key_repeat("enter") }
+      tab.key_up("enter")
+    }
+  }
+}
+
+test "a double or a held press takes one step at the bench, as a click does" {
+  set_time_limit(2m)
+  expect bench_after_each(each(Press.double_click, Press.enter, Press.held_enter))
+    == bench_after_each(:click)
 }
 
 test "a first hint brings an early timber up to its years, and not into them" {
