@@ -85,7 +85,14 @@ view Controls(site: Site) {
 
   <div class="controls">
     <Gauge fit={@fit}/>
-    <button class="ghost hint" disabled={@fit.is_match()} on.click={visit.give_hint()}>
+    // Each hint has a new button, since Stet drops the rest of a double click that lands on one.
+    <button
+      key={visit.hint}
+      class="ghost hint"
+      autofocus={visit.hint is not none}
+      disabled={@fit.is_match()}
+      on.click={visit.give_hint()}
+    >
       <Icon name={icons.lightbulb}/>
       if visit.hint is none { "Hint" } else { "Show me" }
     </button>

@@ -108,7 +108,8 @@ fn handle_key(event: KeyEvent) {
     "PageUp" => visit.slide_by(10)
     "Home" => visit.slide_to(0)
     "End" => visit.slide_to(present)
-    "Enter" => visit.pin()
+    // A held Enter is the one that brought the focus here.
+    "Enter" if not event.repeat => visit.pin()
     else => return
   }
 
