@@ -239,6 +239,20 @@ test "pointing at a bar picks out that ring in the beam" {
   expect tab.count(css(".pointed, .pointed-ring")) == 0
 }
 
+test "the comma and the period pick out a ring, and stop at the pith and the bark" {
+  tab = open_tab("/")
+  pick(tab, "Hall ridge beam")
+  for key in [",", ",", ",", "."] { tab.press(key) }
+  expect tab.count(css(".pointed, .pointed-ring")) == 2
+  expect number_in(tab, ".pointed", "x") == -11.0 and bark_year(tab) == 1945
+  for _ in 0..3 { tab.press(".") }
+  expect tab.count(css(".pointed, .pointed-ring")) == 0
+
+  // The timber has 89 rings.
+  for _ in 0..91 { tab.press(",") }
+  expect number_in(tab, ".pointed", "x") == -620.0
+}
+
 test "the years and the landmarks stand over their own rings" {
   tab = open_tab("/")
   pick(tab, "Hall ridge beam")
