@@ -253,6 +253,20 @@ test "the comma and the period pick out a ring, and stop at the pith and the bar
   expect number_in(tab, ".pointed", "x") == -620.0
 }
 
+test "Tab and the keys pick out the ring that a pointer does, however far along the timber is" {
+  tab = playing.open_with_dates(1, 1)
+  pick(tab, each("Hall ridge beam", "Loom room purlin", "Kitchen joist"))
+  wait(2s)
+  tab.point_at(strip, -70.0, 140.0)
+  pointed = number_in(tab, ".pointed-ring", "transform")
+  tab.hover(css("h1"))
+  tab.focus(css(".bench header button:last-child"))
+  tab.press("tab")
+  expect tab.is_focused(strip)
+  for _ in 0..=10 { tab.press(",") }
+  expect number_in(tab, ".pointed-ring", "transform") == pointed
+}
+
 test "the years and the landmarks stand over their own rings" {
   tab = open_tab("/")
   pick(tab, "Hall ridge beam")
