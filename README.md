@@ -3,7 +3,7 @@
 The family says that their farmhouse went up in one summer. Date its fifteen timbers by their tree rings, and find out which rooms really did.
 
 1. Pan and zoom through the attic and the cellar, and pick a glowing beam.
-2. Drag its rings along the chain until they mirror it, and pin it. The arrow keys slide it too, and there are hints.
+2. Drag its rings along the chain until they mirror it, and pin it. The arrow keys slide it too, and there are hints. Pointing at a bar, or stepping to it with the comma and the period, picks out its ring in the beam.
 3. Each pin carries the chain further back from a freshly cut oak, which brings older beams within reach. The plan fills in with additions, repairs and reused wood.
 4. When they're all dated, read the verdict and watch the house grow.
 

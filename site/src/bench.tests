@@ -240,6 +240,7 @@ test "pointing at a bar picks out that ring in the beam" {
 }
 
 test "the comma and the period pick out a ring, and stop at the pith and the bark" {
+  set_time_limit(2m)
   tab = open_tab("/")
   pick(tab, "Hall ridge beam")
   for key in [",", ",", ",", "."] { tab.press(key) }

@@ -27,7 +27,8 @@ pub view Guide(on.close) {
     </ol>
     <p class="muted">
       "At the bench, " <kbd>"←"</kbd> " and " <kbd>"→"</kbd> " slide by a year, or by ten with "
-      <kbd>"Shift"</kbd> ", and " <kbd>"Enter"</kbd> " pins."
+      <kbd>"Shift"</kbd> ", and " <kbd>"Enter"</kbd> " pins. To find a bar's ring in the beam, "
+      "point at it, or step to it with " <kbd>","</kbd> " and " <kbd>"."</kbd> "."
     </p>
     <button class="primary" autofocus on.click={on.close()}>"Back to the house"</button>
   </Dialog>

@@ -10,7 +10,7 @@
 
 #strip.movable { cursor: grab }
 #strip.held { cursor: grabbing }
-#strip:not(.movable) { outline: none }
+#strip:not(.movable, :focus-visible) { outline: none }
 
 text { font-size: 11px; fill: var(--faded-ink) }
 .year text, .landmark text { text-anchor: middle }

@@ -67,7 +67,7 @@ pub view Strip(site: Site) {
     viewBox={view_box}
     preserveAspectRatio="xMidYMid slice"
     role={if @is_movable { "slider" } else { "img" }}
-    tabindex={if @is_movable { 0 } else { -1 }}
+    tabindex="0"
     aria-label={if @is_movable { "Year of the bark ring" } else { "The chain of rings" }}
     aria-valuemin={if @is_movable { @first_year + least_overlap - 1 }}
     aria-valuemax={if @is_movable { present }}
@@ -77,7 +77,7 @@ pub view Strip(site: Site) {
     on.pointerup={let_go(event)}
     on.pointerleave={visit.point_at(none)}
     on.pointercancel={let_go(event)}
-    on.keydown={if @is_movable { handle_key(event) }}
+    on.keydown={handle_key(event, @is_movable)}
   >
     <g class="viewed" style.transform="translateX({-x_of(@viewed_year)}px)">
       if @is_movable and visit.hint is some(years) {
@@ -98,10 +98,13 @@ pub view Strip(site: Site) {
   </svg>
 }
 
-fn handle_key(event: KeyEvent) {
+fn handle_key(event: KeyEvent, is_movable: Bool) {
   if event.ctrl or event.alt or event.meta { return }
   step = if event.shift { 10 } else { 1 }
   match event.key {
+    "," => visit.point_inward(1)
+    "." => visit.point_inward(-1)
+    _ if not is_movable => return
     "ArrowLeft" | "ArrowDown" => visit.slide_by(-step)
     "ArrowRight" | "ArrowUp" => visit.slide_by(step)
     "PageDown" => visit.slide_by(-10)

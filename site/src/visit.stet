@@ -25,7 +25,7 @@ var refused_year: Year? = none
 // The years that a hint has narrowed the picked timber down to.
 pub var hint: clues.Years? = none
 
-// The ring whose bar is under the pointer, counted in from the bark.
+// The ring that the pointer or the keys have picked out, counted in from the bark.
 pub var pointed_ring: Size? = none
 
 pub live is_at_whole_house = @subject == :whole_house
@@ -84,6 +84,14 @@ pub fn slide_to(year: Int) {
 }
 
 pub fn point_at(ring: Size?) { @pointed_ring = ring }
+
+// It stops at the pith, and past the bark no ring is picked out.
+pub fn point_inward(steps: Int) {
+  site = @picked else return
+  pith = estate.house.timber(site).rings.size - 1
+  from: Int = @pointed_ring else -1
+  point_at(Size.of(min(from + steps, pith)))
+}
 
 pub fn slide_by(years: Int) { slide_to(@bark_year + years) }
 
