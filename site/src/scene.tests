@@ -93,3 +93,14 @@ test "a dated beam's decades are marked on the rings that grew in them" {
     expect number_in(tab, ":nth-child({nth} of .decade)", "transform").is_near(middle, 0.001)
   }
 }
+
+test "zooming in by keyboard while the camera pulls back isn't undone" {
+  tab = open_tab("/")
+  pick(tab, "Hall ridge beam")
+  wait(2s)
+  tab.press_in("Whole house", "enter")
+  wait(900ms)
+  tab.press_in("Zoom in", "enter")
+  wait(2s)
+  expect tab.is_visible("Whole house")
+}
