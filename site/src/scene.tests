@@ -104,3 +104,28 @@ test "zooming in by keyboard while the camera pulls back isn't undone" {
   wait(2s)
   expect tab.is_visible("Whole house")
 }
+
+test "any way of moving the picture ends a flight" {
+  set_time_limit(2m)
+  tab = open_tab("/")
+  pick(tab, "Hall girder")
+  wait(2s)
+  tab.click("Whole house")
+  wait(400ms)
+  match each("+", "-", "left", "up", "Zoom in", "Zoom out", "wheel") {
+    "wheel" => tab.scroll_by(css("#camera"), 0.0, -100.0)
+    button if button.starts_with("Zoom") => tab.press_in(button, "enter")
+    key => tab.press_in("The farmhouse", key)
+  }
+
+  // At the end of the flight, the beam would take up less than a tenth of the frame.
+  wait(2s)
+  expect share_of_frame(tab, inside("Hall girder", ".halo")) > 0.2
+}
+
+test "a double click on a beam closes in on it, though it also zooms" {
+  tab = open_tab("/")
+  tab.double_click("Kitchen joist")
+  wait(2s)
+  expect 0.9 < share_of_frame(tab, css(".picked .halo")) < 1.1
+}
