@@ -47,8 +47,12 @@ action fly(to: Shot) {
   var progress = if Window.matches_media("(prefers-reduced-motion: reduce)") { 1.0 } else { 0.0 }
   loop {
     shot = flight.between(from, to, progress)
-    @zoom = Zoom.new(1.0 / shot.extent, shot.x, shot.y)
+    shown = Zoom.new(1.0 / shot.extent, shot.x, shot.y)
+    @zoom = shown
     if progress >= 1.0 { return }
     progress = min(1.0, (await Window.next_frame() - start) / flight_ms)
+
+    // The visitor has taken over.
+    if @zoom != shown { return }
   }
 }

@@ -111,7 +111,7 @@ test "any way of moving the picture ends a flight" {
   pick(tab, "Hall girder")
   wait(2s)
   tab.click("Whole house")
-  wait(400ms)
+  wait(200ms)
   match each("+", "-", "left", "up", "Zoom in", "Zoom out", "wheel") {
     "wheel" => tab.scroll_by(css("#camera"), 0.0, -100.0)
     button if button.starts_with("Zoom") => tab.press_in(button, "enter")
