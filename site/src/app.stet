@@ -6,11 +6,15 @@ import ./notebook { Notebook }
 import ./progress { Progress }
 import ./scene { Scene }
 import ./top_bar { TopBar }
+import ./visit
 
 // Dates are forgotten only after the visitor has said yes, and nothing else writes to the save.
 claim before estate.forget() { dialog.confirm returned true }
 claim never uses Progress.forget except [estate.forget]
 claim never uses Storage.set except [estate.record, estate.forget]
+
+// Only the pin saves a date, so a hint never does.
+claim never uses estate.record except [visit.pin]
 
 view Page() {
   <main class="page light">

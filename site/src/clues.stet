@@ -33,8 +33,8 @@ pub proof fn sliding_keeps_the_overlap(survey: Survey, site: Site, wanted: Int) 
 
 // Where a timber lies when it's first put on the bench.
 pub fn starting_year(survey: Survey, site: Site) -> Year {
-  // It never starts out already solved.
-  claim result != survey.house.timber(site).cut
+  // It never starts out already solved, even once the bench has kept it within the chain.
+  claim result != survey.house.timber(site).cut and within_chain(survey, result) == result
 
   cut = survey.house.timber(site).cut
   middle = within_chain(survey, toolmarks(cut).search_from)
