@@ -1,4 +1,5 @@
 import test_tabs { BrowserTab, css, open_tab, wait }
+import ./builder { HouseNumber }
 import ./playing { advice, answers, date, number_in }
 
 with test_tabs
@@ -119,4 +120,32 @@ test "the finished plan shows the additions, the repairs and the reused wood" {
   expect tab.is_visible("The Ashdowns are right about 2 rooms of 5")
   tab.click("Hall ridge beam, cut in 1959, repair")
   expect advice(tab).ends_with("By then the hall had stood since 1804, so this is a repair.")
+}
+
+test "a finished house of each story is drawn with its true years and colors" {
+  set_time_limit(2m)
+  number = HouseNumber(each(2..=8))
+  (house, tab) = (builder.build(number), playing.open_with_dates(number, 15))
+  built = house.history.built
+  floors = built.map(year => {
+    if year == house.legend { return "as_told" }
+    if year < house.legend { "older" } else { "added" }
+  })
+
+  expect tab.texts(css(".plan .year")) == built.map(year => "{year}")
+  expect tones(tab, ".floor").join(" ") == floors.join(" ")
+  for site in Site.all {
+    (timber, room) = (house.timber(site), Int(site.room))
+    tone = match timber.cut - built[room] {
+      -1 => floors[room]
+      gap if gap < 0 => "reused"
+      else => "repair"
+    }
+
+    beam = ".beam[aria-label='{site.label()}']"
+    expect tab.count(css("[data-site={site.name}].tone-{tone}")) == 1
+    expect tab.texts(css("{beam} .tag.tone-{tone}")) == ["{timber.cut}"]
+    expect tab.count(css("{beam} .ring")) == timber.rings.size
+    expect tab.count(css("{beam} .mortise")) == Int(tone == "reused")
+  }
 }
