@@ -16,6 +16,13 @@ It's written in Stet, whose pages are experimental, and it has only been tried i
     stet test           # runs the tests, some of them in Chromium
     stet release        # writes the site to site/dist
 
+## Open questions
+
+- **Should a save that isn't JSON be mended, or at least mentioned?** One missing character starts every house afresh, and the visitor isn't told. The page never writes such a text, and sets it aside. It could pick the dates out, or show a notice.
+- **Should dates outlast a crash?** They're in local storage, where a browser that's killed can lose its last minute, and two tabs that save in the same instant can lose a pin. `storage.records` would keep both, but existing saves would have to be moved, and an older page wouldn't find them.
+- **Should the address always name the house?** Without `?house=`, the page opens the house that was last pinned in. So after work on house 2 and a reload, Back shows house 2 again, and only typing `?house=1` returns to the first. Filling in the number would mend that, but a bookmark would then stay on one house.
+- **Should Tab skip the beams in a close-up?** It stops at all of them, even those out of the frame, where the focus can't be seen. The list of rooms picks the same timbers. The camera could follow the focus instead.
+
 ## The rules, and what's proved
 
 **Every ring is exactly one year.** A timber spans as many years as it has rings. The chain has one ring for each year, and that ring grew in that very year, in the oak or in a dated timber. It begins in the first year of the oldest of those.
@@ -36,7 +43,7 @@ It's written in Stet, whose pages are experimental, and it has only been tried i
 - A house reopens with just those of its saved dates that are true and that the chain reaches, whatever order they were saved in.
 - Once a match is added to a save, the house reopens with that date, with every date that it had, and with none that wasn't saved. That holds even if the save had wrong ones.
 - Adding a date changes no other house's dates. Starting over forgets all of one house's, and none of another's.
-- The page starts a house over only after the visitor has answered yes. Only that and pinning write to the save. These two rest on Stet's experimental model of a page.
+- The page starts a house over only after the visitor has answered yes. Only that and pinning write to the save, so a hint never does. These two rest on Stet's experimental model of a page.
 
 ## What's only tested
 
@@ -46,9 +53,9 @@ The proofs stop at the values that the rules work out. They don't cover what the
 - That each number gives the same house as when the page came out, which saved dates depend on. One hash covers every ring and year of all 999.
 - That a damaged save, if it's still JSON with a list of houses, loses only the parts that can't be read.
 - That a house reopens with the same rings in its chain.
-- That it's the open house that's saved, reopened or forgotten, and that the browser keeps the text.
-- All that's drawn or put into words: the rings on a beam's end, the bars, the plan, the clues, the verdict and the replay's captions. Page tests read those back, mostly in the first house.
-- Dragging, keys, touch, hints, two tabs at once, and three sizes of screen.
+- That the page saves a pin only when it matches, and changes the save only by the rules above. That it's the open house that's saved, reopened or forgotten, and that the browser keeps the text.
+- All that's drawn or put into words: the rings on a beam's end, the bars, the plan, the clues, the verdict and the replay's captions. Page tests read those back, mostly in the first house. The plan and the beams are also read in one house of each of the eight stories.
+- Dragging, keys, touch, double and held presses, hints, two tabs at once, and three sizes of screen.
 
 ## Choices where the brief is silent
 
