@@ -1,9 +1,7 @@
-import test_tabs { BrowserTab, css, open_blank_tab, open_tab, wait }
-import ./playing { advice, bark_year, date, open_with_houses, pick, save_key }
+import test_tabs { css, open_blank_tab, open_tab }
+import ./playing { advice, bark_year, date, open_with_houses, pick, save_key, status }
 
 with test_tabs
-
-fn status(tab: BrowserTab) -> Text { tab.texts(css(".progress")).join("") }
 
 test "dates outlast a reload" {
   tab = open_tab("/")
@@ -19,12 +17,7 @@ test "each house has its own family and dates, and the page reopens on the last 
   tab.click("Another house")
   expect status(tab) == "House 2: 0 of 15 timbers dated" and tab.count(css(".picked")) == 0
   expect tab.is_visible("So say the Thackerays. Are they right?")
-  tab.click("Find a beam")
-  for button in ["Hint", "Show me", "Pin it here"] {
-    wait(1s)
-    tab.click(button)
-  }
-
+  playing.date_by_hints(tab)
   tab.back()
   expect status(tab) == "House 1: 1 of 15 timbers dated" and tab.texts(css(".tag")) == ["1959"]
   expect status(open_tab("/")) == "House 2: 1 of 15 timbers dated"
@@ -39,6 +32,28 @@ test "a finished house of each story opens finished" {
 test "an address that names no house opens the usual one" {
   tab = open_tab("/?house={each("0", "1000", "oak", "")}")
   expect status(tab) == "House 1: 0 of 15 timbers dated"
+}
+
+test "Back returns to the house that she left, even after a pin in the next one and a reload" {
+  tab = playing.open_at(1366, 768)
+  first_address = tab.address()
+  date(tab, "Hall ridge beam", 1959)
+  tab.click("Another house")
+  playing.date_by_hints(tab)
+  tab.reload()
+  tab.back()
+  expect status(tab) == "House 1: 1 of 15 timbers dated" and first_address == "/?house=1"
+  tab.forward()
+  expect status(tab) == "House 2: 1 of 15 timbers dated"
+}
+
+test "the house's number is filled in without a step in the history" {
+  tab = playing.open_with_dates(2, 1)
+  tab.visit("/?house=7")
+  tab.visit("/?house=1000")
+  expect status(tab) == "House 2: 1 of 15 timbers dated" and tab.address() == "/?house=2"
+  tab.back()
+  expect tab.address() == "/?house=7"
 }
 
 test "another house opens on the whole house, with no timber left on the bench" {

@@ -1,7 +1,7 @@
 // Steps that the page tests share. They play the first house, where the family says 1804, the oak
 // has 136 rings, and the timbers are these.
 import json
-import test_tabs { BrowserTab, css, open_blank_tab }
+import test_tabs { BrowserTab, css, open_blank_tab, wait }
 import ./builder { HouseNumber }
 import ./layout { Site }
 import ./progress { Pin, Progress }
@@ -41,6 +41,25 @@ pub fn date(tab: BrowserTab, label: Str, year: Int) {
 }
 
 pub fn advice(tab: BrowserTab) -> Text { tab.texts(css(".bench .words p")).join(" ") }
+
+pub fn status(tab: BrowserTab) -> Text { tab.texts(css(".progress")).join("") }
+
+// Opens the page in a window of this size, with nothing saved.
+pub fn open_at(width: Int, height: Int) -> BrowserTab {
+  tab = open_blank_tab()
+  tab.resize(width, height)
+  tab.visit("/")
+  tab
+}
+
+// Dates whichever timber is next, in any house.
+pub fn date_by_hints(tab: BrowserTab) {
+  tab.click(css(".bench .primary"))
+  for button in ["Hint", "Show me", "Pin it here"] {
+    wait(1s)
+    tab.click(button)
+  }
+}
 
 // Opens the page in a browser that has this text saved.
 pub fn open_with_save(text: Str) -> BrowserTab {
