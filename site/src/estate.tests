@@ -56,6 +56,57 @@ test "the house's number is filled in without a step in the history" {
   expect tab.address() == "/?house=7"
 }
 
+type Move = open(Asked) | another_house | pin_elsewhere(HouseNumber) | reload | back | forward
+
+table Asked | address: Str   | house: HouseNumber? {
+  nothing   | "/"            | none
+  blank     | "/?house="     | none
+  word      | "/?house=oak"  | none
+  too_high  | "/?house=1000" | none
+  third     | "/?house=3"    | 3
+}
+
+test "an address always names its house, and shows it again whatever is pinned since" (
+  moves: [Move],
+) {
+  set_time_limit(2m)
+  tab = open_tab("/")
+  var history: List<HouseNumber> = [1], at = 0, last_pinned: HouseNumber = 1
+  for move in moves.first_items(8) {
+    match move {
+      :open(asked) => {
+        // A browser takes the address that it's already at as a reload.
+        if asked.address == tab.address() { continue }
+        tab.visit(asked.address)
+        history = history[..=at] + [asked.house else last_pinned]
+        at += 1
+      }
+      :another_house => {
+        tab.click("Another house")
+        history = history[..=at] + [history[at] % 999 + 1]
+        at += 1
+      }
+      :pin_elsewhere(number) => {
+        tab.store(:local, save_key, playing.save_of([number], 1))
+        last_pinned = number
+      }
+      :reload => tab.reload()
+      :back if at > 0 => {
+        tab.back()
+        at -= 1
+      }
+      :forward if at < history.size - 1 => {
+        tab.forward()
+        at += 1
+      }
+      else => continue
+    }
+
+    expect status(tab).starts_with("House {history[at]}:")
+    expect tab.address() == "/?house={history[at]}"
+  }
+}
+
 test "another house opens on the whole house, with no timber left on the bench" {
   tab = open_tab("/")
   pick(tab, "Hall ridge beam")

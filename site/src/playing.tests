@@ -69,8 +69,8 @@ pub fn open_with_save(text: Str) -> BrowserTab {
   tab
 }
 
-// Opens the last of these houses. In each, the youngest `count` timbers have been dated.
-pub fn open_with_houses(numbers: [HouseNumber], count: Size) -> BrowserTab {
+// The saved text once the youngest `count` timbers have been dated in each of these houses.
+pub fn save_of(numbers: [HouseNumber], count: Size) -> Text {
   var progress = Progress {}
   for number in numbers {
     house = builder.build(number)
@@ -79,7 +79,12 @@ pub fn open_with_houses(numbers: [HouseNumber], count: Size) -> BrowserTab {
     }
   }
 
-  open_with_save(json.encode(progress))
+  json.encode(progress)
+}
+
+// Opens the last of these houses.
+pub fn open_with_houses(numbers: [HouseNumber], count: Size) -> BrowserTab {
+  open_with_save(save_of(numbers, count))
 }
 
 pub fn open_with_dates(number: HouseNumber, count: Size) -> BrowserTab {
