@@ -20,7 +20,6 @@ It's written in Stet, whose pages are experimental, and it has only been tried i
 
 - **Should a save that isn't JSON be mended, or at least mentioned?** One missing character starts every house afresh, and the visitor isn't told. The page never writes such a text, and sets it aside. It could pick the dates out, or show a notice.
 - **Should dates outlast a crash?** They're in local storage, where a browser that's killed can lose its last minute, and two tabs that save in the same instant can lose a pin. `storage.records` would keep both, but existing saves would have to be moved, and an older page wouldn't find them.
-- **Should the address always name the house?** Without `?house=`, the page opens the house that was last pinned in. So after work on house 2 and a reload, Back shows house 2 again, and only typing `?house=1` returns to the first. Filling in the number would mend that, but a bookmark would then stay on one house.
 - **Should Tab skip the beams in a close-up?** It stops at all of them, even those out of the frame, where the focus can't be seen. The list of rooms picks the same timbers. The camera could follow the focus instead.
 
 ## The rules, and what's proved
@@ -54,6 +53,7 @@ The proofs stop at the values that the rules work out. They don't cover what the
 - That a damaged save, if it's still JSON with a list of houses, loses only the parts that can't be read.
 - That a house reopens with the same rings in its chain.
 - That the page saves a pin only when it matches, and changes the save only by the rules above. That it's the open house that's saved, reopened or forgotten, and that the browser keeps the text.
+- That an address keeps its house through Back, Forward and reloads.
 - All that's drawn or put into words: the rings on a beam's end, the bars, the plan, the clues, the verdict and the replay's captions. Page tests read those back, mostly in the first house. The plan and the beams are also read in one house of each of the eight stories.
 - Dragging, keys, touch, double and held presses, hints, two tabs at once, and three sizes of screen.
 
@@ -63,6 +63,7 @@ The proofs stop at the values that the rules work out. They don't cover what the
 - A pin adds only the rings that are older than the chain, and doesn't average the rest.
 - The page says when a timber is too old for the chain so far, so that nobody searches for a match that isn't there.
 - The oak was cut at the end of 2026. The named years, such as 1816, were really hard ones, but all the widths are made up. Trees here agree far better than real ones do, and don't grow more slowly with age.
+- The address always names the open house, so Back, Forward, a reload and a bookmark stay on it. With no number, or one that isn't a house's, the page opens the house that was last pinned in, and fills in its number without a step in the history.
 - Saved dates are pinned again on loading, in the order that they were found. One that's wrong or can't be read is dropped. Those that the chain reached only through it are hidden until that timber is dated again. A change to the builder or the weather would lose people's progress, and a test stops that.
 - If the saved text isn't JSON with a list of houses, every house starts afresh. At the next save, that text is set aside under `rings-in-the-rafters.unread`.
 

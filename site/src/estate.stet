@@ -17,6 +17,13 @@ pub live next_number = @number % builder.house_count + 1
 
 fn number_in_address() -> HouseNumber? { HouseNumber.of(try router.query("house")?.to_int()) }
 
+// Otherwise the address would open another house once she had pinned there.
+task name_the_house {
+  run while number_in_address() is none
+
+  router.replace(router.with_current_query("?house={@number}"))
+}
+
 pub fn record(pin: Pin) {
   open = @number
   @saved.change(it => it.add(open, pin))

@@ -1,3 +1,4 @@
+import random
 import test_tabs { css, open_blank_tab, open_tab }
 import ./playing { advice, bark_year, date, open_with_houses, pick, save_key, status }
 
@@ -56,29 +57,22 @@ test "the house's number is filled in without a step in the history" {
   expect tab.address() == "/?house=7"
 }
 
-type Move = open(Asked) | another_house | pin_elsewhere(HouseNumber) | reload | back | forward
+type Move = open | another_house | pin_elsewhere | reload | back | forward
 
-table Asked | address: Str   | house: HouseNumber? {
-  nothing   | "/"            | none
-  blank     | "/?house="     | none
-  word      | "/?house=oak"  | none
-  too_high  | "/?house=1000" | none
-  third     | "/?house=3"    | 3
-}
-
-test "an address always names its house, and shows it again whatever is pinned since" (
-  moves: [Move],
-) {
+test "an address always names its house, and shows it again whatever is pinned since" {
   set_time_limit(2m)
-  tab = open_tab("/")
+  var rng = random.new(each(1..=3))
   var history: List<HouseNumber> = [1], at = 0, last_pinned: HouseNumber = 1
-  for move in moves.first_items(8) {
-    match move {
-      :open(asked) => {
+  tab = open_tab("/")
+  for _ in 0..30 {
+    match Move.all[rng.below(Move.all.size)] {
+      :open => {
+        address = ["/", "/?house=", "/?house=oak", "/?house=1000", "/?house=3"][rng.below(5)]
+
         // A browser takes the address that it's already at as a reload.
-        if asked.address == tab.address() { continue }
-        tab.visit(asked.address)
-        history = history[..=at] + [asked.house else last_pinned]
+        if address == tab.address() { continue }
+        tab.visit(address)
+        history = history[..=at] + [if address == "/?house=3" { 3 } else { last_pinned }]
         at += 1
       }
       :another_house => {
@@ -86,9 +80,9 @@ test "an address always names its house, and shows it again whatever is pinned s
         history = history[..=at] + [history[at] % 999 + 1]
         at += 1
       }
-      :pin_elsewhere(number) => {
-        tab.store(:local, save_key, playing.save_of([number], 1))
-        last_pinned = number
+      :pin_elsewhere => {
+        last_pinned = rng.between(1, 999)
+        tab.store(:local, save_key, playing.save_of([last_pinned], 1))
       }
       :reload => tab.reload()
       :back if at > 0 => {
