@@ -12,6 +12,17 @@ test "dates outlast a reload" {
   expect tab.is_visible("The chain reaches back to 1871")
 }
 
+test "a pin that's refused isn't saved" {
+  tab = playing.open_at(1366, 768)
+  date(tab, "Hall ridge beam", 1958)
+  expect advice(tab).starts_with("That's no better than chance") and tab.stored_keys(:local) == []
+  date(tab, "Hall ridge beam", 1959)
+  date(tab, "Loom room purlin", 1925)
+  expect advice(tab).starts_with("That's no better than chance")
+  expect tab.stored(:local, save_key)
+    == `{"last_house":1,"pins":[[1,[{"site":"hall_ridge","year":1959}]]]}`
+}
+
 test "each house has its own family and dates, and the page reopens on the last one worked on" {
   tab = open_tab("/")
   date(tab, "Hall ridge beam", 1959)
