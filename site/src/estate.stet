@@ -4,6 +4,7 @@ import router
 import storage
 import ./builder { HouseNumber }
 import ./progress { Pin, Progress }
+import ./survey { Match }
 
 live saved = storage.slot("rings-in-the-rafters", Progress {}, from_text: Progress.read)
 
@@ -24,8 +25,8 @@ task name_the_house {
   router.replace(router.with_current_query("?house={@number}"))
 }
 
-pub fn record(pin: Pin) {
-  open = @number
+pub fn record(found: Match) {
+  (open, pin) = (@number, Pin { site: found.site, year: found.year })
   @saved.change(it => it.add(open, pin))
 }
 

@@ -75,6 +75,18 @@ pub fn Survey.is_ready(self, site: Site) -> Bool {
   not @dates.has(site) and @house.timber(site).offset() + least_overlap <= @chain.size
 }
 
+// A timber at its true year. Only this file can make one, and only one of these can be saved.
+pub type Match { house: House, pub readonly site: Site, pub readonly year: Year }
+  claim @year == @house.timber(@site).cut
+
+pub fn Survey.match_at(self, site: Site, year: Year) -> Match? {
+  claim (result is not none) == (@is_ready(site) and year == @house.timber(site).cut)
+  claim if result is some(found) { found.site == site and found.year == year }
+
+  if not @is_ready(site) or not @fit(site, year).is_match() { return none }
+  Match { house: @house, site, year }
+}
+
 // The same promise as the guide words it, with none of the code's own limits or tests in it.
 pub proof fn true_year_is_the_clear_best(survey: Survey, site: Site, other_year: Year) {
   spec cut = survey.house.timber(site).cut

@@ -4,7 +4,6 @@ import ./clues
 import ./estate
 import ./layout { Site }
 import ./measurements
-import ./progress { Pin }
 import ./rings { Year, present }
 
 type Subject = whole_house | oak | timber(Site)
@@ -113,8 +112,8 @@ pub fn give_hint() {
 pub fn pin() {
   site = @picked else return
   if standing(site) != :ready { return }
-  if estate.survey.fit(site, @bark_year).is_match() {
-    estate.record(Pin { site, year: @bark_year })
+  if estate.survey.match_at(site, @bark_year) is some(found) {
+    estate.record(found)
   } else {
     @refused_year = @bark_year
   }
