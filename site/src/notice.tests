@@ -35,3 +35,19 @@ test "dismissing the notice saves nothing, and lasts until the page is loaded ag
   tab.reload()
   expect has_notice(tab)
 }
+
+test "wherever a save is cut short she's told, and never while the page can read it" {
+  set_time_limit(2m)
+  whole = playing.save_of([1], 1)
+  tab = open_with_save(whole)
+  for size in 0..whole.size {
+    tab.store(:local, save_key, whole.first_bytes(size))
+    expect has_notice(tab) and status(tab) == "House 1: 0 of 15 timbers dated"
+    tab.store(:local, save_key, whole)
+    expect not has_notice(tab) and status(tab) == "House 1: 1 of 15 timbers dated"
+  }
+}
+
+test "she's told of any other text that's no save" {
+  expect has_notice(open_with_save(each("oak", "null", "[]", `{"pins":3}`, `{"pins":[]}}`)))
+}
