@@ -18,8 +18,6 @@ It's written in Stet, whose pages are experimental, and it has only been tried i
 
 ## Open questions
 
-- **Should a save that isn't JSON be mended, or at least mentioned?** One missing character starts every house afresh, and the visitor isn't told. The page never writes such a text, and sets it aside. It could pick the dates out, or show a notice.
-- **Should dates outlast a crash?** They're in local storage, where a browser that's killed can lose its last minute, and two tabs that save in the same instant can lose a pin. `storage.records` would keep both, but existing saves would have to be moved, and an older page wouldn't find them.
 - **Should Tab skip the beams in a close-up?** It stops at all of them, even those out of the frame, where the focus can't be seen. The list of rooms picks the same timbers. The camera could follow the focus instead.
 
 ## The rules, and what's proved
@@ -51,7 +49,7 @@ The proofs stop at the values that the rules work out. They don't cover what the
 
 - That the builder finds a house at all. Each of the 999 takes at most 60 drafts, and has an addition, two repairs and two reused timbers.
 - That each number gives the same house as when the page came out, which saved dates depend on. One hash covers every ring and year of all 999.
-- That a damaged save, if it's still JSON with a list of houses, loses only the parts that can't be read.
+- That a damaged save, if it's still JSON with a list of houses, loses only the parts that can't be read, and that one that can't be read at all brings the notice.
 - That a house reopens with the same rings in its chain.
 - That the page writes a match's own timber and year to the save, and changes it only by the rules above. That it's the open house that's saved, reopened or forgotten, and that the browser keeps the text.
 - That an address keeps its house through Back, Forward and reloads.
@@ -66,7 +64,8 @@ The proofs stop at the values that the rules work out. They don't cover what the
 - The oak was cut at the end of 2026. The named years, such as 1816, were really hard ones, but all the widths are made up. Trees here agree far better than real ones do, and don't grow more slowly with age.
 - The address always names the open house, so Back, Forward, a reload and a bookmark stay on it. With no number, or one that isn't a house's, the page opens the house that was last pinned in, and fills in its number without a step in the history.
 - Saved dates are pinned again on loading, in the order that they were found. One that's wrong or can't be read is dropped. Those that the chain reached only through it are hidden until that timber is dated again. A change to the builder or the weather would lose people's progress, and a test stops that.
-- If the saved text isn't JSON with a list of houses, every house starts afresh. At the next save, that text is set aside under `rings-in-the-rafters.unread`.
+- If the saved text can't be read at all, as when it isn't JSON, every house starts afresh, and the text isn't mended. A notice says so, and a screen reader announces it. She can dismiss it or play on, and it shows at each load until a new date is saved. That sets the text aside under `rings-in-the-rafters.unread`. A save that's read in part brings no notice, even if none of its dates could be read.
+- Dates are kept in local storage. So a browser that's killed can lose its last minute of pins, and two tabs that save in the same instant can lose one.
 
 ## The code
 
@@ -79,12 +78,12 @@ It's all in site/src.
 | progress, estate, visit, camera, flight, replay | The page's state, and how it moves |
 | scene, landscape, wings, furniture, measurements, beams, end_grain, grain | The picture of the house |
 | bench, strip, whole_chain | The matching |
-| notebook, plan, telling, chronicle, top_bar, guide | The findings and the words |
+| notebook, plan, telling, chronicle, top_bar, notice, guide | The findings and the words |
 
 It uses Stet's look, icons, extra/zoomable, dialogs and tooltips. It leaves these parts:
 
 - **extra/data_table,** since the five rooms are a fixed list in the plan's order, with nothing to sort or filter.
 - **extra/gestures** for the bench, which needs one pointer's distance in whole years, and no pinch.
 - **widgets/shortcuts,** since the only keys are those of the focused slider.
-- **widgets/toasts,** since what a pin found should stay beside the rings.
+- **widgets/toasts,** since what a pin found should stay beside the rings. The notice about a save has a row of its own, since on a phone a toast would cover the rings or the beam until it was dismissed.
 - **extra/panes** and **widgets/tabs,** since the house, the plan and the bench are meant to be seen together, and stack on a phone.

@@ -3,6 +3,7 @@
   display: grid;
   grid-template:
     "top top" auto
+    "notice notice" auto
     "house notebook" minmax(16rem, 1fr)
     "bench bench" auto
     / minmax(0, 1fr) clamp(22rem, 31vw, 30rem);
@@ -22,6 +23,7 @@
   .page {
     grid-template:
       "top" auto
+      "notice" auto
       "house" clamp(13rem, min(100svh - 27rem, 80vw), 32rem)
       "bench" auto
       "notebook" auto

@@ -3,6 +3,7 @@ import widgets/tooltips { Tooltips }
 import ./bench { Bench }
 import ./estate
 import ./notebook { Notebook }
+import ./notice { Notice }
 import ./progress { Progress }
 import ./scene { Scene }
 import ./top_bar { TopBar }
@@ -19,6 +20,7 @@ claim never uses estate.record except [visit.pin]
 view Page() {
   <main class="page light">
     <TopBar/>
+    <Notice/>
     <Scene/>
     <Bench/>
     <Notebook/>

@@ -16,6 +16,9 @@ pub live house = builder.build(@number)
 pub live survey = @saved.value.resume(@number, @house)
 pub live next_number = @number % builder.house_count + 1
 
+// A page that was open before the text was damaged still has her dates.
+pub live has_lost_save = @saved.is_unreadable and @saved.found is none
+
 fn number_in_address() -> HouseNumber? { HouseNumber.of(try router.query("house")?.to_int()) }
 
 // Otherwise the address would open another house once she had pinned there.

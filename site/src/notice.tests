@@ -36,12 +36,14 @@ test "dismissing the notice saves nothing, and lasts until the page is loaded ag
   expect has_notice(tab)
 }
 
-test "wherever a save is cut short she's told, and never while the page can read it" {
+test "wherever a save is cut short, she's told just when the page has lost her dates" {
   set_time_limit(2m)
   whole = playing.save_of([1], 1)
   tab = open_with_save(whole)
-  for size in 0..whole.size {
+  for size in 0..whole.size by 8 {
     tab.store(:local, save_key, whole.first_bytes(size))
+    expect not has_notice(tab) and status(tab) == "House 1: 1 of 15 timbers dated"
+    tab.reload()
     expect has_notice(tab) and status(tab) == "House 1: 0 of 15 timbers dated"
     tab.store(:local, save_key, whole)
     expect not has_notice(tab) and status(tab) == "House 1: 1 of 15 timbers dated"

@@ -51,6 +51,11 @@ test "text that's no save at all is refused" {
   expect Progress.read(each("", "oak", "[]", `{"pins": 3}`, `{"pins": [[1, [`)) is none
 }
 
+test "a save that's cut short anywhere is refused, and not mended" {
+  whole = json.encode(read("3", ["[1, [{ridge}, {sill}]]", "[3, [{ridge}]]"]))
+  for size in 0..whole.size { expect Progress.read(whole.first_bytes(size)) is none }
+}
+
 test "salvaging a sound save loses nothing" (steps: [(HouseNumber, Pin)], last: HouseNumber) {
   var progress = Progress {}
   for (number, pin) in steps { progress.add(number, pin) }
