@@ -1,0 +1,46 @@
+// What's in view in windows of each size.
+import test_tabs { BoundingBox, BrowserTab, css, wait }
+import ./playing { open_at, strip }
+
+with test_tabs
+
+const beam = css(".picked .shadow")
+const frame = css("#camera")
+
+// The browser scrolls by whole pixels, so an edge may be a part of one out.
+fn is_within(inner: BoundingBox, outer: BoundingBox) -> Bool {
+  inner.x > outer.x - 1.0
+    and inner.y > outer.y - 1.0
+    and inner.x + inner.width < outer.x + outer.width + 1.0
+    and inner.y + inner.height < outer.y + outer.height + 1.0
+}
+
+fn window_of(width: Int, height: Int) -> BoundingBox {
+  BoundingBox { x: 0.0, y: 0.0, width: F64(width), height: F64(height) }
+}
+
+// The beam's whole end, its name, the sliding rings and the pin, or the button that replaces it.
+fn expect_work_in_view(tab: BrowserTab, width: Int, height: Int) {
+  for part in [beam, css(".bench h2"), strip, css(".bench button:last-child")] {
+    expect is_within(tab.bounding_box(part), window_of(width, height))
+  }
+
+  end = tab.bounding_box(beam)
+  expect is_within(end, tab.bounding_box(frame))
+  expect not tab.bounding_boxes(css(".scene button")).any(button => button.overlaps(end))
+  expect not tab.overflows_horizontally(css("html"))
+}
+
+test "on a phone, a picked beam is in view with its name, its rings and the pin" {
+  set_time_limit(2m)
+  (width, height) = each((740, 360), (640, 360), (844, 390), (360, 640))
+  tab = open_at(width, height)
+  for target in ["Hall ridge beam", "Hall ridge beam, ready to be dated"] {
+    tab.click(target)
+    wait(2s)
+    expect_work_in_view(tab, width, height)
+    expect tab.is_visible("Pin it here")
+    tab.click("Whole house")
+    wait(2s)
+  }
+}
