@@ -1,5 +1,5 @@
 // What's in view in windows of each size.
-import test_tabs { BoundingBox, BrowserTab, css, wait }
+import test_tabs { BoundingBox, BrowserTab, css, open_blank_tab, wait }
 import ./playing { open_at, strip }
 
 with test_tabs
@@ -42,5 +42,36 @@ test "on a phone, a picked beam is in view with its name, its rings and the pin"
     expect tab.is_visible("Pin it here")
     tab.click("Whole house")
     wait(2s)
+  }
+}
+
+// These are the least sizes, and those on each side of a change of layout.
+const widths = [360, 640, 641, 960, 961, 1920]
+const heights = [360, 560, 561, 640, 721, 960]
+
+// A finger gets larger buttons.
+fn open_by_touch(save: Str) -> BrowserTab {
+  tab = open_blank_tab()
+  tab.add_touch_screen()
+  tab.set_reduced_motion(true)
+  tab.store(:local, playing.save_key, save)
+  tab.visit("/")
+  tab
+}
+
+test "in any window of 640 by 360 or more, a picked beam and its bench are in view together" {
+  set_time_limit(4m)
+
+  // The first has the notice above it, and the second is at the picture's edge, with a long
+  // finding.
+  (save, timber) =
+    each(("oak", "Hall ridge beam"), (playing.save_of([1], 15), "Loom room wall plate"))
+  (tab, width) = (open_by_touch(save), each(widths))
+  for height in heights {
+    if max(width, height) < 640 { continue }
+    tab.resize(width, height)
+    tab.click(css(".chip[aria-label^='{timber}']"))
+    wait(100ms)
+    expect_work_in_view(tab, width, height)
   }
 }
