@@ -36,3 +36,17 @@
 @media (max-width: 40rem) {
   .page { --strip-height: 150px }
 }
+
+/* In a low window the bench's header goes beside the house. With the rings, they fill the window. */
+@media (max-height: 35rem) and (orientation: landscape) {
+  .page {
+    grid-template:
+      "top top" auto
+      "notice notice" auto
+      "house header" minmax(calc(100svh - var(--strip-height)), auto)
+      "strip strip" auto
+      "notebook notebook" auto
+      / minmax(0, 46fr) minmax(0, 54fr);
+    height: auto;
+  }
+}

@@ -24,17 +24,23 @@ p { margin: 0; font-size: 0.9rem }
 .matching .level { background: var(--agreed) }
 
 /* The advice changes during a drag, so it's given room enough not to move the rings below it. */
-@media (max-width: 60rem) {
+@media (max-width: 60rem), (max-height: 35rem) {
   header { flex-direction: column; align-items: stretch; justify-content: space-between; min-height: 7.5rem; padding-block: 0.6rem }
   .words { flex: none }
   .gauge { flex: 1 }
 }
 
-@media (max-width: 40rem) {
+@media (max-width: 40rem), (max-height: 35rem) {
   header { min-height: 11.5rem; padding-inline: 0.75rem }
   h2 small { display: block; margin: 0 }
   .controls { flex-wrap: wrap }
   .gauge { display: flex; flex: 1 0 100%; align-items: center; gap: 0.5rem; margin: 0 }
   .gauge span { width: 9.5rem }
   .track, .pin { flex: 1 }
+}
+
+@media (max-height: 35rem) and (orientation: landscape) {
+  .bench { display: contents }
+  .bench > :global(svg) { grid-area: strip }
+  header { grid-area: header; border-left: 3px solid #7a5233; background: var(--paper) }
 }

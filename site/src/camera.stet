@@ -2,17 +2,29 @@
 import page
 import extra/zoomable { Zoom, Zoomable }
 import ./flight { Shot }
+import ./frame { Frame }
 import ./measurements { Point, picture_height, picture_width }
 
 const flight_ms = 1100.0
 const most_zoom = 48.0
 
 var zoom = Zoom.new()
+var frame = Frame { width: F64(picture_width), height: F64(picture_height) }
+
+// The middle of the close-up that was last asked for, or none for the whole picture.
+var aim: Point? = none
 
 pub live is_close = @zoom.scale > 1.2
+pub live is_cramped = @aim is not none and @frame.is_cramped()
+
+task measure {
+  await page.watch_rect("#camera", found => {
+    if found is some(rect) { @frame = Frame { width: rect.width, height: rect.height } }
+  })
+}
 
 pub view Camera(children: view()) {
-  <div id="camera" on.pointerdown={fly.stop()} on.wheel={fly.stop()}>
+  <div id="camera" class.cramped={@is_cramped} on.pointerdown={fly.stop()} on.wheel={fly.stop()}>
     <Zoomable
       label="The farmhouse"
       zoom={edit @zoom}
@@ -25,18 +37,15 @@ pub view Camera(children: view()) {
   </div>
 }
 
-pub fn show_all() { fly(Shot { x: 0.5, y: 0.5, extent: 1.0 }) }
+pub fn show_all() {
+  @aim = none
+  fly(Shot { x: 0.5, y: 0.5, extent: 1.0 })
+}
 
-// Closes in until a square of this size nearly fills the frame.
-pub fn close_in(middle: Point, size: Int) {
-  frame = page.rect("#camera") else return
-  pixels_a_unit = min(frame.width / F64(picture_width), frame.height / F64(picture_height))
-  scale = 0.88 * min(frame.width, frame.height) / (F64(size) * pixels_a_unit)
-  fly(Shot {
-    x: F64(middle.x) / F64(picture_width),
-    y: F64(middle.y) / F64(picture_height),
-    extent: 1.0 / min(scale, most_zoom),
-  })
+// Closes in until a beam's end, at this point, nearly fills the frame.
+pub fn close_in(middle: Point) {
+  @aim = middle
+  fly(@frame.close_up(middle))
 }
 
 action fly(to: Shot) {

@@ -61,7 +61,7 @@ li { margin: 0 }
   .rooms li { padding-block: 0.12rem }
 }
 
-@media (max-width: 60rem) {
+@media (max-width: 60rem), (max-height: 35rem) {
   .notebook { padding-block: 1rem; border-top: 3px solid #7a5233; border-left: 0 }
   .chip { width: 2.75rem; height: 2.25rem }
 }

@@ -1,7 +1,7 @@
 .plan { display: block; width: 100%; max-width: 30rem; margin-inline: auto }
 
 /* A low window gets a smaller plan, so that the list of rooms still fits beside the house. */
-@media (min-width: 60.01rem) {
+@media (min-width: 60.01rem) and (min-height: 35.01rem) {
   .plan { max-height: max(7rem, 100vh - 35rem) }
 }
 

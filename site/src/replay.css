@@ -16,7 +16,8 @@
 .caption b { font: 700 2.4rem / 1 var(--font-heading) }
 .caption p { margin: 0; font: italic 1rem / 1.25 var(--font-heading) }
 
-@media (max-width: 40rem) {
+@media (max-width: 40rem), (max-height: 35rem) {
+  .replay input { min-width: 0 }
   .caption { max-width: 88% }
   .caption b { font-size: 1.6rem }
   .caption p { font-size: 0.85rem }

@@ -28,8 +28,8 @@ pub view Scene() {
     </Camera>
     <replay.Caption/>
     if camera.is_close or not visit.is_at_whole_house {
-      <button class="step-back" on.click={visit.step_back()}>
-        <Icon name={icons.house}/>"Whole house"
+      <button class="step-back" class.icon={camera.is_cramped} on.click={visit.step_back()}>
+        <Icon name={icons.house}/><span class.sr-only={camera.is_cramped}>"Whole house"</span>
       </button>
     }
   </section>

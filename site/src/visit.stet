@@ -59,8 +59,15 @@ pub fn pick(site: Site) {
     slide_to(clues.starting_year(estate.survey, site))
   }
 
-  camera.close_in(measurements.place(site), measurements.beam_size)
+  camera.close_in(measurements.place(site))
   Window.focus("strip")
+  scroll_to_work()
+}
+
+// The frame, the bench's header and the strip fit the window together, and these are their ends.
+fn scroll_to_work() {
+  Window.scroll_into_view("camera")
+  Window.scroll_into_view("strip")
 }
 
 pub fn pick_next() {
@@ -69,7 +76,7 @@ pub fn pick_next() {
 
 pub fn look_at_oak() {
   @subject = :oak
-  camera.close_in(measurements.oak_quarter, measurements.beam_size)
+  camera.close_in(measurements.oak_quarter)
 }
 
 pub fn step_back() {

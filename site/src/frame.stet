@@ -1,0 +1,33 @@
+// The part of the page that the picture is seen through, and how a close-up fits in it.
+import ./flight { Shot }
+import ./measurements { Point, beam_size, picture_height, picture_width }
+
+// The buttons lie in the frame's corners. They reach this far in, or across if they're spread out.
+const button_room = 58.0
+const spread_button_room = 160.0
+
+// In pixels.
+pub data Frame { width: F64, height: F64 }
+
+// How many pixels one of the picture's units takes up, while all of it is shown.
+pub fn Frame.pixels_a_unit(self) -> F64 {
+  min(@width / F64(picture_width), @height / F64(picture_height))
+}
+
+// A beam's end nearly fills the frame, but stays clear of the buttons.
+fn Frame.beam_pixels(self) -> F64 {
+  min(0.88 * min(@width, @height), max(@width, @height) - 2.0 * button_room)
+}
+
+// Whether the buttons are beside a close-up, and would cover it if they were spread out.
+pub fn Frame.is_cramped(self) -> Bool {
+  @height <= @width < @beam_pixels() + 2.0 * spread_button_room
+}
+
+pub fn Frame.close_up(self, middle: Point) -> Shot {
+  Shot {
+    x: F64(middle.x) / F64(picture_width),
+    y: F64(middle.y) / F64(picture_height),
+    extent: F64(beam_size) * @pixels_a_unit() / @beam_pixels(),
+  }
+}
