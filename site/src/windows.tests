@@ -75,3 +75,22 @@ test "in any window of 640 by 360 or more, a picked beam and its bench are in vi
     expect_work_in_view(tab, width, height)
   }
 }
+
+// How high the type of the ring numbers is on the screen. Their line is 88 units long.
+fn type_pixels(tab: BrowserTab) -> F64 {
+  line = tab.bounding_box(css(".measuring-line > path"))
+  playing.number_in(tab, ".measuring-line", "font-size") * line.width.hypot(line.height) / 88.0
+}
+
+test "on a phone, the ring numbers can be read" {
+  set_time_limit(2m)
+  (width, height) = each((390, 664), (640, 360), (740, 360), (844, 390), (360, 640))
+  tab = open_at(width, height)
+  tab.click("Hall ridge beam")
+  wait(2s)
+  numbers = tab.bounding_boxes(css(".decade text"))
+  expect type_pixels(tab) >= 10.0 and numbers.size >= 4
+  for at, number in numbers {
+    expect not numbers[..at].any(other => other.overlaps(number))
+  }
+}
