@@ -94,3 +94,25 @@ test "on a phone, the ring numbers can be read" {
     expect not numbers[..at].any(other => other.overlaps(number))
   }
 }
+
+// How far along the measuring line a number's middle is. The line slants up to the right.
+fn along_line(box: BoundingBox) -> F64 {
+  (box.x + box.width / 2.0 - box.y - box.height / 2.0) / 2.0.sqrt()
+}
+
+test "ring numbers are large enough and apart, on any timber and at any zoom" {
+  set_time_limit(4m)
+  tab = open_by_touch(playing.save_of([1], 1))
+  timber = each("The fresh oak", "Hall ridge beam", "Kitchen joist")
+  for (width, height) in [(640, 360), (390, 800), (1366, 768)] {
+    tab.resize(width, height)
+    playing.pick(tab, timber)
+    for key in ["+", "-", "-", "-", "-"] {
+      wait(400ms)
+      (size, numbers) = (type_pixels(tab), tab.bounding_boxes(css(".decade text")).map(along_line))
+      expect size >= 10.0
+      for at in 1..numbers.size { expect numbers[at - 1] - numbers[at] >= 1.15 * size }
+      tab.press_in("The farmhouse", key)
+    }
+  }
+}
