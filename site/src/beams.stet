@@ -12,6 +12,8 @@ import ./visit
 // A beam is drawn a hundred units wide. It was squared with its pith near one corner, and a little
 // bark was left at the opposite one.
 const grain_placement = "translate(-27 27) rotate(-45)"
+const beam_scale = F64(beam_size) / 100.0
+const oak_scale = F64(oak_size) / 190.0
 
 pub view Beam(site: Site) {
   live timber = estate.house.timber(site)
@@ -23,7 +25,7 @@ pub view Beam(site: Site) {
     class="beam {visit.standing(site).name}"
     class.picked={@is_picked}
     class.near={camera.is_close}
-    transform="translate({place.x} {place.y}) scale({F64(beam_size) / 100.0})"
+    transform="translate({place.x} {place.y}) scale({beam_scale})"
     role="button"
     tabindex="0"
     aria-label={site.label()}
@@ -53,7 +55,11 @@ pub view Beam(site: Site) {
     }
     if @is_picked {
       <g transform={grain_placement}>
-        <MeasuringLine widths={@timber.rings} cut={@cut}/>
+        <MeasuringLine
+          widths={@timber.rings}
+          cut={@cut}
+          pixels_a_unit={camera.pixels_a_unit * beam_scale}
+        />
       </g>
     }
   </g>
@@ -81,7 +87,7 @@ pub view Oak() {
     class="beam"
     class.picked={visit.is_at_oak}
     class.near={camera.is_close}
-    transform="translate({oak_middle.x} {oak_middle.y}) scale({F64(oak_size) / 190.0})"
+    transform="translate({oak_middle.x} {oak_middle.y}) scale({oak_scale})"
     role="button"
     tabindex="0"
     aria-label="The fresh oak"
@@ -93,7 +99,11 @@ pub view Oak() {
     <g transform="rotate(-45)">
       <EndGrain widths={estate.house.oak} color="#f6e0b0"/>
       if visit.is_at_oak {
-        <MeasuringLine widths={estate.house.oak} cut={present}/>
+        <MeasuringLine
+          widths={estate.house.oak}
+          cut={present}
+          pixels_a_unit={camera.pixels_a_unit * oak_scale}
+        />
       }
     </g>
     <g class="oak-tag" transform="translate(-50 0)">

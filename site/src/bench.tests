@@ -18,6 +18,7 @@ test "a timber is slid until it matches, and pinning it carries the chain back" 
   tab.click("Pin it here")
   expect advice(tab).starts_with("It grew from 1871, and was cut at the end of 1959.")
   expect tab.count(css(".chain .bar")) == 156 and tab.is_focused("Next beam")
+  wait(2s)
   expect tab.texts(css(".decade")).first_items(2) == ["1950", "1940"]
   tab.click("Whole house")
   expect tab.is_visible("The chain reaches back to 1871") and tab.texts(css(".tag")) == ["1959"]

@@ -15,6 +15,7 @@ var frame = Frame { width: F64(picture_width), height: F64(picture_height) }
 var aim: Point? = none
 
 pub live is_close = @zoom.scale > 1.2
+pub live pixels_a_unit = @frame.pixels_a_unit() * @zoom.scale
 pub live is_cramped = @aim is not none and @frame.is_cramped()
 
 task measure {

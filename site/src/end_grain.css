@@ -9,3 +9,4 @@
   font-weight: 700;
   text-rendering: geometricPrecision;
 }
+.measuring-line text { stroke-width: 0.22em }

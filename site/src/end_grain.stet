@@ -2,6 +2,9 @@
 import ./grain { Band, bark_radius }
 import ./rings { Width, Year }
 
+const usual_type_size = 3.2
+const least_type_pixels = 10.5
+
 pub view EndGrain(widths: List<Width>, color: Literal) {
   live outline = grain.outline(widths.sum())
 
@@ -23,17 +26,26 @@ pub view EndGrain(widths: List<Width>, color: Literal) {
   <circle r="0.7" fill="#3d2816"/>
 }
 
-// The line along which the rings are counted. It marks every tenth year once `cut` is known, and
-// every tenth ring until then.
-pub view MeasuringLine(widths: List<Width>, cut: Year?) {
-  <g class="measuring-line" font-size="3.2">
+// The line along which the rings are counted. Its numbers grow and shrink with the wood, but are
+// never too small to read.
+pub view MeasuringLine(widths: List<Width>, cut: Year?, pixels_a_unit: F64) {
+  live decades = grain.decades(widths, cut)
+  live type_size = max(usual_type_size, least_type_pixels / pixels_a_unit)
+
+  // Enlarged numbers hide more of the rings, so they're kept further apart.
+  live lines_apart = if @type_size > usual_type_size { 2.5 } else { 1.2 }
+  live numbered = grain.thin_out(@decades, @lines_apart * @type_size)
+
+  <g class="measuring-line" font-size={@type_size}>
     <path d="M 0 0 H {bark_radius}" stroke="#fffaf0" stroke-width="0.25"/>
-    for ring, band in grain.bands(widths) key ring {
-      number = if cut is some(year) { year - ring } else { widths.size - ring }
-      if number % 10 != 0 { continue }
-      <g class="decade" transform="translate({band.middle()} 0)">
+    for decade in @decades key decade.number {
+      <g class="decade" transform="translate({decade.radius} 0)">
         <circle r="0.55"/>
-        <text transform="rotate(90)" x="1.6" dominant-baseline="central">"{number}"</text>
+        if @numbered.has(decade) {
+          <text transform="rotate(90)" x="0.5em" dominant-baseline="central">
+            "{decade.number}"
+          </text>
+        }
       </g>
     }
   </g>

@@ -2,7 +2,7 @@
 // running along the x axis.
 import math { pi }
 import random
-import ./rings { Width }
+import ./rings { Width, Year }
 
 // How far the bark is from the pith, along the measuring line.
 pub const bark_radius = 88.0
@@ -22,6 +22,31 @@ pub fn bands(widths: [Width]) -> List<Band> {
     inner: F64(widths[ring + 1..].sum()) * scale,
     outer: F64(widths[ring..].sum()) * scale,
   })
+}
+
+// A ring that's marked on the measuring line.
+pub data Decade { number: Int, radius: F64 }
+
+// Every tenth year once `cut` is known, and every tenth ring until then, from the bark inward.
+pub fn decades(widths: [Width], cut: Year?) -> List<Decade> {
+  var found = List<Decade>()
+  for ring, band in bands(widths) {
+    number = if cut is some(year) { year - ring } else { widths.size - ring }
+    if number % 10 == 0 { found.push(Decade { number, radius: band.middle() }) }
+  }
+
+  found
+}
+
+// Leaves out each decade that's within `gap` of the last one that was kept.
+pub fn thin_out(all: [Decade], gap: F64) -> List<Decade> {
+  var kept = List<Decade>()
+  for decade in all {
+    if kept.last() is some(outer) and outer.radius - decade.radius < gap { continue }
+    kept.push(decade)
+  }
+
+  kept
 }
 
 // A closed path of radius about 1, which all of a tree's rings share. No tree is quite round, but
@@ -57,6 +82,12 @@ test "bands are to scale, and fill the wood from the bark to the pith" {
     Band { inner: 8.0, outer: 68.0 },
     Band { inner: 0.0, outer: 8.0 },
   ]
+}
+
+test "only the decades that are too close to a kept one are left out" {
+  all = [80, 77, 75, 71, 60].map(number => Decade { number, radius: F64(number) })
+  expect thin_out(all, 5.0).map(decade => decade.number) == [80, 75, 60]
+  expect thin_out(all, 2.0) == all and thin_out([], 5.0).is_empty()
 }
 
 test "an outline starts on the measuring line" (seed: u8) {

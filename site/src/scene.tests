@@ -54,6 +54,7 @@ test "a drag that starts on a beam pans the house, and doesn't pick the beam" {
 test "the oak's decades are labeled back from the present" {
   tab = open_tab("/")
   tab.press_in("The fresh oak", "enter")
+  wait(2s)
   expect tab.texts(css(".decade")).first_items(3) == ["2020", "2010", "2000"]
   expect playing.advice(tab).ends_with("its 136 rings take you to 1891.")
 }
@@ -69,6 +70,7 @@ test "a beam's rings are drawn to scale, and are counted from the pith until it'
     expect outer_edge.is_near(88.0 * F64(widths[ring..].sum()) / F64(widths.sum()), 0.001)
   }
 
+  wait(2s)
   expect tab.texts(css(".decade")).join(" ") == "80 70 60 50 40 30 20 10"
 }
 
@@ -87,6 +89,7 @@ test "a dated beam's decades are marked on the rings that grew in them" {
   widths = builder.build(1).timber(:hall_ridge).rings
   tab = playing.open_with_dates(1, 1)
   pick(tab, "Hall ridge beam")
+  wait(2s)
   expect tab.texts(css(".decade")).join(" ") == "1950 1940 1930 1920 1910 1900 1890 1880"
   for (nth, ring) in [(1, 9), (8, 79)] {
     middle = 88.0 * (F64(widths[ring + 1..].sum()) + F64(widths[ring]) / 2.0) / F64(widths.sum())
