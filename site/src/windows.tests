@@ -116,3 +116,30 @@ test "ring numbers are large enough and apart, on any timber and at any zoom" {
     }
   }
 }
+
+// How much of the frame's shorter side the beam takes up.
+fn share_of_frame(tab: BrowserTab) -> F64 {
+  outer = tab.bounding_box(frame)
+  tab.bounding_box(beam).height / min(outer.width, outer.height)
+}
+
+test "turning the phone fits the beam again, until she has zoomed" {
+  set_time_limit(2m)
+  tab = open_at(390, 800)
+  tab.click("Hall ridge beam")
+  playing.slide_to(tab, 1950)
+  wait(2s)
+  for (width, height) in [(800, 390), (390, 800)] {
+    tab.resize(width, height)
+    wait(2s)
+    expect_work_in_view(tab, width, height)
+    expect 0.85 < share_of_frame(tab) < 0.9 and type_pixels(tab) >= 10.0
+    expect playing.bark_year(tab) == 1950 and tab.is_visible("13 of 60 rings agree")
+  }
+
+  for _ in 0..2 { tab.click("Zoom in") }
+  wait(1s)
+  tab.resize(800, 390)
+  wait(2s)
+  expect share_of_frame(tab) > 1.5
+}
