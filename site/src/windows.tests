@@ -143,3 +143,90 @@ test "turning the phone fits the beam again, until she has zoomed" {
   wait(2s)
   expect share_of_frame(tab) > 1.5
 }
+
+fn expect_fitted(tab: BrowserTab) {
+  (end, outer) = (tab.bounding_box(beam), tab.bounding_box(frame))
+  expect 0.8 < share_of_frame(tab) < 0.9
+  expect (end.x + end.width / 2.0).is_near(outer.x + outer.width / 2.0, 2.0)
+  expect (end.y + end.height / 2.0).is_near(outer.y + outer.height / 2.0, 2.0)
+}
+
+test "a change of window leaves the close-up as if it had been picked there" {
+  set_time_limit(4m)
+  tab = open_by_touch("oak")
+  timber = each("The fresh oak", "Hall ridge beam")
+  playing.pick(tab, timber)
+  if timber == "Hall ridge beam" { tab.click("Hint") }
+  bench = tab.texts(css(".bench header, .bark-year"))
+  for (width, height) in [
+    (640, 360), (360, 640), (844, 390), (820, 1180), (1180, 820), (390, 664),
+  ] {
+    tab.resize(width, height)
+    wait(200ms)
+    expect tab.texts(css(".bench header, .bark-year")) == bench
+    if timber == "Hall ridge beam" { expect_work_in_view(tab, width, height) }
+    line = tab.bounding_box(css(".measuring-line > path"))
+    playing.pick(tab, timber)
+    wait(200ms)
+    expect is_within(line, tab.bounding_box(css(".measuring-line > path")))
+    expect is_within(tab.bounding_box(css(".measuring-line > path")), line)
+  }
+}
+
+type Meddling = in_flight | double_click | tap | zoom_then_pick | drag | wheel | arrow | in_and_out
+
+test "a turn fits the beam again, just when she hasn't panned or zoomed since picking it" {
+  set_time_limit(2m)
+  meddling = each(Meddling.all)
+  tab = open_at(390, 800)
+  if meddling == :double_click { tab.double_click("Hall girder") } else { tab.click("Hall girder") }
+  wait(if meddling == :in_flight { 300ms } else { 1500ms })
+  match meddling {
+    :in_flight | :double_click => {}
+    :tap => tab.tap(frame)
+    :zoom_then_pick => {
+      tab.click("Zoom out")
+      playing.pick(tab, "Hall girder")
+    }
+    :drag => {
+      tab.hover(frame)
+      tab.pointer_down()
+      tab.point_at(frame, 100.0, 100.0)
+      tab.pointer_up()
+    }
+    :wheel => tab.scroll_by(frame, 0.0, -100.0)
+    :arrow => tab.press_in("The farmhouse", "left")
+    :in_and_out => for button in ["Zoom out", "Zoom in"] { tab.click(button) }
+  }
+
+  if meddling != :in_flight { wait(1500ms) }
+  picture = css(".picture")
+  scale_before = tab.bounding_box(picture).width / 390.0
+  tab.resize(800, 390)
+  wait(1500ms)
+  if meddling is :in_flight | :double_click | :tap | :zoom_then_pick {
+    expect_fitted(tab)
+  } else {
+    expect (tab.bounding_box(picture).width / tab.bounding_box(frame).width).is_near(
+      scale_before,
+      0.1,
+    )
+  }
+}
+
+test "a turn doesn't scroll her away from the findings" {
+  set_time_limit(2m)
+  (width, height) = each((390, 800), (640, 360), (360, 640))
+  tab = open_at(width, height)
+  tab.click("Hall ridge beam")
+  wait(2s)
+  tab.scroll_by(css(".bench h2"), 0.0, 2000.0)
+  for (across, down) in [(width, height), (height, width), (width, height)] {
+    tab.resize(across, down)
+    wait(500ms)
+
+    // The findings take up most of the window.
+    findings = tab.bounding_box(css(".notebook"))
+    expect findings.y < F64(down) / 2.0 < findings.y + findings.height
+  }
+}
