@@ -54,7 +54,7 @@ The proofs stop at the values that the rules work out. They don't cover what the
 - That the page writes a match's own timber and year to the save, and changes it only by the rules above. That it's the open house that's saved, reopened or forgotten, and that the browser keeps the text.
 - That an address keeps its house through Back, Forward and reloads.
 - All that's drawn or put into words: the rings on a beam's end, the bars, the plan, the clues, the verdict and the replay's captions. Page tests read those back, mostly in the first house. The plan and the beams are also read in one house of each of the eight stories.
-- Dragging, keys, touch, double and held presses, hints, two tabs at once, and what's in view on each side of every change of layout.
+- Dragging, keys, touch, double and held presses, hints, two tabs at once, turning the phone, and what's in view on each side of every change of layout.
 
 ## Choices where the brief is silent
 
@@ -64,6 +64,7 @@ The proofs stop at the values that the rules work out. They don't cover what the
 - The oak was cut at the end of 2026. The named years, such as 1816, were really hard ones, but all the widths are made up. Trees here agree far better than real ones do, and don't grow more slowly with age.
 - The address always names the open house, so Back, Forward, a reload and a bookmark stay on it. With no number, or one that isn't a house's, the page opens the house that was last pinned in, and fills in its number without a step in the history.
 - In any window of at least 640 by 360, either way up, picking a beam leaves its whole end, its name, the sliding rings and the pin in view together. A low window puts the bench's words beside the house, and the findings below. The frame's buttons keep clear of the beam, so in a narrow frame Whole house is just its icon.
+- When the frame changes size, the picked beam or the oak is fitted to it again, unless she has panned or zoomed since picking it. The page scrolls to keep the close-up and the bench in view only if the close-up was in view before, so she's left at the findings if she was reading them.
 - The numbers on a timber's rings are at least 10 pixels high at any zoom. Every tenth ring keeps its dot, but a number that would crowd the one before is left out.
 - Saved dates are pinned again on loading, in the order that they were found. One that's wrong or can't be read is dropped. Those that the chain reached only through it are hidden until that timber is dated again. A change to the builder or the weather would lose people's progress, and a test stops that.
 - If the saved text can't be read at all, as when it isn't JSON, every house starts afresh, and the text isn't mended. A notice says so, and a screen reader announces it. She can dismiss it or play on, and it shows at each load until a new date is saved. That sets the text aside under `rings-in-the-rafters.unread`. A save that's read in part brings no notice, even if none of its dates could be read.

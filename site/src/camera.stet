@@ -7,12 +7,19 @@ import ./measurements { Point, picture_height, picture_width }
 
 const flight_ms = 1100.0
 const most_zoom = 48.0
+const whole_picture = Shot { x: 0.5, y: 0.5, extent: 1.0 }
 
 var zoom = Zoom.new()
 var frame = Frame { width: F64(picture_width), height: F64(picture_height) }
 
 // The middle of the close-up that was last asked for, or none for the whole picture.
 var aim: Point? = none
+
+// The view that the page last chose, until the visitor pans or zooms.
+var shown: Zoom? = none
+
+live has_taken_over = @shown != @zoom
+live destination = if @aim is some(middle) { @frame.close_up(middle) } else { whole_picture }
 
 pub live is_close = @zoom.scale > 1.2
 pub live pixels_a_unit = @frame.pixels_a_unit() * @zoom.scale
@@ -22,6 +29,19 @@ task measure {
   await page.watch_rect("#camera", found => {
     if found is some(rect) { @frame = Frame { width: rect.width, height: rect.height } }
   })
+}
+
+// The view stays hers, even if she brings it back to where it was.
+task hand_over {
+  run while @has_taken_over
+
+  @shown = none
+}
+
+task refit {
+  restart on @frame
+
+  if not @has_taken_over and not fly.running { show(@destination) }
 }
 
 pub view Camera(children: view()) {
@@ -40,29 +60,30 @@ pub view Camera(children: view()) {
 
 pub fn show_all() {
   @aim = none
-  fly(Shot { x: 0.5, y: 0.5, extent: 1.0 })
+  fly()
 }
 
 // Closes in until a beam's end, at this point, nearly fills the frame.
 pub fn close_in(middle: Point) {
   @aim = middle
-  fly(@frame.close_up(middle))
+  fly()
 }
 
-action fly(to: Shot) {
+fn show(shot: Shot) {
+  @zoom = Zoom.new(1.0 / shot.extent, shot.x, shot.y)
+  @shown = @zoom
+}
+
+action fly() {
   restart if running
 
   from = Shot { x: @zoom.x, y: @zoom.y, extent: 1.0 / @zoom.scale }
   start = await Window.next_frame()
   var progress = if Window.matches_media("(prefers-reduced-motion: reduce)") { 1.0 } else { 0.0 }
   loop {
-    shot = flight.between(from, to, progress)
-    shown = Zoom.new(1.0 / shot.extent, shot.x, shot.y)
-    @zoom = shown
+    show(flight.between(from, @destination, progress))
     if progress >= 1.0 { return }
     progress = min(1.0, (await Window.next_frame() - start) / flight_ms)
-
-    // The visitor has taken over.
-    if @zoom != shown { return }
+    if @has_taken_over { return }
   }
 }

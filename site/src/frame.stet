@@ -2,6 +2,9 @@
 import ./flight { Shot }
 import ./measurements { Point, beam_size, picture_height, picture_width }
 
+// A close-up leaves this share of the frame's shorter side at each edge.
+pub const margin = 0.06
+
 // The buttons lie in the frame's corners. They reach this far in, or across if they're spread out.
 const button_room = 58.0
 const spread_button_room = 160.0
@@ -16,7 +19,7 @@ pub fn Frame.pixels_a_unit(self) -> F64 {
 
 // A beam's end nearly fills the frame, but stays clear of the buttons.
 fn Frame.beam_pixels(self) -> F64 {
-  min(0.88 * min(@width, @height), max(@width, @height) - 2.0 * button_room)
+  min((1.0 - 2.0 * margin) * min(@width, @height), max(@width, @height) - 2.0 * button_room)
 }
 
 // Whether the buttons are beside a close-up, and would cover it if they were spread out.

@@ -1,7 +1,9 @@
 // What the visitor is looking at, and what she's doing with it.
+import page
 import ./camera
 import ./clues
 import ./estate
+import ./frame
 import ./layout { Site }
 import ./measurements
 import ./rings { Year, present }
@@ -44,6 +46,22 @@ task arrive {
   restart on estate.number
 
   step_back()
+}
+
+// When the frame changes size, a close-up that was in the window stays there. If she had scrolled
+// on to the findings, she's left with them.
+task keep_work_in_view {
+  run while not @is_at_whole_house
+
+  var last = page.rect("#camera")
+  await page.watch_rect("#camera", now => {
+    if last is some(was) and now is some(rect) {
+      is_resized = (rect.width, rect.height) != (was.width, was.height)
+      if is_resized and -was.y < frame.margin * was.height { scroll_to_work() }
+    }
+
+    last = now
+  })
 }
 
 pub fn standing(site: Site) -> Standing {

@@ -151,6 +151,11 @@ fn expect_fitted(tab: BrowserTab) {
   expect (end.y + end.height / 2.0).is_near(outer.y + outer.height / 2.0, 2.0)
 }
 
+fn line_in_frame(tab: BrowserTab) -> BoundingBox {
+  line = tab.bounding_box(css(".measuring-line > path"))
+  BoundingBox { ..line, y: line.y - tab.bounding_box(frame).y }
+}
+
 test "a change of window leaves the close-up as if it had been picked there" {
   set_time_limit(4m)
   tab = open_by_touch("oak")
@@ -165,11 +170,10 @@ test "a change of window leaves the close-up as if it had been picked there" {
     wait(200ms)
     expect tab.texts(css(".bench header, .bark-year")) == bench
     if timber == "Hall ridge beam" { expect_work_in_view(tab, width, height) }
-    line = tab.bounding_box(css(".measuring-line > path"))
+    refitted = line_in_frame(tab)
     playing.pick(tab, timber)
     wait(200ms)
-    expect is_within(line, tab.bounding_box(css(".measuring-line > path")))
-    expect is_within(tab.bounding_box(css(".measuring-line > path")), line)
+    expect is_within(refitted, line_in_frame(tab)) and is_within(line_in_frame(tab), refitted)
   }
 }
 
@@ -194,7 +198,7 @@ test "a turn fits the beam again, just when she hasn't panned or zoomed since pi
       tab.point_at(frame, 100.0, 100.0)
       tab.pointer_up()
     }
-    :wheel => tab.scroll_by(frame, 0.0, -100.0)
+    :wheel => tab.scroll_by("The farmhouse", 0.0, -100.0)
     :arrow => tab.press_in("The farmhouse", "left")
     :in_and_out => for button in ["Zoom out", "Zoom in"] { tab.click(button) }
   }
