@@ -28,3 +28,44 @@ test "in a close-up, Tab skips the timbers that are out of the frame, but not th
   wait(2s)
   expect tab_stops(tab).0 == ["The fresh oak"] + Site.all.map(site => site.label())
 }
+
+// The timbers of which some part is drawn inside the frame, by the browser's own measure.
+fn in_frame(tab: BrowserTab) -> List<Text> {
+  frame = tab.bounding_box(css("#camera"))
+  var seen = List<Text>()
+
+  // The oak is round, and a little smaller than its halo.
+  halo = tab.bounding_box(css("circle.halo"))
+  (x, y) = (halo.x + halo.width / 2.0, halo.y + halo.height / 2.0)
+  across = x - x.clamp(frame.x, frame.x + frame.width)
+  down = y - y.clamp(frame.y, frame.y + frame.height)
+  if across.hypot(down) < 0.45 * halo.width { seen.push("The fresh oak") }
+  for at, end in tab.bounding_boxes(css(".shadow")) {
+    if end.overlaps(frame) { seen.push(Site.all[at].label()) }
+  }
+
+  seen
+}
+
+test "wherever the camera is, Tab stops at just the timbers in the frame, and doesn't move it" {
+  set_time_limit(4m)
+  (width, height, timber) = each(
+    (1366, 768, "Dairy sill"),
+    (390, 800, "The fresh oak"),
+    (1920, 600, "Loom room wall plate"),
+  )
+  tab = open_at(width, height)
+  tab.set_reduced_motion(true)
+  pick(tab, timber)
+  for keys in ["", "- - left", "- up right right", "- down"] {
+    for key in keys.words() { tab.press_in("The farmhouse", key) }
+    wait(500ms)
+    (seen, before) = (in_frame(tab), picture_in_frame(tab))
+    expect tab_stops(tab).0 == seen and picture_in_frame(tab) == before
+  }
+}
+
+fn picture_in_frame(tab: BrowserTab) -> (F64, F64) {
+  (picture, frame) = (tab.bounding_box(css(".picture")), tab.bounding_box(css("#camera")))
+  ((picture.x - frame.x).round(), (picture.y - frame.y).round())
+}
