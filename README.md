@@ -16,10 +16,6 @@ It's written in Stet, whose pages are experimental, and it has only been tried i
     stet test           # runs the tests, some of them in Chromium
     stet release        # writes the site to site/dist
 
-## Open questions
-
-- **Should Tab skip the beams in a close-up?** It stops at all of them, even those out of the frame, where the focus can't be seen. The list of rooms picks the same timbers. The camera could follow the focus instead.
-
 ## The rules, and what's proved
 
 **Every ring is exactly one year.** A timber spans as many years as it has rings. The chain has one ring for each year, and that ring grew in that very year, in the oak or in a dated timber. It begins in the first year of the oldest of those.
@@ -54,7 +50,7 @@ The proofs stop at the values that the rules work out. They don't cover what the
 - That the page writes a match's own timber and year to the save, and changes it only by the rules above. That it's the open house that's saved, reopened or forgotten, and that the browser keeps the text.
 - That an address keeps its house through Back, Forward and reloads.
 - All that's drawn or put into words: the rings on a beam's end, the bars, the plan, the clues, the verdict and the replay's captions. Page tests read those back, mostly in the first house. The plan and the beams are also read in one house of each of the eight stories.
-- Dragging, keys, touch, double and held presses, hints, two tabs at once, turning the phone, and what's in view on each side of every change of layout.
+- Dragging, keys, where Tab stops, touch, double and held presses, hints, two tabs at once, turning the phone, and what's in view on each side of every change of layout.
 
 ## Choices where the brief is silent
 
@@ -65,6 +61,7 @@ The proofs stop at the values that the rules work out. They don't cover what the
 - The address always names the open house, so Back, Forward, a reload and a bookmark stay on it. With no number, or one that isn't a house's, the page opens the house that was last pinned in, and fills in its number without a step in the history.
 - In any window of at least 640 by 360, either way up, picking a beam leaves its whole end, its name, the sliding rings and the pin in view together. A low window puts the bench's words beside the house, and the findings below. The frame's buttons keep clear of the beam, so in a narrow frame Whole house is just its icon.
 - When the frame changes size, the picked beam or the oak is fitted to it again, unless she has panned or zoomed since picking it. The page scrolls to keep the close-up and the bench in view only if the close-up was in view before, so she's left at the findings if she was reading them.
+- Tab skips any beam, and the oak, that's wholly outside the frame. The camera doesn't follow the focus, and the list of rooms reaches every timber.
 - The numbers on a timber's rings are at least 10 pixels high at any zoom. Every tenth ring keeps its dot, but a number that would crowd the one before is left out.
 - Saved dates are pinned again on loading, in the order that they were found. One that's wrong or can't be read is dropped. Those that the chain reached only through it are hidden until that timber is dated again. A change to the builder or the weather would lose people's progress, and a test stops that.
 - If the saved text can't be read at all, as when it isn't JSON, every house starts afresh, and the text isn't mended. A notice says so, and a screen reader announces it. She can dismiss it or play on, and it shows at each load until a new date is saved. That sets the text aside under `rings-in-the-rafters.unread`. A save that's read in part brings no notice, even if none of its dates could be read.

@@ -27,7 +27,7 @@ pub view Beam(site: Site) {
     class.near={camera.is_close}
     transform="translate({place.x} {place.y}) scale({beam_scale})"
     role="button"
-    tabindex="0"
+    tabindex={if is_beam_in_frame(site) { 0 } else { -1 }}
     aria-label={site.label()}
     aria-description={visit.standing(site).label}
     on.click={visit.pick(site)}
@@ -65,6 +65,17 @@ pub view Beam(site: Site) {
   </g>
 }
 
+// Tab skips a timber that's wholly outside the frame. A beam's end is square, and the oak is round.
+fn is_beam_in_frame(site: Site) -> Bool {
+  (across, down) = camera.distance_to(measurements.place(site))
+  max(across, down) < F64(beam_size) / 2.0
+}
+
+fn is_oak_in_frame() -> Bool {
+  (across, down) = camera.distance_to(oak_middle)
+  across.hypot(down) < F64(oak_size) / 2.0
+}
+
 // Oak darkens as it ages.
 table color(marks: clues.Toolmarks) -> Literal {
   :mill_saw => "#eed3a2"
@@ -89,7 +100,7 @@ pub view Oak() {
     class.near={camera.is_close}
     transform="translate({oak_middle.x} {oak_middle.y}) scale({oak_scale})"
     role="button"
-    tabindex="0"
+    tabindex={if is_oak_in_frame() { 0 } else { -1 }}
     aria-label="The fresh oak"
     on.click={visit.look_at_oak()}
     on.keydown.enter={visit.look_at_oak()}

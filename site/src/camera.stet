@@ -58,6 +58,8 @@ pub view Camera(children: view()) {
   </div>
 }
 
+pub fn distance_to(point: Point) -> (F64, F64) { @frame.distance_to(point, @zoom) }
+
 pub fn show_all() {
   @aim = none
   fly()

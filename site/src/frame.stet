@@ -1,4 +1,5 @@
 // The part of the page that the picture is seen through, and how a close-up fits in it.
+import extra/zoomable/zoom { Extent, Zoom }
 import ./flight { Shot }
 import ./measurements { Point, beam_size, picture_height, picture_width }
 
@@ -33,4 +34,19 @@ pub fn Frame.close_up(self, middle: Point) -> Shot {
     y: F64(middle.y) / F64(picture_height),
     extent: F64(beam_size) * @pixels_a_unit() / @beam_pixels(),
   }
+}
+
+// How far a point of the picture is outside the frame, across and down, in the picture's units.
+pub fn Frame.distance_to(self, point: Point, shown: Zoom) -> (F64, F64) {
+  unit = @pixels_a_unit()
+  (
+    outside(F64(point.x) * unit, shown.x, shown.scale, Extent(@width, F64(picture_width) * unit)) / unit,
+    outside(F64(point.y) * unit, shown.y, shown.scale, Extent(@height, F64(picture_height) * unit)) / unit,
+  )
+}
+
+// The same in one direction, in pixels of the picture before it's enlarged.
+fn outside(pixel: F64, middle: F64, scale: F64, extent: Extent) -> F64 {
+  drawn = zoom.drawn_at(pixel / extent.picture, middle, scale, extent)
+  (drawn - drawn.clamp(0.0, extent.frame)).abs() / scale
 }
