@@ -35,7 +35,7 @@ It's written in Stet, whose pages are experimental, and it has only been tried i
 - What the page saves reads back as it was.
 - A house reopens with just those of its saved dates that are true and that the chain reaches, whatever order they were saved in.
 - Once a match is added to a save, the house reopens with that date, with every date that it had, and with none that wasn't saved. That holds even if the save had wrong ones.
-- Saving a date takes a match, and a match can only be made for a timber at its true year. So a pin that's refused can't be saved.
+- Saving a date takes a match, and a match can only be made for a timber at its true year.
 - Adding a date changes no other house's dates. Starting over forgets all of one house's, and none of another's.
 - The page starts a house over only after the visitor has answered yes. Only that and pinning write to the save, so a hint never does. These two rest on Stet's experimental model of a page.
 
@@ -47,7 +47,7 @@ The proofs stop at the values that the rules work out. They don't cover what the
 - That each number gives the same house as when the page came out, which saved dates depend on. One hash covers every ring and year of all 999.
 - That a damaged save, if it's still JSON with a list of houses, loses only the parts that can't be read, and that one that can't be read at all brings the notice.
 - That a house reopens with the same rings in its chain.
-- That the page writes a match's own timber and year to the save, and changes it only by the rules above. That it's the open house that's saved, reopened or forgotten, and that the browser keeps the text.
+- That the page asks for a match at the year that she pinned, writes that timber and year to the save, and changes the save only by the rules above. That it's the open house that's saved, reopened or forgotten, and that the browser keeps the text.
 - That an address keeps its house through Back, Forward and reloads.
 - All that's drawn or put into words: the rings on a beam's end, the bars, the plan, the clues, the verdict and the replay's captions. Page tests read those back, mostly in the first house. The plan and the beams are also read in one house of each of the eight stories.
 - Dragging, keys, where Tab stops, touch, double and held presses, hints, two tabs at once, turning the phone, and what's in view on each side of every change of layout.
