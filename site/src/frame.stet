@@ -39,9 +39,11 @@ pub fn Frame.close_up(self, middle: Point) -> Shot {
 // How far a point of the picture is outside the frame, across and down, in the picture's units.
 pub fn Frame.distance_to(self, point: Point, shown: Zoom) -> (F64, F64) {
   unit = @pixels_a_unit()
+  across = Extent(@width, F64(picture_width) * unit)
+  down = Extent(@height, F64(picture_height) * unit)
   (
-    outside(F64(point.x) * unit, shown.x, shown.scale, Extent(@width, F64(picture_width) * unit)) / unit,
-    outside(F64(point.y) * unit, shown.y, shown.scale, Extent(@height, F64(picture_height) * unit)) / unit,
+    outside(F64(point.x) * unit, shown.x, shown.scale, across) / unit,
+    outside(F64(point.y) * unit, shown.y, shown.scale, down) / unit,
   )
 }
 
