@@ -7,7 +7,7 @@ The family says that their farmhouse went up in one summer. Date its fifteen tim
 3. Each pin carries the chain further back from a freshly cut oak, which brings older beams within reach. The plan fills in with additions, repairs and reused wood.
 4. When they're all dated, read the verdict and watch the house grow.
 
-There are 999 houses, at `?house=1` and on. They share one drawing, and each has its own weather and history. Dates are saved in the browser.
+In houses 1 to 999, at `?house=1` and on, every beam has its bark and the page draws the conclusions. Houses 1001 to 1999 are worn, and there she judges the rooms herself. They all share one drawing, and each has its own weather and history. Dates and answers are saved in the browser.
 
 It's written in Stet, whose pages are experimental, and it has only been tried in Chromium.
 
@@ -15,6 +15,18 @@ It's written in Stet, whose pages are experimental, and it has only been tried i
     stet prove          # proves the claims
     stet test           # runs the tests, some of them in Chromium
     stet release        # writes the site to site/dist
+
+## Worn houses
+
+Harder house leads from house N to N + 1000, and Easier house leads back. Another house goes round from 999 to 1, and from 1999 to 1001.
+
+- **Lost rings.** Each tree had 9 to 41 rings of sapwood. A timber without bark has lost at least one ring, and she pins the last one that's left. At least eight timbers in each house have no bark, some with sapwood and some without.
+- **A timber's span** is the first and last years at whose end it could have been cut, by its own last ring, sapwood and toolmarks. None was cut after 2025.
+- **A room's span** is the first and last summers that fit its timbers. At least two were cut in the winter before. The third may be reused, so cut earlier, or a repair, cut at least 20 years after them. Just the reused ones have an empty mortise.
+- **She judges** a room once its three timbers are pinned: Older if its whole span is before the family's year, Later if it's all after, As told if it's that year alone, and otherwise Can't tell. At most two rooms in a house can't be told. A wrong answer is refused. The right one is saved, and only then are the room's span, its color and its timbers' roles shown. A timber that may be either original or a repair stays "Dated".
+- **The ending** waits for all five answers. The replay shows each room and timber from the last year in which it could have gone in, and says "by" where that isn't the only one.
+
+In every house, the list of rooms names each timber, and the plan grows with the picture during the replay.
 
 ## The rules, and what's proved
 
@@ -55,6 +67,9 @@ The proofs stop at the values that the rules work out. They don't cover what the
 ## Choices where the brief is silent
 
 - Trees are cut in winter and used green. So a room is dated to the summer after two of its timbers were cut, a younger timber is a repair, and an older one was reused.
+- The pin that completes a worn room brings up its question at once. Not now puts it off. The list of rooms leads back to it, and so does the bench's main button, from one of that room's timbers or once every timber is pinned.
+- A room's span may have years in it that no reading fits. If the family's is one of those, the answer is still Can't tell, since the answers go by the span.
+- A saved answer whose room isn't all pinned is dropped when she next pins in that room, so she's asked again. An answer doesn't change which house was last pinned in.
 - A pin adds only the rings that are older than the chain, and doesn't average the rest.
 - The page says when a timber is too old for the chain so far, so that nobody searches for a match that isn't there.
 - The oak was cut at the end of 2026. The named years, such as 1816, were really hard ones, but all the widths are made up. Trees here agree far better than real ones do, and don't grow more slowly with age.
