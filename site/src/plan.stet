@@ -1,9 +1,11 @@
 // The ground plan, colored by what has been found. Beams run from the front of the house to the
-// back, so each is drawn as far east as its end is in the picture.
+// back, so each is drawn as far east as its end is in the picture. In the replay, it grows as the
+// picture does.
 import ./estate
 import ./findings
 import ./layout { Room, Site }
 import ./measurements
+import ./replay
 import ./telling
 import ./visit
 
@@ -11,11 +13,13 @@ const front_wall = 520
 
 pub view Plan() {
   <svg class="plan" viewBox="232 -18 1306 640" role="img" aria-label="A plan of the house">
-    for room in Room.all { <Floor room={room}/> }
-    for site in Site.all { <TimberLine site={site}/> }
-    for room in Room.all { <Walls room={room}/> }
-    <path class="opening" d="M 770 {front_wall} h 70"/>
-    <path class="door" d="M 770 {front_wall} v -70 a 70 70 0 0 1 70 70"/>
+    for room in Room.all if not replay.is_unbuilt(room) { <Floor room={room}/> }
+    for site in Site.all if not replay.is_absent(site) { <TimberLine site={site}/> }
+    for room in Room.all if not replay.is_unbuilt(room) { <Walls room={room}/> }
+    if not replay.is_unbuilt(:hall) {
+      <path class="opening" d="M 770 {front_wall} h 70"/>
+      <path class="door" d="M 770 {front_wall} v -70 a 70 70 0 0 1 70 70"/>
+    }
   </svg>
 }
 

@@ -37,7 +37,19 @@ test "each room and timber appears in the year that it went up, and no sooner" {
   ] {
     tab.type("Year shown", "{year}")
     expect standing(tab) == (rooms, timbers)
+    expect (tab.count(css(".plan .floor")), tab.count(css(".plan .timber"))) == (rooms, timbers)
   }
+}
+
+test "the plan grows with the picture" {
+  tab = open_with_dates(3, 15)
+  tab.type("Year shown", "1760")
+  expect tab.texts(css(".plan text")) == ["Parlor", "1753"]
+  expect tab.count(css(".plan .floor")) == 1 and tab.count(css(".plan .walls")) == 1
+  expect tab.count(css(".plan .timber")) == 3 and tab.count(css("[data-site^=parlor]")) == 3
+  expect tab.count(css(".plan .door")) == 0
+  tab.type("Year shown", "2026")
+  expect tab.count(css(".plan .walls")) == 5 and tab.count(css(".plan .door")) == 1
 }
 
 test "it's the kitchen and its own three timbers that stand first" {
