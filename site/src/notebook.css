@@ -37,31 +37,34 @@ li { margin: 0 }
 }
 .key .cellar::before { border-top-style: dashed }
 
-.rooms li { display: flex; align-items: center; gap: 0.25rem; padding-block: 0.25rem; border-top: 1px solid var(--rule) }
+.rooms li { display: flex; align-items: center; gap: 0.25rem; padding-block: 0.12rem; border-top: 1px solid var(--rule) }
 .rooms div { flex: 1; display: flex; flex-wrap: wrap; align-items: baseline; gap: 0 0.4rem; line-height: 1.2 }
 .rooms b { font: 700 0.95rem / 1.2 var(--font-heading) }
 .verdict { font-size: 0.78rem; color: var(--faded-ink) }
 
 .chip {
   flex: none;
-  width: 2.5rem;
-  height: 1.6rem;
+  display: grid;
+  place-content: center;
+  gap: 0;
+  width: 4.5rem;
+  min-height: 1.9rem;
   border: 1px dashed #b59a70;
   border-radius: 0.35rem;
   color: var(--faded-ink);
-  font-size: 0.78rem;
+  font-size: 0.75rem;
   font-weight: 700;
+  line-height: 1.15;
   text-align: center;
+  white-space: nowrap;
 }
+.chip small { font-size: 0.7rem; font-weight: 400; color: inherit }
 .chip.ready { border: 1px solid #b9801c; background: var(--lamplight); color: var(--ink) }
 .chip.dated { border: 0; background: var(--tone); color: white }
 .chip[aria-current] { outline: 2px solid var(--ink); outline-offset: 1px }
 
-@media (max-height: 45rem) {
-  .rooms li { padding-block: 0.12rem }
-}
-
 @media (max-width: 60rem), (max-height: 35rem) {
   .notebook { padding-block: 1rem; border-top: 3px solid #7a5233; border-left: 0 }
-  .chip { width: 2.75rem; height: 2.25rem }
+  .rooms li { padding-block: 0.25rem }
+  .chip { min-height: 2.25rem }
 }

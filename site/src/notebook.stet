@@ -50,6 +50,9 @@ view Chip(site: Site) {
     data-tip="{site.label()}, {state}"
     on.click={visit.pick(site)}
   >
-    if cut is some(year) { "{year}" } else { "?" }
+    <small>{site.part}</small>
+    <span>
+      if cut is some(year) { "{year}" } else { "?" }
+    </span>
   </button>
 }

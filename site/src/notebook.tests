@@ -19,9 +19,15 @@ test "the plan starts blank" {
   tab = open_tab("/")
   expect tab.texts(css("blockquote")) == ["“The whole house went up in one summer, in 1804.”"]
   expect tab.texts(css(".verdict")) == List.filled(5, Text("Not yet dated"))
-  expect tab.texts(css(".chip")) == List.filled(15, Text("?"))
+  expect tab.texts(css(".chip span")) == List.filled(15, Text("?"))
   expect tones(tab, ".floor").all(tone => tone == "undated")
   expect tones(tab, ".timber").all(tone => tone == "undated")
+}
+
+test "the list of rooms names each timber, dated or not" {
+  tab = playing.open_with_dates(1, 4)
+  expect tab.texts(css(".chip small")).join(", ")
+    == "purlin, sill, joist, purlin, ridge beam, joist, purlin, ridge beam, girder, sill, ridge beam, purlin, purlin, joist, wall plate"
 }
 
 test "the key names each color" {
@@ -109,7 +115,7 @@ test "the finished plan shows the additions, the repairs and the reused wood" {
   expect tones(tab, ".floor") == ["added", "older", "as_told", "as_told", "added"]
   expect tones(tab, ".timber").join(" ")
     == "added added added older older reused as_told repair as_told as_told as_told reused repair added added"
-  expect tab.texts(css(".chip")).join(" ")
+  expect tab.texts(css(".chip span")).join(" ")
     == "1896 1896 1896 1766 1766 1705 1803 1959 1803 1803 1803 1763 1926 1844 1844"
   expect tab.texts(css(".tag.tone-repair")) == ["1959", "1926"]
   expect tab.texts(css(".tag.tone-reused")) == ["1763"]
