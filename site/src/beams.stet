@@ -45,7 +45,7 @@ pub view Beam(site: Site) {
           <PointedRing widths={@timber.rings} ring={ring}/>
         }
       </g>
-      if @timber.installed > @timber.cut + 1 { <EmptyMortise/> }
+      if @timber.has_mortise() { <EmptyMortise/> }
     </g>
     <rect class="shadow" x="-50" y="-50" width="100" height="100"/>
     if @cut is some(year) and not @is_picked {

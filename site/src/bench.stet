@@ -63,14 +63,14 @@ view AboutTimber(site: Site) {
     </p>
     :dated => <p>
       <b class="found">
-        "It grew from {timber.first_year()}, and was cut at the end of {visit.bark_year}. "
+        "It grew from {timber.first_year()}, and was cut at the end of {visit.ring_year}. "
       </b>
       {telling.about_timber(estate.survey, site)}
     </p>
     :ready if visit.was_refused => <p class="refused">
-      "That's no better than chance, so it isn't {visit.bark_year}. Keep sliding."
+      "That's no better than chance, so it isn't {visit.ring_year}. Keep sliding."
     </p>
-    :ready if estate.survey.fit(site, visit.bark_year).is_match() => <p class="found">
+    :ready if estate.survey.fit(site, visit.ring_year).is_match() => <p class="found">
       "That's a match. Pin it!"
     </p>
     :ready if visit.hint is some(years) => <p>
@@ -81,7 +81,7 @@ view AboutTimber(site: Site) {
 }
 
 view Controls(site: Site) {
-  live fit = estate.survey.fit(site, visit.bark_year)
+  live fit = estate.survey.fit(site, visit.ring_year)
 
   <div class="controls">
     <Gauge fit={@fit}/>

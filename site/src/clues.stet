@@ -22,8 +22,8 @@ pub fn within_chain(survey: Survey, wanted: Int) -> Year {
 
 // Sliding can always get a timber to its true year, once the chain has reached it.
 pub proof fn true_year_is_within_chain(survey: Survey, site: Site) {
-  spec cut = survey.house.timber(site).cut
-  claim if survey.is_ready(site) { within_chain(survey, cut) == cut }
+  spec true_year = survey.house.timber(site).last_year
+  claim if survey.is_ready(site) { within_chain(survey, true_year) == true_year }
 }
 
 // Nor can sliding take it to where so few rings overlap that they might agree by luck.
@@ -34,20 +34,20 @@ pub proof fn sliding_keeps_the_overlap(survey: Survey, site: Site, wanted: Int) 
 // Where a timber lies when it's first put on the bench.
 pub fn starting_year(survey: Survey, site: Site) -> Year {
   // It never starts out already solved, even once the bench has kept it within the chain.
-  claim result != survey.house.timber(site).cut and within_chain(survey, result) == result
+  claim result != survey.house.timber(site).last_year and within_chain(survey, result) == result
 
-  cut = survey.house.timber(site).cut
-  middle = within_chain(survey, toolmarks(cut).search_from)
-  if middle == cut { within_chain(survey, cut + 17) } else { middle }
+  timber = survey.house.timber(site)
+  middle = within_chain(survey, toolmarks(timber.cut).search_from)
+  if middle == timber.last_year { within_chain(survey, middle + 17) } else { middle }
 }
 
 pub data Years { first: Int, last: Int }
 
 // A hint: fifteen years, one of which is the answer.
-pub fn years_around(cut: Year) -> Years {
-  claim result.first <= cut <= result.last and result.last - result.first == 14
+pub fn years_around(answer: Year) -> Years {
+  claim result.first <= answer <= result.last and result.last - result.first == 14
 
-  first = cut - cut % 15
+  first = answer - answer % 15
   Years { first, last: first + 14 }
 }
 

@@ -74,8 +74,8 @@ pub fn save_of(numbers: [HouseNumber], count: Size) -> Text {
   var progress = Progress {}
   for number in numbers {
     house = builder.build(number)
-    for site in Site.all.sorted_by(site => -house.timber(site).cut).first_items(count) {
-      progress.add(number, Pin { site, year: house.timber(site).cut })
+    for site in Site.all.sorted_by(site => -house.timber(site).last_year).first_items(count) {
+      progress.add(number, Pin { site, year: house.timber(site).last_year })
     }
   }
 

@@ -91,7 +91,9 @@ fn can_be_made(survey: Survey, pin: Pin) -> Bool {
 }
 
 spec fn is_saved(house: House, pins: [Pin], site: Site) -> Bool {
-  any pin in pins { pin.site == site and pin.year == house.timber(site).cut }
+  any pin in pins {
+    pin.site == site and pin.year == house.timber(site).last_year
+  }
 }
 
 // What's saved reads back as it was.

@@ -72,7 +72,7 @@ test "a sound save reopens with the very chain that she made, in whatever order"
   for choice in choices.first_items(Site.all.size) {
     ready = Site.all.filter(site => survey.is_ready(site))
     site = ready[Int(choice) % ready.size]
-    year = survey.house.timber(site).cut
+    year = survey.house.timber(site).last_year
     expect survey.pin(site, year)
     progress.add(number, Pin { site, year })
     expect progress.resume(number, survey.house) == survey

@@ -1,6 +1,6 @@
 // How two runs of rings are compared.
 //
-// Rings are always listed from the bark inward, so each is one year older than the one before it.
+// Rings are always listed from the outside in, so each is one year older than the one before it.
 // The chain is such a list too, and it begins at the present.
 
 // The year of the last ring in the freshly cut oak.
@@ -58,7 +58,7 @@ pub spec fn agreeing_among(sample: [Width], chain: [Width], offset: Int, count: 
     + (if agree(sample[count - 1], chain[offset + count - 1]) { 1 } else { 0 })
 }
 
-// Lays the sample along the chain, with its bark ring `offset` years before the present.
+// Lays the sample along the chain, with its last ring `offset` years before the present.
 pub fn compare(sample: [Width], chain: [Width], offset: Size) -> Fit {
   claim result.overlap == max(0, min(sample.size, chain.size - offset))
   claim result.agreeing == agreeing_among(sample, chain, offset, result.overlap)

@@ -38,14 +38,14 @@ pub view Strip(site: Site) {
   live is_reached = visit.standing(site) != :out_of_reach
   live first_year = estate.survey.first_year()
 
-  live sample_year = if @is_reached { visit.bark_year } else { @first_year - 4 }
+  live sample_year = if @is_reached { visit.ring_year } else { @first_year - 4 }
 
   // The chain holds still during a drag, and afterward the view catches up with the timber.
   live viewed_year = @grip?.year else @sample_year
 
   fn grab(event: PointerEvent) {
     if event.button != 0 or not @is_movable or @grip is not none { return }
-    @grip = Grip { pointer: event.id, x: event.x, year: visit.bark_year }
+    @grip = Grip { pointer: event.id, x: event.x, year: visit.ring_year }
   }
 
   fn follow(event: PointerEvent) {
@@ -71,7 +71,7 @@ pub view Strip(site: Site) {
     aria-label={if @is_movable { "Year of the bark ring" } else { "The chain of rings" }}
     aria-valuemin={if @is_movable { @first_year + least_overlap - 1 }}
     aria-valuemax={if @is_movable { present }}
-    aria-valuenow={if @is_movable { visit.bark_year }}
+    aria-valuenow={if @is_movable { visit.ring_year }}
     on.pointerdown={grab(event)}
     on.pointermove={follow(event)}
     on.pointerup={let_go(event)}

@@ -8,11 +8,11 @@ import ./timber { Timber }
 pub type Survey {
   pub readonly house: House,
   pub readonly chain: List<Width>,
-  // These are in the order that she found them.
+  // The year of each timber's last ring, in the order that she found them.
   pub readonly dates: Map<Site, Year>,
 }
   // No timber is ever given a wrong date.
-  claim every site, year in @dates { year == @house.timber(site).cut }
+  claim every site, year in @dates { year == @house.timber(site).last_year }
   // The chain has one ring for each year back to the oldest dated pith, and that ring really grew
   // in that year, in the oak or in a dated timber.
   claim @chain.size >= @house.oak.size
@@ -56,11 +56,11 @@ pub fn Survey.first_year(self) -> Int {
   present - @chain.size + 1
 }
 
-// How a timber lies along the chain, if its bark ring is put at `year`.
+// How a timber lies along the chain, if its last ring is put at `year`.
 pub fn Survey.fit(self, site: Site, year: Year) -> Fit {
   // Wherever there's enough overlap to compare, the true year matches and no other comes close.
   claim if result.overlap >= least_overlap {
-    if year == @house.timber(site).cut { result.is_match() } else { result.is_chance() }
+    if year == @house.timber(site).last_year { result.is_match() } else { result.is_chance() }
   }
 
   claim result.overlap == max(0, min(@house.timber(site).rings.size, @chain.size - years_ago(year)))
@@ -77,10 +77,10 @@ pub fn Survey.is_ready(self, site: Site) -> Bool {
 
 // A timber at its true year. Only this file can make one, and only one of these can be saved.
 pub type Match { house: House, pub readonly site: Site, pub readonly year: Year }
-  claim @year == @house.timber(@site).cut
+  claim @year == @house.timber(@site).last_year
 
 pub fn Survey.match_at(self, site: Site, year: Year) -> Match? {
-  claim (result is not none) == (@is_ready(site) and year == @house.timber(site).cut)
+  claim (result is not none) == (@is_ready(site) and year == @house.timber(site).last_year)
   claim if result is some(found) { found.site == site and found.year == year }
 
   if not @is_ready(site) or not @fit(site, year).is_match() { return none }
@@ -89,17 +89,19 @@ pub fn Survey.match_at(self, site: Site, year: Year) -> Match? {
 
 // The same promise as the guide words it, with none of the code's own limits or tests in it.
 pub proof fn true_year_is_the_clear_best(survey: Survey, site: Site, other_year: Year) {
-  spec cut = survey.house.timber(site).cut
-  spec (right, wrong) = (survey.fit(site, cut), survey.fit(site, other_year))
+  spec true_year = survey.house.timber(site).last_year
+  spec (right, wrong) = (survey.fit(site, true_year), survey.fit(site, other_year))
   claim if survey.is_ready(site) {
     right.overlap >= 40 and right.agreeing * 100 >= right.overlap * 85
   }
 
-  claim if other_year != cut and wrong.overlap >= 40 { wrong.agreeing * 100 <= wrong.overlap * 60 }
+  claim if other_year != true_year and wrong.overlap >= 40 {
+    wrong.agreeing * 100 <= wrong.overlap * 60
+  }
 }
 
 pub fn Survey.is_complete(self) -> Bool {
-  claim result == every site: Site { @dates.get(site) == @house.timber(site).cut }
+  claim result == every site: Site { @dates.get(site) == @house.timber(site).last_year }
 
   Site.all.all(site => @dates.has(site))
 }
@@ -107,7 +109,7 @@ pub fn Survey.is_complete(self) -> Bool {
 // Dates a timber, if its rings match at that year, and adds its older rings to the chain. Only the
 // rings decide this. The true year is never consulted.
 pub fn Survey.pin(edit self, site: Site, year: Year) -> Bool {
-  claim result == (old @is_ready(site) and year == @house.timber(site).cut)
+  claim result == (old @is_ready(site) and year == @house.timber(site).last_year)
   claim @house == old @house
   claim if result { @dates.get(site) == year } else { identical(self, old self) }
   claim every other: Site {

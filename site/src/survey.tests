@@ -53,13 +53,13 @@ test "in any order, each true year is the clear best, and the house gets finishe
   for turn in 0..Site.all.size {
     ready = Site.all.filter(site => survey.is_ready(site))
     site = ready[Int(choices.get(turn) else 0) % ready.size]
-    cut = survey.house.timber(site).cut
+    last_year = survey.house.timber(site).last_year
     for year in 1550..=present {
       percent = percent_agreeing(survey, site, year) else continue
-      expect if year == cut { percent >= 85 } else { percent <= 60 }
+      expect if year == last_year { percent >= 85 } else { percent <= 60 }
     }
 
-    expect survey.pin(site, cut)
+    expect survey.pin(site, last_year)
   }
 
   expect survey.is_complete() and survey.next_timber() is none

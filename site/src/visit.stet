@@ -26,19 +26,19 @@ var refused_year: Year? = none
 // The years that a hint has narrowed the picked timber down to.
 pub var hint: clues.Years? = none
 
-// The ring that the pointer or the keys have picked out, counted in from the bark.
+// The ring that the pointer or the keys have picked out, counted in from the last.
 pub var pointed_ring: Size? = none
 
 pub live is_at_whole_house = @subject == :whole_house
 pub live is_at_oak = @subject == :oak
 pub live picked: Site? = if @subject is :timber(site) { site } else { none }
 
-// The year that the picked timber's bark ring lies against. Another tab can shorten the chain, so
+// The year that the picked timber's last ring lies against. Another tab can shorten the chain, so
 // it's kept within that here.
-pub live bark_year = pinned_year() else clues.within_chain(estate.survey, @slid_to)
+pub live ring_year = pinned_year() else clues.within_chain(estate.survey, @slid_to)
 
 // Whether a pin was refused where the timber now lies.
-pub live was_refused = @refused_year == @bark_year
+pub live was_refused = @refused_year == @ring_year
 
 fn pinned_year() -> Year? { estate.survey.dates.get(try @picked) }
 
@@ -109,7 +109,7 @@ pub fn slide_to(year: Int) {
 
 pub fn point_at(ring: Size?) { @pointed_ring = ring }
 
-// It stops at the pith, and past the bark no ring is picked out.
+// It stops at the pith, and past the last ring no ring is picked out.
 pub fn point_inward(steps: Int) {
   site = @picked else return
   pith = estate.house.timber(site).rings.size - 1
@@ -117,29 +117,29 @@ pub fn point_inward(steps: Int) {
   point_at(Size.of(min(from + steps, pith)))
 }
 
-pub fn slide_by(years: Int) { slide_to(@bark_year + years) }
+pub fn slide_by(years: Int) { slide_to(@ring_year + years) }
 
 // The first hint narrows the search, and the second ends it.
 pub fn give_hint() {
   site = @picked else return
-  cut = estate.house.timber(site).cut
+  true_year = estate.house.timber(site).last_year
   if @hint is not none {
-    slide_to(cut)
+    slide_to(true_year)
     Window.focus("strip")
     return
   }
 
-  years = clues.years_around(cut)
+  years = clues.years_around(true_year)
   @hint = years
-  slide_to(@bark_year.clamp(years.first - 1, years.last + 1))
+  slide_to(@ring_year.clamp(years.first - 1, years.last + 1))
 }
 
 pub fn pin() {
   site = @picked else return
   if standing(site) != :ready { return }
-  if estate.survey.match_at(site, @bark_year) is some(found) {
+  if estate.survey.match_at(site, @ring_year) is some(found) {
     estate.record(found)
   } else {
-    @refused_year = @bark_year
+    @refused_year = @ring_year
   }
 }

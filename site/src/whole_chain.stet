@@ -23,7 +23,7 @@ fn middle_of(year: Int) -> Text { "{(across(year) + across(year + 1)) / 2.0}%" }
 
 pub view WholeChain() {
   live chain = estate.survey.chain
-  live oldest_last = estate.survey.dates.keys().sorted_by(site => -estate.house.timber(site).cut)
+  live oldest_last = estate.survey.dates.keys().sorted_by(site => -estate.house.timber(site).last_year)
   live row_height = min(11.0, 52.0 / F64(@oldest_last.size + 1))
   live step = if @chain.size > 200 { 50 } else { 20 }
 
@@ -61,15 +61,15 @@ pub view WholeChain() {
       timber = estate.house.timber(site)
       <g
         class="tone-{telling.timber_tone(estate.survey, site).name}"
-        data-tip="{site.label()}, {timber.first_year()} to {timber.cut}"
+        data-tip="{site.label()}, {timber.first_year()} to {timber.last_year}"
       >
         <Link
           from={timber.first_year()}
-          to={timber.cut}
+          to={timber.last_year}
           row={at + 1}
           row_height={@row_height}
           is_labeled={
-            at == 0 or estate.house.timber(@oldest_last[at - 1]).cut - timber.cut >= label_years
+            at == 0 or estate.house.timber(@oldest_last[at - 1]).last_year - timber.last_year >= label_years
           }
         />
       </g>
