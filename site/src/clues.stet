@@ -2,12 +2,13 @@
 import ./layout { Site }
 import ./rings { Year, least_overlap, present }
 import ./survey { Survey }
+import ./years { Years }
 
 // How a timber was worked, which says roughly when. The search starts in the middle of that time.
-pub table Toolmarks | clue: Str                                 | search_from: Year {
-  axe               | "Hewn with an axe, so cut before 1790"    | 1750
-  pit_saw           | "Sawn by hand, so cut from 1790 to 1879"  | 1835
-  mill_saw          | "Sawn at a mill, so cut in 1880 or later" | 1945
+pub table Toolmarks | clue: Str                                 | first: Year | last: Year | search_from: Year {
+  axe               | "Hewn with an axe, so cut before 1790"    | 1           | 1789       | 1750
+  pit_saw           | "Sawn by hand, so cut from 1790 to 1879"  | 1790        | 1879       | 1835
+  mill_saw          | "Sawn at a mill, so cut in 1880 or later" | 1880        | 2025       | 1945
 }
 
 pub fn toolmarks(cut: Year) -> Toolmarks {
@@ -40,8 +41,6 @@ pub fn starting_year(survey: Survey, site: Site) -> Year {
   middle = within_chain(survey, toolmarks(timber.cut).search_from)
   if middle == timber.last_year { within_chain(survey, middle + 17) } else { middle }
 }
-
-pub data Years { first: Int, last: Int }
 
 // A hint: fifteen years, one of which is the answer.
 pub fn years_around(answer: Year) -> Years {

@@ -7,6 +7,7 @@ import ./frame
 import ./layout { Site }
 import ./measurements
 import ./rings { Year, present }
+import ./years { Years }
 
 type Subject = whole_house | oak | timber(Site)
 
@@ -24,7 +25,7 @@ var slid_to = present
 var refused_year: Year? = none
 
 // The years that a hint has narrowed the picked timber down to.
-pub var hint: clues.Years? = none
+pub var hint: Years? = none
 
 // The ring that the pointer or the keys have picked out, counted in from the last.
 pub var pointed_ring: Size? = none
@@ -129,9 +130,9 @@ pub fn give_hint() {
     return
   }
 
-  years = clues.years_around(true_year)
-  @hint = years
-  slide_to(@ring_year.clamp(years.first - 1, years.last + 1))
+  around = clues.years_around(true_year)
+  @hint = around
+  slide_to(@ring_year.clamp(around.first - 1, around.last + 1))
 }
 
 pub fn pin() {
