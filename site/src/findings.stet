@@ -1,11 +1,11 @@
 // What can be concluded about the house. These functions go only by the dates that the visitor has
 // found, and their claims say that the conclusions are what really happened.
 import ./layout { Room, Site }
+import ./readings { Role }
 import ./rings { Year }
 import ./survey { Survey }
 
 pub type Verdict = unknown | older | as_told | added
-pub type Role = original | reused | repair
 
 // Whether she has dated two of a room's timbers to one winter. Each finding is given as soon as
 // that's so, and no sooner.
