@@ -1,6 +1,7 @@
 // The house's story in order, as the timbers tell it.
 import ./findings
 import ./layout { Room, Site }
+import ./readings { Verdict }
 import ./survey { Survey }
 
 pub data Event { year: Int, text: Text }
@@ -80,12 +81,12 @@ pub fn summary(survey: Survey) -> Text {
     .join(" ")
 }
 
-fn rooms_judged(survey: Survey, verdict: findings.Verdict) -> List<Room> {
+fn rooms_judged(survey: Survey, verdict: Verdict) -> List<Room> {
   claim if survey.is_complete() {
     every room: Room {
       built = survey.house.history.year_built(room)
       result.has(room) == match verdict {
-        :unknown => false
+        :unknown | :cant_tell => false
         :older => built < survey.house.legend
         :as_told => built == survey.house.legend
         :added => built > survey.house.legend

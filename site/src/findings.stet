@@ -1,11 +1,9 @@
 // What can be concluded about the house. These functions go only by the dates that the visitor has
 // found, and their claims say that the conclusions are what really happened.
 import ./layout { Room, Site }
-import ./readings { Role }
+import ./readings { Role, Verdict }
 import ./rings { Year }
 import ./survey { Survey }
-
-pub type Verdict = unknown | older | as_told | added
 
 // Whether she has dated two of a room's timbers to one winter. Each finding is given as soon as
 // that's so, and no sooner.
@@ -43,6 +41,7 @@ pub fn verdict(survey: Survey, room: Room) -> Verdict {
     :older => built < survey.house.legend
     :as_told => built == survey.house.legend
     :added => built > survey.house.legend
+    :cant_tell => false
   }
 
   claim (result != :unknown) == has_dated_pair(survey, room)

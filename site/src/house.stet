@@ -1,9 +1,12 @@
 // A house that's fit to be explored. The builder proposes drafts, and `House.keep` is the only way
 // for one to become a House.
 import ./envelope { Span, is_clear, is_inside }
+import ./evidence { Evidence, edge }
 import ./layout { Room, Site }
+import ./readings { Trio, Verdict, repair_gap }
 import ./rings { Width, Year, least_overlap }
 import ./timber { Timber }
+import ./years { Years }
 
 // What really happened. `built` has a year for each Room, and `timbers` has one for each Site.
 pub data History { built: List<Year>, timbers: List<Timber> }
@@ -35,9 +38,22 @@ pub fn History.is_readable(self) -> Bool {
     )
 }
 
-pub data Draft { family: Text, legend: Year, oak: List<Width>, history: History }
+// Whether what she's told about this kind of house is true of a timber.
+fn History.keeps_to_its_kind(self, site: Site, is_worn: Bool) -> Bool {
+  (timber, winter) = (@timber(site), @year_built(site.room) - 1)
+  if not is_worn { return timber.sapwood is none }
+  timber.sapwood is not none and not (winter < timber.cut < winter + repair_gap)
+}
 
-pub type Flaw = unreadable | out_of_reach | ambiguous
+pub data Draft {
+  family: Text,
+  legend: Year,
+  oak: List<Width>,
+  history: History,
+  is_worn: Bool = false,
+}
+
+pub type Flaw = unreadable | out_of_reach | ambiguous | barely_worn | too_vague
 
 pub type House {
   pub readonly family: Text,
@@ -47,8 +63,10 @@ pub type House {
   pub readonly oak: List<Width>,
   pub readonly history: History,
   pub readonly spans: List<Span>,
+  pub readonly is_worn: Bool,
 }
   claim @history.is_readable()
+  claim every site: Site { @history.keeps_to_its_kind(site, @is_worn) }
   // Every timber overlaps the oak or a younger timber by enough to be dated from it.
   claim every site: Site { is_linked(@oak, @history, site) }
   // Every timber's true position is its clear best match, on any chain made of this house's wood.
@@ -60,11 +78,15 @@ pub type House {
 pub fn House.keep(take draft: Draft) -> House {
   claim if succeeds { result.history == draft.history and result.oak == draft.oak }
   claim if succeeds {
-    result.legend == draft.legend and result.family == draft.family
+    result.legend == draft.legend
+      and result.family == draft.family
+      and result.is_worn == draft.is_worn
   }
 
-  Draft { family, legend, oak, history } = take draft
+  Draft { family, legend, oak, history, is_worn } = take draft
   if not history.is_readable() { fail Flaw.unreadable }
+  if not Site.all.all(site => history.keeps_to_its_kind(site, is_worn)) { fail Flaw.unreadable }
+  if is_worn { check_wear(history, legend) }
   if not Site.all.all(site => is_linked(oak, history, site)) { fail Flaw.out_of_reach }
   spans = envelope.around(oak, history.timbers)
   if not envelope.holds(spans, oak, 0) { fail Flaw.ambiguous }
@@ -73,7 +95,34 @@ pub fn House.keep(take draft: Draft) -> House {
     if not envelope.stands_out(timber, spans) { fail Flaw.ambiguous }
   }
 
-  House { family, legend, oak, history, spans }
+  House { family, legend, oak, history, spans, is_worn }
+}
+
+// A worn house has to need some reasoning, and to reward it.
+fn check_wear(history: History, legend: Year) {
+  edges = history.timbers.map(edge)
+  has_both_kinds = edges.has(:heartwood) and edges.any(it => it is :sapwood(_))
+  if not has_both_kinds or edges.count(it => it != :bark) < 8 { fail Flaw.barely_worn }
+  untold = Room.all.count(room => readings.judge(history.span(room), legend) == :cant_tell)
+  if untold > 2 { fail Flaw.too_vague }
+}
+
+// What a timber and the other two in its room show, once they're pinned.
+pub fn History.trio(self, site: Site) -> Trio {
+  (second, third) = site.mates()
+  Trio {
+    own: Evidence.of(@timber(site)),
+    second: Evidence.of(@timber(second)),
+    third: Evidence.of(@timber(third)),
+  }
+}
+
+pub fn History.span(self, room: Room) -> Years {
+  @trio(room.first_site()).summers() else panic("the truth isn't a reading of the {room.name}")
+}
+
+pub fn House.right_answer(self, room: Room) -> Verdict {
+  readings.judge(@history.span(room), @legend)
 }
 
 pub fn House.timber(self, site: Site) -> read Timber { @history.timber(site) }

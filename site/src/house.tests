@@ -45,3 +45,54 @@ test "a house is refused if a pair of repairs would pass for the room's own timb
 test "a house is refused if a timber went in before there was a room for it" {
   expect House.keep(with_timber(:parlor_sill, example.timber(1730, 1731))) fails Flaw.unreadable
 }
+
+fn worn_with(changes: [(Site, Timber)]) -> Draft {
+  var draft = example.worn_draft()
+  for (site, timber) in changes { draft.history.timbers[Int(site)] = timber }
+  draft
+}
+
+test "a worn room's right answer goes by its span, whatever really happened" {
+  house = example.worn()
+  expect Room.all.map(room => house.history.span(room).words())
+    == ["1900", "1793 to 1803", "1799 to 1821", "1804", "1831 to 1856"]
+  expect Room.all.map(room => house.right_answer(room))
+    == [:added, :older, :cant_tell, :as_told, :added]
+}
+
+test "a worn house may have two rooms that can't be told, and no more" {
+  kitchen = (Site.kitchen_purlin, example.worn_timber(1771, 9, 1798, 1799))
+  house = House.keep(worn_with([kitchen]))
+  expect house.history.span(:kitchen).words() == "1793 to 1804"
+  expect house.right_answer(:kitchen) == :cant_tell
+  parlor = (Site.parlor_sill, example.worn_timber(1794, 15, 1803, 1804))
+  expect House.keep(worn_with([kitchen, parlor])) fails Flaw.too_vague
+}
+
+test "a worn house's repair was cut at least twenty years after its room's own timbers" {
+  expect House.keep(worn_with([
+    (:parlor_purlin, example.worn_timber(1797, 15, 1823, 1804)),
+  ])).is_worn
+  expect House.keep(worn_with([
+    (:parlor_purlin, example.worn_timber(1797, 15, 1822, 1804)),
+  ])) fails Flaw.unreadable
+}
+
+fn with_bark_on(sites: [Site]) -> Draft {
+  timbers = example.worn_draft().history
+  worn_with(sites.map(site => {
+    timber = timbers.timber(site)
+    (site, example.worn_timber(timber.cut, 20, timber.cut, timber.installed))
+  }))
+}
+
+test "a worn house has eight timbers without bark, and one of them without sapwood" {
+  three: List<Site> = [:dairy_sill, :hall_ridge, :hall_girder]
+  expect House.keep(with_bark_on(three)).history.timbers.count(it => not it.has_bark()) == 8
+  expect House.keep(with_bark_on(three + [:parlor_ridge])) fails Flaw.barely_worn
+  expect House.keep(with_bark_on([:dairy_joist, :loom_purlin])) fails Flaw.barely_worn
+}
+
+test "only a worn house has worn timbers" {
+  expect House.keep(Draft { ..example.worn_draft(), is_worn: false }) fails Flaw.unreadable
+}

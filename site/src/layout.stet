@@ -34,6 +34,21 @@ pub fn Site.label(self) -> Text { "{@room.label} {@part}" }
 
 pub fn Room.sites(self) -> List<Site> { Site.all.filter(site => site.room == self) }
 
+pub fn Room.first_site(self) -> Site {
+  claim result.room == self
+
+  Site.all[Int(self) * 3]
+}
+
+// The other two in its room.
+pub fn Site.mates(self) -> (Site, Site) {
+  claim result.0 != self and result.1 != self and result.0 != result.1
+  claim every other: Site { (other.room == @room) == (other == self or other == result.0 or other == result.1) }
+
+  first = Int(@room.first_site())
+  (Site.all[first + (Int(self) + 1) % 3], Site.all[first + (Int(self) + 2) % 3])
+}
+
 test "each room has three timbers, with at least one in its attic and one in its cellar" {
   for room in Room.all {
     levels = room.sites().map(site => site.level)

@@ -11,6 +11,7 @@ pub table Tone | label: Str {
   as_told      | "As old as told"
   older        | "Older still"
   added        | "Addition"
+  cant_tell    | "Can't tell"
   repair       | "Repair"
   reused       | "Reused wood"
 }
@@ -37,6 +38,7 @@ pub fn room_tone(survey: Survey, room: Room) -> Tone {
     :as_told => :as_told
     :older => :older
     :added => :added
+    :cant_tell => :cant_tell
   }
 }
 
