@@ -3,6 +3,7 @@ import random
 import ./house { Draft, History, House }
 import ./layout { Site }
 import ./rings { Width, Year, years_ago }
+import ./survey { Survey }
 import ./timber { Timber }
 
 pub fn weather() -> List<Width> {
@@ -69,4 +70,13 @@ pub fn worn_draft() -> Draft {
 
 pub fn worn() -> House {
   House.keep(worn_draft()) catch flaw { panic("the example is {flaw.name}") }
+}
+
+pub fn all_pinned(take house: House) -> Survey {
+  var survey = Survey(house)
+  while survey.next_timber() is some(site) {
+    expect survey.pin(site, survey.house.timber(site).last_year)
+  }
+
+  survey
 }

@@ -1,7 +1,9 @@
-// The visitor's work on one house: the timbers that she has dated, and the chain that they make.
+// The visitor's work on one house: the timbers that she has dated, the chain that they make, and
+// the rooms that she has judged.
 import ./envelope { is_inside }
 import ./house { House }
-import ./layout { Site }
+import ./layout { Room, Site }
+import ./readings { Verdict }
 import ./rings { Fit, Width, Year, least_overlap, present, years_ago }
 import ./timber { Timber }
 
@@ -10,7 +12,13 @@ pub type Survey {
   pub readonly chain: List<Width>,
   // The year of each timber's last ring, in the order that she found them.
   pub readonly dates: Map<Site, Year>,
+  // The rooms for which she has given the right answer.
+  pub readonly judged: Set<Room>,
 }
+  // Only a worn house's rooms are judged, and only once all of their timbers are pinned.
+  claim every site: Site {
+    if @judged.has(site.room) { @house.is_worn and @dates.has(site) }
+  }
   // No timber is ever given a wrong date.
   claim every site, year in @dates { year == @house.timber(site).last_year }
   // The chain has one ring for each year back to the oldest dated pith, and that ring really grew
@@ -40,8 +48,9 @@ spec fn has_ring(timber: Timber, ago: Int, width: Width) -> Bool {
 
 pub fn Survey.new(take house: House) -> Survey {
   claim result.house == house and result.chain == house.oak and result.dates.is_empty()
+  claim result.judged.is_empty()
 
-  Survey { chain: house.oak, house, dates: Map() }
+  Survey { chain: house.oak, house, dates: Map(), judged: Set() }
 }
 
 // The year of the chain's oldest ring.
@@ -110,7 +119,7 @@ pub fn Survey.is_complete(self) -> Bool {
 // rings decide this. The true year is never consulted.
 pub fn Survey.pin(edit self, site: Site, year: Year) -> Bool {
   claim result == (old @is_ready(site) and year == @house.timber(site).last_year)
-  claim @house == old @house
+  claim @house == old @house and identical(@judged, old @judged)
   claim if result { @dates.get(site) == year } else { identical(self, old self) }
   claim every other: Site {
     other == site or @dates.get(other) == (old @dates).get(other)
@@ -142,6 +151,60 @@ pub fn Survey.next_timber(self) -> Site? {
   }
 
   youngest
+}
+
+// Whether a room has a question, answered or not.
+pub fn Survey.has_question(self, room: Room) -> Bool {
+  claim result == (@house.is_worn and every site: Site { site.room != room or @dates.has(site) })
+
+  @house.is_worn and Site.all.all(site => site.room != room or @dates.has(site))
+}
+
+pub fn Survey.awaits_answer(self, room: Room) -> Bool {
+  @has_question(room) and not @judged.has(room)
+}
+
+// The right answer for a room. Like a match, it's all that can be saved, and only this file makes
+// one.
+pub type Judgment { house: House, pub readonly room: Room, pub readonly verdict: Verdict }
+  claim @verdict == @house.right_answer(@room)
+
+pub fn Survey.judgment(self, room: Room, verdict: Verdict) -> Judgment? {
+  claim (result is not none) == (@awaits_answer(room) and verdict == @house.right_answer(room))
+  claim if result is some(found) { found.room == room and found.verdict == verdict }
+
+  if not @awaits_answer(room) or verdict != @house.right_answer(room) { return none }
+  Judgment { house: @house, room, verdict }
+}
+
+// An answer that's wrong, or comes too soon, changes nothing.
+pub fn Survey.answer(edit self, room: Room, verdict: Verdict) {
+  claim identical(@house, old @house) and identical(@dates, old @dates) and @chain == old @chain
+  claim every other: Room {
+    @judged.has(other)
+      == ((old @judged).has(other)
+        or (other == room and @has_question(room) and verdict == @house.right_answer(room)))
+  }
+
+  if @judgment(room, verdict) is not none { @judged.add(room) }
+}
+
+// Whether there's nothing left to pin or to answer, so that the ending can be shown.
+pub fn Survey.is_finished(self) -> Bool {
+  claim result
+    == (@is_complete()
+      and if @house.is_worn {
+        every room: Room { @judged.has(room) }
+      })
+
+  @is_complete() and (not @house.is_worn or Room.all.all(room => @judged.has(room)))
+}
+
+pub fn Survey.next_question(self) -> Room? {
+  // Nor is she stuck once every timber is pinned.
+  claim if result is some(room) { @awaits_answer(room) } else { @is_finished() == @is_complete() }
+
+  Room.all.first_where(room => @awaits_answer(room))
 }
 
 // A survey that has passed over none of another's timbers has got at least as far.

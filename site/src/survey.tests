@@ -64,3 +64,39 @@ test "in any order, each true year is the clear best, and the house gets finishe
 
   expect survey.is_complete() and survey.next_timber() is none
 }
+
+test "a worn timber is pinned by its last ring, and its lost rings count for nothing" {
+  var survey = Survey(example.worn())
+  expect survey.pin(:hall_purlin, 1950)
+
+  // The chain goes back to 1851. Both of these were cut in 1899, and end in 1890 and 1870.
+  expect survey.fit(:dairy_sill, 1890).overlap == 40 and not survey.is_ready(:dairy_joist)
+  expect not survey.pin(:dairy_sill, 1899) and survey.pin(:dairy_sill, 1890)
+  expect survey.chain == example.weather()[..236].list()
+}
+
+test "a room takes just its right answer, once its three timbers are pinned" {
+  var survey = Survey(example.worn())
+  expect survey.pin(:hall_purlin, 1950)
+    and survey.pin(:dairy_purlin, 1899)
+    and survey.pin(:dairy_sill, 1890)
+  survey.answer(:dairy, :added)
+  expect survey.judged.is_empty() and survey.next_question() is none
+  expect survey.pin(:dairy_joist, 1870) and survey.next_question() == :dairy
+  for wrong in [Verdict.unknown, :older, :as_told, :cant_tell] { survey.answer(:dairy, wrong) }
+  expect survey.judged.is_empty()
+  survey.answer(:dairy, :added)
+  expect survey.judged.has(:dairy) and survey.next_question() is none
+}
+
+test "a worn house is finished by its fifth answer, and any other by its last pin" {
+  plain = example.all_pinned(example.kept())
+  expect plain.is_finished() and plain.next_question() is none
+  var survey = example.all_pinned(example.worn())
+  for room in Room.all {
+    expect not survey.is_finished() and survey.next_question() == room
+    survey.answer(room, survey.house.right_answer(room))
+  }
+
+  expect survey.is_finished()
+}
