@@ -1,13 +1,20 @@
-// What can be concluded about the house. These functions go only by the dates that the visitor has
-// found, and their claims say that the conclusions are what really happened.
+// What can be concluded about the house. These functions go only by what the pinned timbers show,
+// and their claims say that the conclusions are true to what really happened.
+import ./evidence { Evidence }
+import ./house { House }
 import ./layout { Room, Site }
 import ./readings { Role, Verdict }
 import ./rings { Year }
 import ./survey { Survey }
+import ./years { Years }
 
-// Whether she has dated two of a room's timbers to one winter. Each finding is given as soon as
-// that's so, and no sooner.
-pub spec fn has_dated_pair(survey: Survey, room: Room) -> Bool {
+// Each finding about a room is given as soon as this is so, and no sooner.
+pub spec fn is_settled(survey: Survey, room: Room) -> Bool {
+  if survey.house.is_worn { survey.judged.has(room) } else { has_dated_pair(survey, room) }
+}
+
+// Whether she has dated two of a room's timbers to one winter.
+spec fn has_dated_pair(survey: Survey, room: Room) -> Bool {
   any a: Site {
     a.room == room and any b: Site {
       a != b
@@ -18,8 +25,24 @@ pub spec fn has_dated_pair(survey: Survey, room: Room) -> Bool {
   }
 }
 
+// A room's span. Unless the house is worn, that's one year.
+pub fn years_built(survey: Survey, room: Room) -> Years? {
+  spec history = survey.house.history
+  claim if result is some(span) { span.first <= history.year_built(room) <= span.last }
+  claim if result is some(span) {
+    if survey.house.is_worn { span == history.span(room) } else { span.first == span.last }
+  }
+
+  claim (result is not none) == is_settled(survey, room)
+  claim if survey.is_finished() { result is not none }
+
+  if not survey.house.is_worn { return Years.only(try year_of_pair(survey, room)) }
+  if survey.judged.has(room) { survey.house.history.span(room) } else { none }
+}
+
 // A room went up in the summer after two of its timbers were cut.
-pub fn year_built(survey: Survey, room: Room) -> Year? {
+fn year_of_pair(survey: Survey, room: Room) -> Year? {
+  require not survey.house.is_worn
   claim if result is some(year) { year == survey.house.history.year_built(room) }
   claim (result is not none) == has_dated_pair(survey, room)
 
@@ -37,18 +60,23 @@ fn has_twin(dates: Map<Site, Year>, site: Site) -> Bool {
 pub fn verdict(survey: Survey, room: Room) -> Verdict {
   spec built = survey.house.history.year_built(room)
   claim match result {
-    :unknown => not survey.is_complete()
+    :unknown => not survey.is_finished()
     :older => built < survey.house.legend
     :as_told => built == survey.house.legend
     :added => built > survey.house.legend
-    :cant_tell => false
+    :cant_tell => survey.house.is_worn
   }
 
-  claim (result != :unknown) == has_dated_pair(survey, room)
+  claim (result != :unknown) == is_settled(survey, room)
+  claim if survey.house.is_worn and result != :unknown { result == survey.house.right_answer(room) }
 
-  year = year_built(survey, room) else return :unknown
-  if year == survey.house.legend { return :as_told }
-  if year < survey.house.legend { :older } else { :added }
+  span = years_built(survey, room) else return :unknown
+  readings.judge(span, survey.house.legend)
+}
+
+// Whether the evidence lets a timber be either original or a repair.
+pub spec fn is_in_doubt(house: House, site: Site) -> Bool {
+  house.is_worn and house.history.trio(site).role() is none
 }
 
 // How a timber came to be in its room, once both of them have been dated.
@@ -56,32 +84,59 @@ pub fn role(survey: Survey, site: Site) -> Role? {
   spec timber = survey.house.timber(site)
   spec room_year = survey.house.history.year_built(site.room)
   claim match result {
-    none => not survey.is_complete()
+    none => not survey.is_finished() or is_in_doubt(survey.house, site)
     some(:original) => timber.installed == room_year and timber.installed == timber.cut + 1
     some(:reused) => timber.installed == room_year and timber.installed > timber.cut + 1
     some(:repair) => timber.installed > room_year
   }
 
-  claim (result is not none) == (survey.dates.has(site) and has_dated_pair(survey, site.room))
+  claim (result is not none)
+    == (survey.dates.has(site)
+      and is_settled(survey, site.room)
+      and not is_in_doubt(survey.house, site))
 
+  built = try years_built(survey, site.room)
+  if survey.house.is_worn { return survey.house.history.trio(site).role() }
   cut = try survey.dates.get(site)
-  built = try year_built(survey, site.room)
-  if cut + 1 == built { return :original }
-  if cut < built { :reused } else { :repair }
+  if cut + 1 == built.first { return :original }
+  if cut < built.first { :reused } else { :repair }
 }
 
-pub fn year_installed(survey: Survey, site: Site) -> Year? {
-  claim if result is some(year) {
-    year == survey.house.timber(site).installed
+pub fn years_installed(survey: Survey, site: Site) -> Years? {
+  claim if result is some(span) {
+    span.first <= survey.house.timber(site).installed <= span.last
   } else {
-    not survey.is_complete()
+    not survey.is_finished()
   }
 
-  claim (result is not none) == (survey.dates.has(site) and has_dated_pair(survey, site.room))
+  claim if result is some(span) {
+    if survey.house.is_worn {
+      result == survey.house.history.trio(site).years_installed()
+    } else {
+      span.first == span.last
+    }
+  }
 
-  // The page never says that a beam went in before its tree was cut.
-  claim if result is some(year) { survey.dates.get(site) is some(cut) and cut < year }
+  claim (result is not none) == (survey.dates.has(site) and is_settled(survey, site.room))
 
-  cut = try survey.dates.get(site)
-  max(cut + 1, try year_built(survey, site.room))
+  // The page never says that a beam went in before its tree could have been cut.
+  claim if result is some(span) {
+    years_cut(survey, site) is some(cut) and cut.first < span.first
+  }
+
+  built = try years_built(survey, site.room)
+  if survey.house.is_worn { return survey.house.history.trio(site).years_installed() }
+  Years.only(max((try survey.dates.get(site)) + 1, built.first))
+}
+
+// A pinned timber's span.
+pub fn years_cut(survey: Survey, site: Site) -> Years? {
+  spec timber = survey.house.timber(site)
+  claim (result is not none) == survey.dates.has(site)
+  claim if result is some(span) { span.first <= timber.cut <= span.last }
+  claim if result is some(span) {
+    if survey.house.is_worn { span == Evidence.of(timber).cut } else { span.first == span.last }
+  }
+
+  if survey.dates.has(site) { Evidence.of(survey.house.timber(site)).cut } else { none }
 }

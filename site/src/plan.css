@@ -20,3 +20,5 @@
 text { font: 44px var(--font-heading); text-anchor: middle; fill: var(--ink) }
 .year rect { fill: #fffaf0; stroke: var(--ink); stroke-width: 3 }
 .year text { font-size: 56px; font-weight: 700 }
+.year .span { font-size: 50px }
+.year .to { font-size: 36px; font-weight: 400 }

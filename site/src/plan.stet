@@ -53,10 +53,15 @@ view Walls(room: Room) {
   <rect class="walls" x={wing.west} y={back_wall} width={wing.width()} height={wing.depth}/>
   if room != Room.all[0] { <path class="opening" d="M {wing.west} 380 v 70"/> }
   <text class="name" x={wing.middle()} y={front_wall + 66}>{room.label}</text>
-  if findings.year_built(estate.survey, room) is some(year) {
+  if findings.years_built(estate.survey, room) is some(span) {
     <g class="year" transform="translate({wing.middle()} {back_wall + wing.depth / 2})">
-      <rect x="-76" y="-38" width="152" height="76" rx="14"/>
-      <text y="19">"{year}"</text>
+      if span.is_exact() {
+        <rect x="-76" y="-38" width="152" height="76" rx="14"/>
+        <text y="19">"{span.first}"</text>
+      } else {
+        <rect x="-88" y="-62" width="176" height="124" rx="14"/>
+        <text class="span" y="-10">"{span.first} "<tspan x="0" y="42"><tspan class="to">"to "</tspan>"{span.last}"</tspan></text>
+      }
     </g>
   }
 }

@@ -1,7 +1,8 @@
 // Puts the findings into words.
-import ./findings { has_dated_pair }
+import ./findings { is_in_doubt, is_settled }
 import ./house { House }
 import ./layout { Room, Site }
+import ./readings { Verdict }
 import ./survey { Survey }
 
 // What colors a timber, wherever it's shown. One of a room's own timbers takes that room's color.
@@ -16,14 +17,16 @@ pub table Tone | label: Str {
   reused       | "Reused wood"
 }
 
-// The colors that someone who knew the house's history would give it.
+// The colors that someone who knew the house's history would give it, where the evidence decides.
 spec fn true_room_tone(house: House, room: Room) -> Tone {
+  if house.is_worn and house.right_answer(room) == :cant_tell { return :cant_tell }
   built = house.history.year_built(room)
   if built < house.legend { return :older }
   if built > house.legend { :added } else { :as_told }
 }
 
 spec fn true_timber_tone(house: House, site: Site) -> Tone {
+  if is_in_doubt(house, site) { return :unexplained }
   timber = house.timber(site)
   if timber.installed > house.history.year_built(site.room) { return :repair }
   if timber.installed > timber.cut + 1 { :reused } else { true_room_tone(house, site.room) }
@@ -31,7 +34,7 @@ spec fn true_timber_tone(house: House, site: Site) -> Tone {
 
 pub fn room_tone(survey: Survey, room: Room) -> Tone {
   claim result
-    == if has_dated_pair(survey, room) { true_room_tone(survey.house, room) } else { :undated }
+    == if is_settled(survey, room) { true_room_tone(survey.house, room) } else { :undated }
 
   match findings.verdict(survey, room) {
     :unknown => :undated
@@ -46,7 +49,7 @@ pub fn timber_tone(survey: Survey, site: Site) -> Tone {
   claim (result == :undated) == not survey.dates.has(site)
   claim if survey.dates.has(site) {
     result
-      == if has_dated_pair(survey, site.room) {
+      == if is_settled(survey, site.room) {
         true_timber_tone(survey.house, site)
       } else {
         :unexplained
@@ -62,12 +65,25 @@ pub fn timber_tone(survey: Survey, site: Site) -> Tone {
   }
 }
 
+pub table answer_label(verdict: Verdict) -> Str {
+  :unknown   => "Not yet judged"
+  :older     => "Older"
+  :added     => "Later"
+  :as_told   => "As told"
+  :cant_tell => "Can't tell"
+}
+
 fn years(count: Int) -> Text { count.with_noun("year", "years") }
 
 fn the(room: Room) -> Text { "the {room.label.lower_ascii()}" }
 
 pub fn about_room(survey: Survey, room: Room) -> Text {
-  built = findings.year_built(survey, room) else return "Not yet dated"
+  span = findings.years_built(survey, room) else return "Not yet dated"
+  if not span.is_exact() {
+    return "{span.words()}, {answer_label(findings.verdict(survey, room)).lower_ascii()}"
+  }
+
+  built = span.first
   gap = built - survey.house.legend
   if gap == 0 { return "{built}, as told" }
   if gap < 0 { "{built}, {years(-gap)} earlier" } else { "{built}, {years(gap)} later" }
@@ -77,7 +93,7 @@ pub fn about_room(survey: Survey, room: Room) -> Text {
 pub fn about_timber(survey: Survey, site: Site) -> Text {
   (some(role), some(built), some(cut)) = (
     findings.role(survey, site),
-    findings.year_built(survey, site.room),
+    findings.years_built(survey, site.room)?.first,
     survey.dates.get(site),
   ) else return "It takes two timbers from one winter to date {the(site.room)}."
 
