@@ -3,8 +3,15 @@ import ./findings
 import ./layout { Room, Site }
 import ./readings { Verdict }
 import ./survey { Survey }
+import ./years { Years }
 
-pub data Event { year: Int, text: Text }
+// If it isn't exact, it happened by that year, and its text says so.
+pub data Event { year: Int, is_exact: Bool, text: Text }
+
+fn Event.within(span: Years, what: Str, rest: Str = ".") -> Event {
+  limit = if span.is_exact() { "" } else { " by {span.last}" }
+  Event { year: span.last, is_exact: span.is_exact(), text: "{what}{limit}{rest}" }
+}
 
 // Whether the replay shows a room in this year. That's from the last in which it could have gone
 // up.
@@ -49,45 +56,78 @@ pub fn is_in_place(survey: Survey, site: Site, year: Int) -> Bool {
 pub fn events(survey: Survey) -> List<Event> {
   claim every at in 1..result.size { result[at - 1].year <= result[at].year }
 
-  built = Set.of(Room.all.filter_map(room => findings.years_built(survey, room)?.last))
+  spans = Room.all.filter_map(room => findings.years_built(survey, room))
   var found = List<Event>()
-  for year in built { found.push(raising(survey, year)) }
+  for span in Set.of(spans.filter(it => it.is_exact())) { found.push(raising(survey, span)) }
+  found.extend(Room.all.filter_map(room => vague_raising(survey, room)))
   found.extend(Site.all.filter_map(site => mishap(survey, site)))
   found.sorted_by(event => event.year)
 }
 
-fn raising(survey: Survey, year: Int) -> Event {
-  rooms = Room.all.filter(room => findings.years_built(survey, room)?.last == year)
+fn raising(survey: Survey, summer: Years) -> Event {
+  rooms = Room.all.filter(room => findings.years_built(survey, room) == summer)
   verb = if rooms.size == 1 { "goes" } else { "go" }
-  aside = if year == survey.house.legend { ", in the summer that the family remembers" } else { "" }
-  Event { year, text: "The {names(rooms)} {verb} up{aside}." }
+  is_as_told = summer == Years.only(survey.house.legend)
+  aside = if is_as_told { ", in the summer that the family remembers" } else { "" }
+  Event.within(summer, "The {names(rooms)} {verb} up{aside}")
+}
+
+// A room with a longer span has its own event, since nothing says that it went up with any other.
+fn vague_raising(survey: Survey, room: Room) -> Event? {
+  span = try findings.years_built(survey, room)
+  if span.is_exact() { return none }
+  own = room.sites().filter(site => findings.role(survey, site) is some(:original | :reused))
+  timbers = if own.is_empty() {
+    ""
+  } else {
+    ", with its {listed(own.map(site => Text(site.part)))}"
+  }
+
+  Event.within(span, "The {names([room])} goes up", rest: "{timbers}.")
 }
 
 fn mishap(survey: Survey, site: Site) -> Event? {
   part = site.label().lower_ascii()
-  match try findings.role(survey, site) {
-    :original => none
-    :repair => Event {
-      year: try findings.years_installed(survey, site)?.last,
-      text: "The {part} is replaced.",
-    }
-    :reused => Event {
-      year: try survey.dates.get(site),
-      text: "A tree is cut for some other building. One day it will be the {part}.",
-    }
+  installed = try findings.years_installed(survey, site)
+  match findings.role(survey, site) {
+    some(:original) => none
+    some(:repair) => Event.within(installed, "The {part} is replaced")
+    some(:reused) => Event.within(
+      try years_cut_for_reuse(survey, site),
+      "A tree is cut for some other building",
+      rest: ". One day it will be the {part}.",
+    )
+    none => Event.within(installed, "The {part} goes in")
   }
 }
 
+// A reused timber was cut before its room's own were, though its span may run on past them.
+fn years_cut_for_reuse(survey: Survey, site: Site) -> Years? {
+  claim if findings.role(survey, site) == :reused {
+    result is some(span) and span.first <= survey.house.timber(site).cut <= span.last
+  }
+
+  claim if result is some(span) { not is_standing(survey, site.room, span.last) }
+
+  cut = try findings.years_cut(survey, site)
+  last_winter = (try findings.years_built(survey, site.room)).last - 1
+  Years.between(cut.first, min(cut.last, last_winter - 1))
+}
+
 // Such as "kitchen, hall and parlor".
-fn names(rooms: [Room]) -> Text {
-  words = rooms.map(room => room.label.lower_ascii())
+fn names(rooms: [Room]) -> Text { listed(rooms.map(room => room.label.lower_ascii())) }
+
+fn listed(words: [Text]) -> Text {
   last = words.last() else return ""
   if words.size == 1 { last } else { "{words[..words.size - 1].join(", ")} and {last}" }
 }
 
 pub fn headline(survey: Survey) -> Text {
   count = rooms_judged(survey, :as_told).size
-  "The {survey.house.family}s are right about {count.with_noun("room", "rooms")} of {Room.all.size}"
+
+  // They may be right about a room that can't be told, too.
+  right = if rooms_judged(survey, :cant_tell).is_empty() { "right" } else { "proved right" }
+  "The {survey.house.family}s are {right} about {count.with_noun("room", "rooms")} of {Room.all.size}"
 }
 
 pub fn summary(survey: Survey) -> Text {
@@ -95,6 +135,7 @@ pub fn summary(survey: Survey) -> Text {
     sentence(rooms_judged(survey, :as_told), "did go up in {survey.house.legend}"),
     sentence(rooms_judged(survey, :older), "already stood"),
     sentence(rooms_judged(survey, :added), "came later"),
+    sentence(rooms_judged(survey, :cant_tell), "can't be told either way"),
   ]
     .filter_map(it => it)
     .join(" ")

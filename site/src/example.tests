@@ -1,7 +1,7 @@
 // A house that's written out by hand, so that tests know its answers.
 import random
 import ./house { Draft, History, House }
-import ./layout { Site }
+import ./layout { Room, Site }
 import ./rings { Width, Year, years_ago }
 import ./survey { Survey }
 import ./timber { Timber }
@@ -78,5 +78,11 @@ pub fn all_pinned(take house: House) -> Survey {
     expect survey.pin(site, survey.house.timber(site).last_year)
   }
 
+  survey
+}
+
+pub fn all_judged(take house: House) -> Survey {
+  var survey = all_pinned(house)
+  for room in Room.all { survey.answer(room, survey.house.right_answer(room)) }
   survey
 }

@@ -1,4 +1,4 @@
-// Once every timber is dated, the house can be seen as it stood in any year.
+// Once the survey is finished, the house can be seen as it stood in any year.
 import icons { Icon }
 import ./camera
 import ./chronicle
@@ -13,7 +13,7 @@ const event_time = 2200ms
 
 var chosen_year = present
 
-live is_offered = estate.survey.is_complete() and visit.is_at_whole_house
+live is_offered = estate.survey.is_finished() and visit.is_at_whole_house
 live events = chronicle.events(estate.survey)
 
 // The year that's shown, unless that's the present.
@@ -81,8 +81,11 @@ pub view Caption() {
     <b>"{shown}"</b>
     <p>
       if latest is some(then) {
-        if then < shown { "{then}: " }
-        {@events.filter(event => event.year == then).map(event => event.text).join(" ")}
+        told = @events.filter(event => event.year == then)
+        if then < shown and told.any(event => event.is_exact) { "{then}: " }
+        {told.map(event => event.text).join(" ")}
+      } else if estate.house.is_worn {
+        "No room is known to be standing yet."
       } else {
         "The oldest timbers are still young trees."
       }
