@@ -2,12 +2,23 @@
 import random { Rng }
 import ./house { Draft, History, House }
 import ./layout { Room, Site }
+import ./readings { repair_gap }
 import ./rings { Year, least_overlap, present }
-import ./timber { Timber }
+import ./timber { Timber, least_sapwood, most_sapwood }
 import ./weather { Weather }
 
+// There are this many houses with their bark, and as many worn ones.
 pub const house_count = 999
-pub type HouseNumber = Int where 1 <= it <= house_count
+const worn_offset = 1000
+
+pub type HouseNumber = Int where 1 <= it <= worn_offset + house_count and it != worn_offset
+
+fn is_worn(number: HouseNumber) -> Bool { number > worn_offset }
+
+// The next house of the same kind. The last leads round to the first.
+pub fn next(number: HouseNumber) -> HouseNumber {
+  if number % worn_offset == house_count { number - house_count + 1 } else { number + 1 }
+}
 
 const families: List<Text> = [
   "Ashdown", "Thackeray", "Penhallow", "Marlowe", "Garrick", "Holloway", "Tregarth", "Winslade",
@@ -39,14 +50,24 @@ pub fn build(number: HouseNumber) -> House {
 }
 
 fn draft(edit rng: Rng, number: HouseNumber) -> Draft {
+  worn = is_worn(number)
   weather = Weather(edit rng)
   legend = Year(rng.between(1772, 1808))
-  built = stories[(number - 1) % stories.size].map(phase => year_of(edit rng, phase, legend))
-  cuts = cutting_years(edit rng, built)
+  built = if worn {
+    worn_story(edit rng, legend)
+  } else {
+    stories[(number - 1) % stories.size].map(phase => year_of(edit rng, phase, legend))
+  }
+
+  cuts = cutting_years(edit rng, built, worn)
+  wear = Site.all.map(_ => if worn { some(Wear(edit rng)) } else { none })
+  last_rings = Site.all.map(site => Year(cuts[Int(site)] - (wear[Int(site)]?.lost else 0)))
   timbers = Site.all.map(site => {
-    cut = cuts[Int(site)]
-    widths = weather.grow(edit rng, cut, age_for(edit rng, cut, cuts))
-    Timber.of(widths, cut, max(cut + 1, built[Int(site.room)])) else panic("a timber is unsound")
+    (cut, last_ring) = (cuts[Int(site)], last_rings[Int(site)])
+    widths = weather.grow(edit rng, cut, cut - last_ring + age_for(edit rng, last_ring, last_rings))
+    whole =
+      Timber.of(widths, cut, max(cut + 1, built[Int(site.room)])) else panic("a timber is unsound")
+    if wear[Int(site)] is some(it) { whole.worn(it.sapwood, it.lost) } else { whole }
   })
 
   Draft {
@@ -54,7 +75,42 @@ fn draft(edit rng: Rng, number: HouseNumber) -> Draft {
     legend,
     oak: weather.grow(edit rng, present, rng.between(125, 140)),
     history: History { built, timbers },
+    is_worn: worn,
   }
+}
+
+// A worn house follows none of the stories, so its number gives nothing away. Its rooms can be
+// close to the family's year, where they take some thought.
+fn worn_story(edit rng: Rng, legend: Year) -> List<Year> {
+  var summers: List<Year> = [legend, year_of(edit rng, :latest, legend)]
+  while summers.size < Room.all.size {
+    summers.push(match rng.below(10) {
+      0..=3 => legend - rng.between(4, 45)
+      4..=6 => legend
+      else => legend + rng.between(4, 66)
+    })
+  }
+
+  var built = List<Year>()
+  for summer in summers.sorted() {
+    built.insert(if rng.below(2) == 0 { 0 } else { built.size }, summer)
+  }
+
+  built
+}
+
+// How much sapwood a tree had, and how many rings its timber has lost.
+data Wear { sapwood: Size, lost: Size }
+
+fn Wear.new(edit rng: Rng) -> Wear {
+  sapwood = rng.between(least_sapwood, most_sapwood)
+  lost = match rng.below(6) {
+    0 | 1 => 0
+    2 => sapwood + rng.between(0, 12)
+    else => rng.between(1, sapwood - 1)
+  }
+
+  Wear { sapwood, lost }
 }
 
 fn year_of(edit rng: Rng, phase: Phase, legend: Year) -> Year {
@@ -68,7 +124,7 @@ fn year_of(edit rng: Rng, phase: Phase, legend: Year) -> Year {
 
 // Most timbers were cut in the winter before their room went up. Two rooms have a repair, and two
 // others have a timber from an earlier building.
-fn cutting_years(edit rng: Rng, built: [Year]) -> List<Year> {
+fn cutting_years(edit rng: Rng, built: [Year], worn: Bool) -> List<Year> {
   var cuts = Site.all.map(site => Year(built[Int(site.room)] - 1))
   for turn, room in rng.sample(Room.all, 4) {
     site = rng.choice(room.sites()) else panic("a room has no timbers")
@@ -76,6 +132,9 @@ fn cutting_years(edit rng: Rng, built: [Year]) -> List<Year> {
     cuts[Int(site)] = match turn {
       // One repair is recent, so that the oak has something to reach.
       0 => rng.between(1945, 1985)
+      // In a worn house, the others can be near enough that their spans overlap the room's.
+      1 if worn => year - 1 + rng.between(repair_gap, 60)
+      _ if worn => year - rng.between(5, 50)
       1 => rng.between(year + 25, min(year + 110, 1985))
       else => year - rng.between(30, 65)
     }
@@ -85,7 +144,7 @@ fn cutting_years(edit rng: Rng, built: [Year]) -> List<Year> {
 }
 
 // A tree is made old enough to overlap the next timber back, if one of its size can.
-fn age_for(edit rng: Rng, cut: Year, cuts: [Year]) -> Size {
-  gap = cut - (cuts.filter(other => other < cut).max() else cut)
+fn age_for(edit rng: Rng, last_ring: Year, last_rings: [Year]) -> Size {
+  gap = last_ring - (last_rings.filter(other => other < last_ring).max() else last_ring)
   (gap + least_overlap + rng.between(2, 14)).clamp(rng.between(68, 90), most_rings)
 }

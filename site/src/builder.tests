@@ -1,5 +1,6 @@
 import codec
 import sha256 { Sha256 }
+import ./readings
 
 test "a number always gives the same house, and the next gives another" {
   expect build(5) == build(5)
@@ -65,5 +66,53 @@ fn drafts_needed(number: HouseNumber) -> Int {
 
 test "every house that the page offers is found within sixty drafts" {
   set_time_limit(3m)
-  for number in 1..=house_count { expect drafts_needed(number) <= 60 }
+  offset = each(0, 1000)
+  for number in 1..=house_count { expect drafts_needed(offset + number) <= 60 }
+}
+
+// Saved answers depend on the sapwood too. As above, don't update the hash.
+test "every worn number gives the house that it has given since those came out" {
+  set_time_limit(3m)
+  var hash = Sha256()
+  for number in 1001..=1999 {
+    house = build(number)
+    hash.add(description(house))
+    for timber in house.history.timbers { hash.add("{timber.last_year} {timber.sapwood else 0}\n") }
+  }
+
+  expect codec.hex(hash.digest())
+    == "f7eda5bedf8b0a5e130c3ee1e373969ab139d02cd2191c57130f34ced7a57760"
+}
+
+test "every worn house is worth judging, and each answer is right for a tenth of their rooms" {
+  set_time_limit(3m)
+  var answers = List<readings.Verdict>()
+  for number in 1001..=1999 {
+    house = build(number)
+    bare = house.history.timbers.filter(timber => timber.last_year < timber.cut)
+    expect house.is_worn and bare.size >= 8
+    expect 0 < bare.count(timber => timber.sapwood == 0) < bare.size
+    right = Room.all.map(room => house.right_answer(room))
+    expect right.count(answer => answer == :cant_tell) <= 2
+    answers.extend(right)
+  }
+
+  for answer in [readings.Verdict.older, :added, :as_told, :cant_tell] {
+    expect answers.count(it => it == answer) * 10 >= answers.size
+  }
+}
+
+test "a worn house has its own weather and history" {
+  for number in 1..=20 {
+    (easier, harder) = (build(number), build(number + 1000))
+    expect rings.compare(easier.oak, harder.oak, 0).is_chance()
+    expect easier.history.built != harder.history.built
+  }
+}
+
+test next {
+  1    => 2
+  999  => 1
+  1001 => 1002
+  1999 => 1001
 }

@@ -1,10 +1,12 @@
-import ./builder { HouseNumber }
+import ./builder
 import ./example
 import ./timber
 import ./house
 
+type HouseWithBark = Int where 1 <= it <= 999
+
 test "a finished house's story has each room, repair and reused timber in its true year" (
-  number: HouseNumber,
+  number: HouseWithBark,
 ) {
   var survey = Survey(builder.build(number))
   while survey.next_timber() is some(site) {

@@ -14,7 +14,7 @@ var last_house = @saved.value.last_house
 pub live number = number_in_address() else @last_house
 pub live house = builder.build(@number)
 pub live survey = @saved.value.resume(@number, @house)
-pub live next_number = @number % builder.house_count + 1
+pub live next_number = builder.next(@number)
 
 // A page that was open before the text was damaged still has her dates.
 pub live has_lost_save = @saved.is_unreadable and @saved.found is none

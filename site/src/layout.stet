@@ -43,7 +43,9 @@ pub fn Room.first_site(self) -> Site {
 // The other two in its room.
 pub fn Site.mates(self) -> (Site, Site) {
   claim result.0 != self and result.1 != self and result.0 != result.1
-  claim every other: Site { (other.room == @room) == (other == self or other == result.0 or other == result.1) }
+  claim every other: Site {
+    (other.room == @room) == (other == self or other == result.0 or other == result.1)
+  }
 
   first = Int(@room.first_site())
   (Site.all[first + (Int(self) + 1) % 3], Site.all[first + (Int(self) + 2) % 3])

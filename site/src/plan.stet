@@ -60,7 +60,9 @@ view Walls(room: Room) {
         <text y="19">"{span.first}"</text>
       } else {
         <rect x="-88" y="-62" width="176" height="124" rx="14"/>
-        <text class="span" y="-10">"{span.first} "<tspan x="0" y="42"><tspan class="to">"to "</tspan>"{span.last}"</tspan></text>
+        <text class="span" y="-10">
+          "{span.first} "<tspan x="0" y="42"><tspan class="to">"to "</tspan>"{span.last}"</tspan>
+        </text>
       }
     </g>
   }

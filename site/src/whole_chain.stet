@@ -23,7 +23,8 @@ fn middle_of(year: Int) -> Text { "{(across(year) + across(year + 1)) / 2.0}%" }
 
 pub view WholeChain() {
   live chain = estate.survey.chain
-  live oldest_last = estate.survey.dates.keys().sorted_by(site => -estate.house.timber(site).last_year)
+  live oldest_last =
+    estate.survey.dates.keys().sorted_by(site => -estate.house.timber(site).last_year)
   live row_height = min(11.0, 52.0 / F64(@oldest_last.size + 1))
   live step = if @chain.size > 200 { 50 } else { 20 }
 
@@ -69,7 +70,9 @@ pub view WholeChain() {
           row={at + 1}
           row_height={@row_height}
           is_labeled={
-            at == 0 or estate.house.timber(@oldest_last[at - 1]).last_year - timber.last_year >= label_years
+            at == 0
+              or estate.house.timber(@oldest_last[at - 1]).last_year - timber.last_year
+                >= label_years
           }
         />
       </g>
