@@ -3,8 +3,8 @@
 import router
 import storage
 import ./builder { HouseNumber }
-import ./progress { Pin, Progress }
-import ./survey { Match }
+import ./progress { Answer, Pin, Progress }
+import ./survey { Judgment, Match }
 
 live saved = storage.slot("rings-in-the-rafters", Progress {}, from_text: Progress.read)
 
@@ -13,7 +13,7 @@ var last_house = @saved.value.last_house
 
 pub live number = number_in_address() else @last_house
 pub live house = builder.build(@number)
-pub live survey = @saved.value.resume(@number, @house)
+pub live survey = @saved.value.reopen(@number, @house)
 pub live next_number = builder.next(@number)
 
 // A page that was open before the text was damaged still has her dates.
@@ -31,6 +31,11 @@ task name_the_house {
 pub fn record(found: Match) {
   (open, pin) = (@number, Pin { site: found.site, year: found.year })
   @saved.change(it => it.add(open, pin))
+}
+
+pub fn record_answer(found: Judgment) {
+  (open, answer) = (@number, Answer { room: found.room, verdict: found.verdict })
+  @saved.change(it => it.add_answer(open, answer))
 }
 
 pub fn forget() {

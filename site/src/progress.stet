@@ -2,32 +2,43 @@
 import json { Json, RawJson }
 import ./builder { HouseNumber }
 import ./house { House }
-import ./layout { Site }
+import ./layout { Room, Site }
+import ./readings { Verdict }
 import ./rings { Year }
 import ./survey { Survey }
 
 pub data Pin { site: Site, year: Year }
+pub data Answer { room: Room, verdict: Verdict }
 
-// Each house's pins are under its number, in the order that they were made.
-pub data Progress { last_house: HouseNumber = 1, pins: Map<Int, List<Pin>> = Map() }
+// Each house's pins and answers are under its number, in the order that they were made.
+pub data Progress {
+  last_house: HouseNumber = 1,
+  pins: Map<Int, List<Pin>> = Map(),
+  // This is left out of the text until she has answered something.
+  answers: Map<Int, List<Answer>>? = none,
+}
 
 pub Pin is Json
+pub Answer is Json
 pub Progress is Json
 
 // Every house shares one saved text, so a fault in one part of it mustn't cost her the rest.
 pub fn Progress.read(text: Str) -> Progress? { json.try_decode<Progress>(text) else salvage(text) }
 
 // A save whose parts haven't been read yet.
-data Parts is Json { last_house: RawJson? = none, pins: List<RawJson> }
+data Parts is Json { last_house: RawJson? = none, pins: List<RawJson>, answers: RawJson? = none }
 
-// Keeps each pin that can be read. It's none if the text has no list of houses at all.
+// Keeps each pin and answer that can be read. It's none if the text has no list of houses at all.
 fn salvage(text: Str) -> Progress? {
   parts = try json.try_decode<Parts>(text)
   var progress = Progress {}
-  for entry in parts.pins {
-    (number, pins) = json.try_decode<(HouseNumber, List<RawJson>)>(entry.text()) else continue
-    for pin in pins {
-      progress.add(number, json.try_decode<Pin>(pin.text()) else continue)
+  for (number, pin) in items_by_house(parts.pins) {
+    progress.add(number, json.try_decode<Pin>(pin.text()) else continue)
+  }
+
+  if parts.answers is some(all) and json.try_decode<List<RawJson>>(all.text()) is some(houses) {
+    for (number, answer) in items_by_house(houses) {
+      progress.add_answer(number, json.try_decode<Answer>(answer.text()) else continue)
     }
   }
 
@@ -38,7 +49,38 @@ fn salvage(text: Str) -> Progress? {
   progress
 }
 
+fn items_by_house(houses: [RawJson]) -> List<(HouseNumber, RawJson)> {
+  houses
+    .filter_map(entry => json.try_decode<(HouseNumber, List<RawJson>)>(entry.text()))
+    .flat_map(((number, items)) => items.map(item => (number, item)))
+}
+
 pub fn Progress.pins_of(self, number: HouseNumber) -> [Pin] { @pins.get(number) else [] }
+
+pub fn Progress.answers_of(self, number: HouseNumber) -> [Answer] {
+  if @answers is some(all) { all.get(number) else [] } else { [] }
+}
+
+fn Progress.set_answers(edit self, number: HouseNumber, take given: List<Answer>) {
+  claim @answers_of(number) == given and identical(self, Progress { ..old self, answers: @answers })
+  claim every other: HouseNumber {
+    other == number or @answers_of(other) == (old self).answers_of(other)
+  }
+
+  var all = @answers.take() else Map()
+  if given.is_empty() { all.swap_remove(number) } else { all[number] = given }
+  if not all.is_empty() { @answers = all }
+}
+
+pub fn Progress.add_answer(edit self, number: HouseNumber, answer: Answer) {
+  claim @answers_of(number) == old @answers_of(number) + [answer]
+  claim identical(self, Progress { ..old self, answers: @answers })
+  claim every other: HouseNumber {
+    other == number or @answers_of(other) == (old self).answers_of(other)
+  }
+
+  @set_answers(number, @answers_of(number) + [answer])
+}
 
 pub fn Progress.add(edit self, number: HouseNumber, pin: Pin) {
   claim @pins_of(number) == old @pins_of(number) + [pin] and @last_house == number
@@ -46,8 +88,15 @@ pub fn Progress.add(edit self, number: HouseNumber, pin: Pin) {
     other == number or @pins.get(other) == (old @pins).get(other)
   }
 
+  // A room that she's still pinning has yet to be asked about, so an answer for it is stale.
+  claim @answers_of(number) == old @answers_of(number).filter(it => it.room != pin.site.room)
+  claim every other: HouseNumber {
+    other == number or @answers_of(other) == (old self).answers_of(other)
+  }
+
   @last_house = number
   @pins.get_or_insert(number, []).push(pin)
+  @set_answers(number, @answers_of(number).filter(it => it.room != pin.site.room))
 }
 
 pub fn Progress.forget(edit self, number: HouseNumber) {
@@ -58,7 +107,31 @@ pub fn Progress.forget(edit self, number: HouseNumber) {
     other == number or @pins.get(other) == (old @pins).get(other)
   }
 
+  claim @answers_of(number).is_empty()
+  claim every other: HouseNumber {
+    other == number or @answers_of(other) == (old self).answers_of(other)
+  }
+
   @pins.swap_remove(number)
+  @set_answers(number, [])
+}
+
+// A house with its saved dates, and then its saved answers.
+pub fn Progress.reopen(self, number: HouseNumber, take house: House) -> Survey {
+  spec dated = @resume(number, old house)
+  claim result.house == house and result.dates == dated.dates and result.chain == dated.chain
+
+  // An answer counts just if it's right, and its room is all pinned.
+  claim every room: Room {
+    result.judged.has(room)
+      == (dated.has_question(room) and any answer in @answers_of(number) {
+        answer.room == room and answer.verdict == house.right_answer(room)
+      })
+  }
+
+  var survey = @resume(number, house)
+  for answer in @answers_of(number) { survey.answer(answer.room, answer.verdict) }
+  survey
 }
 
 // Saved pins are made again, the earliest first. One that the rings don't bear out is passed over,
