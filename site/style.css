@@ -13,6 +13,7 @@
   --agreed: #2f6f2c;
   --pointed: #0f7fa8;
   --lamplight: #ffd27a;
+  --sapwood: #fdf0c8;
 }
 
 body { background: var(--paper); color: var(--ink) }

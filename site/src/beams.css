@@ -12,3 +12,4 @@
 .oak-tag { --tone: #7a5233 }
 :is(.tag, .oak-tag) rect { fill: var(--tone); stroke: var(--paper); stroke-width: 3 }
 :is(.tag, .oak-tag) text { font-size: 38px; font-weight: 700; text-anchor: middle; fill: white; text-rendering: geometricPrecision }
+.tag .to { font-size: 24px; font-weight: 400 }

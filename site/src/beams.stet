@@ -3,14 +3,15 @@ import ./camera
 import ./clues
 import ./end_grain { EndGrain, MeasuringLine, PointedRing }
 import ./estate
+import ./findings
 import ./layout { Site }
 import ./measurements { beam_size, oak_middle, oak_size }
 import ./rings { present }
 import ./telling
 import ./visit
 
-// A beam is drawn a hundred units wide. It was squared with its pith near one corner, and a little
-// bark was left at the opposite one.
+// A beam is drawn a hundred units wide. It was squared with its pith near one corner, and its
+// last ring at the opposite one.
 const grain_placement = "translate(-27 27) rotate(-45)"
 const beam_scale = F64(beam_size) / 100.0
 const oak_scale = F64(oak_size) / 190.0
@@ -18,7 +19,6 @@ const oak_scale = F64(oak_size) / 190.0
 pub view Beam(site: Site) {
   live timber = estate.house.timber(site)
   live is_picked = visit.picked == site
-  live cut = estate.survey.dates.get(site)
   place = measurements.place(site)
 
   <g
@@ -40,7 +40,7 @@ pub view Beam(site: Site) {
     <rect class="halo" x="-56" y="-56" width="112" height="112" rx="7"/>
     <g clip-path="url(#squared)">
       <g transform={grain_placement}>
-        <EndGrain widths={@timber.rings} color={color(clues.toolmarks(@timber.cut))}/>
+        <EndGrain widths={@timber.rings} color={color(clues.toolmarks(@timber.cut))} has_bark={@timber.has_bark()} sapwood={@timber.sapwood}/>
         if @is_picked and visit.pointed_ring is some(ring) {
           <PointedRing widths={@timber.rings} ring={ring}/>
         }
@@ -48,16 +48,22 @@ pub view Beam(site: Site) {
       if @timber.has_mortise() { <EmptyMortise/> }
     </g>
     <rect class="shadow" x="-50" y="-50" width="100" height="100"/>
-    if @cut is some(year) and not @is_picked {
+    if findings.years_cut(estate.survey, site) is some(span) and not @is_picked {
       <g class="tag tone-{telling.timber_tone(estate.survey, site).name}">
-        <rect x="-54" y="46" width="108" height="48" rx="9"/><text y="84">"{year}"</text>
+        if span.is_exact() {
+          <rect x="-54" y="46" width="108" height="48" rx="9"/><text y="84">"{span.first}"</text>
+        } else {
+          // On one line, it would cover its neighbor's.
+          <rect x="-70" y="46" width="140" height="88" rx="9"/>
+          <text y="84">"{span.first} "<tspan x="0" y="122"><tspan class="to">"to "</tspan>"{span.last}"</tspan></text>
+        }
       </g>
     }
     if @is_picked {
       <g transform={grain_placement}>
         <MeasuringLine
           widths={@timber.rings}
-          cut={@cut}
+          last_year={estate.survey.dates.get(site)}
           pixels_a_unit={camera.pixels_a_unit * beam_scale}
         />
       </g>
@@ -112,7 +118,7 @@ pub view Oak() {
       if visit.is_at_oak {
         <MeasuringLine
           widths={estate.house.oak}
-          cut={present}
+          last_year={present}
           pixels_a_unit={camera.pixels_a_unit * oak_scale}
         />
       }

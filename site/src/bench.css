@@ -32,6 +32,7 @@ p { margin: 0; font-size: 0.9rem }
 
 @media (max-width: 40rem), (max-height: 35rem) {
   header { min-height: 11.5rem; padding-inline: 0.75rem }
+  .worn header { min-height: 13rem }
   h2 small { display: block; margin: 0 }
   .controls { flex-wrap: wrap }
   .gauge { display: flex; flex: 1 0 100%; align-items: center; gap: 0.5rem; margin: 0 }

@@ -3,6 +3,7 @@ import icons { Icon }
 import ./chronicle
 import ./clues
 import ./estate
+import ./findings
 import ./layout { Site }
 import ./replay { ReplayControls }
 import ./rings { Fit, match_percent, present }
@@ -12,7 +13,7 @@ import ./visit
 import ./whole_chain { WholeChain }
 
 pub view Bench() {
-  <section class="bench" aria-label="The bench">
+  <section class="bench" class.worn={estate.house.is_worn} aria-label="The bench">
     <header>
       <div class="words" role="status">
         if visit.picked is some(site) { <AboutTimber site={site}/> } else { <AboutChain/> }
@@ -55,7 +56,7 @@ view AboutTimber(site: Site) {
 
   <h2>
     "{site.label()} "
-    <small>"{timber.rings.size} rings. {clues.toolmarks(timber.cut).clue}."</small>
+    <small>"{telling.about_rings(timber)}. {clues.toolmarks(timber.cut).clue}."</small>
   </h2>
   match visit.standing(site) {
     :out_of_reach => <p>
@@ -63,7 +64,11 @@ view AboutTimber(site: Site) {
     </p>
     :dated => <p>
       <b class="found">
-        "It grew from {timber.first_year()}, and was cut at the end of {visit.ring_year}. "
+        if timber.has_bark() {
+          "It grew from {timber.first_year()}, and was cut at the end of {visit.ring_year}. "
+        } else if findings.years_cut(estate.survey, site) is some(span) {
+          "Its last ring is {visit.ring_year}, so it was cut {span.when()}. "
+        }
       </b>
       {telling.about_timber(estate.survey, site)}
     </p>
@@ -74,7 +79,7 @@ view AboutTimber(site: Site) {
       "That's a match. Pin it!"
     </p>
     :ready if visit.hint is some(years) => <p>
-      "The bark ring is somewhere from {years.first} to {years.last}."
+      "The {telling.outer_ring(timber)} is somewhere from {years.first} to {years.last}."
     </p>
     :ready => <p>"Drag it until it mirrors the chain above. Line up the dark, narrow years."</p>
   }

@@ -1,3 +1,5 @@
+.sapwood { fill: var(--sapwood) }
+.heartwood { fill: #96531a; opacity: 0.32 }
 .pointed-ring { fill: none; stroke: var(--pointed) }
 
 .measuring-line {

@@ -5,14 +5,32 @@ import ./rings { Width, Year }
 const usual_type_size = 3.2
 const least_type_pixels = 10.5
 
-pub view EndGrain(widths: List<Width>, color: Literal) {
+// The rings that are left always fill the end, so its size says nothing of how many were lost.
+pub view EndGrain(
+  widths: List<Width>,
+  color: Literal,
+  has_bark: Bool = true,
+  sapwood: Size? = none,
+) {
   live outline = grain.outline(widths.sum())
+  live bands = grain.bands(widths)
 
-  <path d={@outline} transform="scale({bark_radius + 4.0})" fill="#3d2816"/>
-  <path d={@outline} transform="scale({bark_radius})" fill={color}/>
-  <path d={@outline} transform="scale({bark_radius})" fill="url(#heartwood)"/>
+  if has_bark {
+    <path class="bark" d={@outline} transform="scale({bark_radius + 4.0})" fill="#3d2816"/>
+  }
+  if sapwood is some(count) {
+    heart_radius = @bands[count].outer
+    if count > 0 {
+      <path class="sapwood" d={@outline} transform="scale({bark_radius})"/>
+    }
+    <path d={@outline} transform="scale({heart_radius})" fill={color}/>
+    <path class="heartwood" d={@outline} transform="scale({heart_radius})"/>
+  } else {
+    <path d={@outline} transform="scale({bark_radius})" fill={color}/>
+    <path d={@outline} transform="scale({bark_radius})" fill="url(#heartwood)"/>
+  }
   <g fill="none" stroke="#5e3413" stroke-opacity="0.72">
-    for ring, band in grain.bands(widths) key ring {
+    for ring, band in @bands key ring {
       // Each year ends with a dark line of summer wood.
       line = min(0.09 + band.width() * 0.2, band.width() * 0.7)
       radius = band.outer - line / 2.0
@@ -28,8 +46,8 @@ pub view EndGrain(widths: List<Width>, color: Literal) {
 
 // The line along which the rings are counted. Its numbers grow and shrink with the wood, but are
 // never too small to read.
-pub view MeasuringLine(widths: List<Width>, cut: Year?, pixels_a_unit: F64) {
-  live decades = grain.decades(widths, cut)
+pub view MeasuringLine(widths: List<Width>, last_year: Year?, pixels_a_unit: F64) {
+  live decades = grain.decades(widths, last_year)
   live type_size = max(usual_type_size, least_type_pixels / pixels_a_unit)
 
   // Enlarged numbers hide more of the rings, so they're kept further apart.
@@ -51,7 +69,7 @@ pub view MeasuringLine(widths: List<Width>, cut: Year?, pixels_a_unit: F64) {
   </g>
 }
 
-// Picks out one ring, counted in from the bark.
+// Picks out one ring, counted in from the last.
 pub view PointedRing(widths: List<Width>, ring: Size) {
   band = grain.bands(widths).get(ring) else return
 

@@ -27,11 +27,11 @@ pub fn bands(widths: [Width]) -> List<Band> {
 // A ring that's marked on the measuring line.
 pub data Decade { number: Int, radius: F64 }
 
-// Every tenth year once `cut` is known, and every tenth ring until then, from the bark inward.
-pub fn decades(widths: [Width], cut: Year?) -> List<Decade> {
+// Every tenth year once the last is known, and every tenth ring until then, from the outside in.
+pub fn decades(widths: [Width], last_year: Year?) -> List<Decade> {
   var found = List<Decade>()
   for ring, band in bands(widths) {
-    number = if cut is some(year) { year - ring } else { widths.size - ring }
+    number = if last_year is some(year) { year - ring } else { widths.size - ring }
     if number % 10 == 0 { found.push(Decade { number, radius: band.middle() }) }
   }
 

@@ -1,11 +1,13 @@
 // The family's story, beside what the timbers have said so far.
 import ./estate
+import ./findings
 import ./layout { Room, Site }
 import ./plan { Plan }
 import ./telling { Tone }
 import ./visit
 
 const keyed: List<Tone> = [:as_told, :older, :added, :repair, :reused]
+const keyed_if_worn: List<Tone> = [:cant_tell, :unexplained]
 
 pub view Notebook() {
   <aside class="notebook" aria-label="Findings">
@@ -16,6 +18,9 @@ pub view Notebook() {
     <Plan/>
     <ul class="key" aria-label="Key to the plan">
       for tone in keyed { <li class="tone-{tone.name}">{tone.label}</li> }
+      if estate.house.is_worn {
+        for tone in keyed_if_worn { <li class="tone-{tone.name}">{tone.label}</li> }
+      }
       <li class="attic">"Attic"</li>
       <li class="cellar">"Cellar"</li>
     </ul>
@@ -35,10 +40,11 @@ pub view Notebook() {
 
 view Chip(site: Site) {
   tone = telling.timber_tone(estate.survey, site)
-  cut = estate.survey.dates.get(site)
+  cut = findings.years_cut(estate.survey, site)
   standing = visit.standing(site)
-  state = if cut is some(year) {
-    "cut in {year}, {tone.label.lower_ascii()}"
+  called = if estate.house.is_worn { telling.role_label(estate.survey, site) } else { tone.label }
+  state = if cut is some(span) {
+    "cut {span.when()}, {called.lower_ascii()}"
   } else {
     standing.label
   }
@@ -52,7 +58,7 @@ view Chip(site: Site) {
   >
     <small>{site.part}</small>
     <span>
-      if cut is some(year) { "{year}" } else { "?" }
+      if cut is some(span) { {span.brief()} } else { "?" }
     </span>
   </button>
 }

@@ -24,6 +24,11 @@ text { font-size: 11px; fill: var(--faded-ink) }
 .fair { fill: #bd8a4e }
 .rich { fill: #d9a95c }
 
+/* A lean year stays dark in the sapwood, since those are what she lines up. */
+.sapwood:not(.lean) { fill: var(--sapwood); stroke: #b9894a; stroke-width: 0.8 }
+.sapwood-brace { fill: none; stroke: var(--faded-ink) }
+.broken-edge { fill: var(--paper-shade); stroke: var(--faded-ink) }
+
 .core { fill: #fffaf0; stroke: #b59a70; transition: fill 0.2s }
 .pointed { fill: none; stroke: var(--pointed); stroke-width: 2 }
 .bark { fill: #3d2816 }

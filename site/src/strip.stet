@@ -3,6 +3,7 @@
 import ./estate
 import ./layout { Site }
 import ./rings { Width, Year, agree, least_overlap, present, years_ago }
+import ./telling
 import ./visit
 import ./weather { landmarks, widest_lean_ring }
 
@@ -68,7 +69,7 @@ pub view Strip(site: Site) {
     preserveAspectRatio="xMidYMid slice"
     role={if @is_movable { "slider" } else { "img" }}
     tabindex="0"
-    aria-label={if @is_movable { "Year of the bark ring" } else { "The chain of rings" }}
+    aria-label={if @is_movable { "Year of the {telling.outer_ring(estate.house.timber(site))}" } else { "The chain of rings" }}
     aria-valuemin={if @is_movable { @first_year + least_overlap - 1 }}
     aria-valuemax={if @is_movable { present }}
     aria-valuenow={if @is_movable { visit.ring_year }}
@@ -134,14 +135,15 @@ view Years(first_year: Int) {
   }
 }
 
-// The bark ring is at the origin, and older rings are to its left.
-view Bars(widths: List<Width>) {
+// The last ring is at the origin, and older rings are to its left.
+view Bars(widths: List<Width>, sapwood: Size = 0) {
   for ring, width in widths key ring {
     if width <= widest_lean_ring {
       <rect class="stripe" x={-ring * year_width - 3} width="6" height="64"/>
     }
     <rect
       class="bar {shade(width)}"
+      class.sapwood={ring < sapwood}
       x={-ring * year_width - 3}
       width="6"
       height={F64(width) * 0.64}
@@ -155,8 +157,9 @@ fn shade(width: Width) -> Literal {
 }
 
 view Sample(site: Site, year: Int) {
-  live widths = estate.house.timber(site).rings
-  live is_match = Year.of(year) is some(bark) and estate.survey.fit(site, bark).is_match()
+  live timber = estate.house.timber(site)
+  live widths = @timber.rings
+  live is_match = Year.of(year) is some(last) and estate.survey.fit(site, last).is_match()
   live length = @widths.size * year_width
 
   <g
@@ -165,8 +168,12 @@ view Sample(site: Site, year: Int) {
     transform="translate({x_of(year)} {sample_base})"
   >
     <rect class="core" x={-@length} y="-1" width={@length + 10} height="72" rx="5"/>
-    <rect class="bark" x="4" y="-1" width="9" height="72" rx="3"/>
-    <Bars widths={@widths}/>
+    if @timber.has_bark() {
+      <rect class="bark" x="4" y="-1" width="9" height="72" rx="3"/>
+    } else {
+      <path class="broken-edge" d="M 12 -2 {"l -7 6 l 7 6.3 ".repeat(6)}"/>
+    }
+    <Bars widths={@widths} sapwood={@timber.sapwood else 0}/>
     for ring, width in @widths key ring {
       other = estate.survey.chain.get(years_ago(Year(year)) + ring) else continue
       if agree(width, other) {
@@ -176,9 +183,17 @@ view Sample(site: Site, year: Int) {
     if visit.pointed_ring is some(ring) and ring < @widths.size {
       <rect class="pointed" x={-ring * year_width - 4} y="-1" width="8" height="72" rx="2"/>
     }
-    <text x="19" y="31">"bark"</text>
-    <text class="bark-year" x="19" y="48">
+    top = if @timber.sapwood is none { 31 } else { 14 }
+    <text x="19" y={top}>if @timber.has_bark() { "bark" } else { "last ring" }</text>
+    <text class="bark-year" x="19" y={top + 17}>
       if visit.standing(site) == :out_of_reach { "?" } else { "{year}" }
     </text>
+    if @timber.sapwood is some(count) {
+      if count > 0 { <path class="sapwood-brace" d="M 3.5 64 v 4 h {-count * year_width} v -4"/> }
+      <text class="sapwood-count" x="19" y="52">
+        if count > 0 { "{count} of " } else { "no " }
+        <tspan x="19" y="65">"sapwood"</tspan>
+      </text>
+    }
   </g>
 }

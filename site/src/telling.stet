@@ -4,6 +4,7 @@ import ./house { House }
 import ./layout { Room, Site }
 import ./readings { Verdict }
 import ./survey { Survey }
+import ./timber { Timber }
 
 // What colors a timber, wherever it's shown. One of a room's own timbers takes that room's color.
 pub table Tone | label: Str {
@@ -89,8 +90,19 @@ pub fn about_room(survey: Survey, room: Room) -> Text {
   if gap < 0 { "{built}, {years(-gap)} earlier" } else { "{built}, {years(gap)} later" }
 }
 
+pub fn outer_ring(timber: Timber) -> Str { if timber.has_bark() { "bark ring" } else { "last ring" } }
+
+// What she can count on a timber's end.
+pub fn about_rings(timber: Timber) -> Text {
+  rings = "{timber.rings.size} rings"
+  count = timber.sapwood else return rings
+  sapwood = if count > 0 { "{count} of sapwood" } else { "no sapwood" }
+  "{rings}, {sapwood}, {if timber.has_bark() { "with" } else { "no" }} bark"
+}
+
 // What a dated timber says about its room.
 pub fn about_timber(survey: Survey, site: Site) -> Text {
+  if survey.house.is_worn { return about_worn_timber(survey, site) }
   (some(role), some(built), some(cut)) = (
     findings.role(survey, site),
     findings.years_built(survey, site.room)?.first,
@@ -105,4 +117,21 @@ pub fn about_timber(survey: Survey, site: Site) -> Text {
     :repair => "By then {the(site.room)} had stood since {built}, so this is a repair."
     :reused => "That's {years(built - cut)} before {the(site.room)} went up, so it was reused. See the empty mortise?"
   }
+}
+
+fn about_worn_timber(survey: Survey, site: Site) -> Text {
+  room = the(site.room)
+  if not survey.has_question(site.room) { return "It takes all three timbers to judge {room}." }
+  if survey.awaits_answer(site.room) { return "All three are pinned, so you can judge {room}." }
+  match findings.role(survey, site) {
+    some(:original) => "It's original, since no other reading of {room} fits."
+    some(:repair) => "It's a repair, since no other reading of {room} fits."
+    some(:reused) => "Its empty mortise shows that it was reused."
+    none => "The evidence can't say whether it went in with {room}."
+  }
+}
+
+// What a dated timber is called in a worn house.
+pub fn role_label(survey: Survey, site: Site) -> Str {
+  if findings.role(survey, site) == :original { "Original" } else { timber_tone(survey, site).label }
 }

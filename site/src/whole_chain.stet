@@ -62,7 +62,7 @@ pub view WholeChain() {
       timber = estate.house.timber(site)
       <g
         class="tone-{telling.timber_tone(estate.survey, site).name}"
-        data-tip="{site.label()}, {timber.first_year()} to {timber.last_year}"
+        data-tip="{site.label()}, {if timber.has_bark() { "" } else { "rings left from " }}{timber.first_year()} to {timber.last_year}"
       >
         <Link
           from={timber.first_year()}
