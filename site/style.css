@@ -25,6 +25,6 @@ h1, h2, h3 { font-family: var(--font-heading); color: var(--ink); letter-spacing
 .tone-as_told { --tone: #3b7a3f }
 .tone-older { --tone: #2f5f9e }
 .tone-added { --tone: #b06409 }
-.tone-cant_tell { --tone: #39424b }
+.tone-cant_tell { --tone: #0a7c86 }
 .tone-repair { --tone: #c02647 }
 .tone-reused { --tone: #7a45a8 }

@@ -12,10 +12,12 @@ import ./visit
 // Dates are forgotten only after the visitor has said yes, and nothing else writes to the save.
 claim before estate.forget() { dialog.confirm returned true }
 claim never uses Progress.forget except [estate.forget]
-claim never uses Storage.set except [estate.record, estate.forget]
+claim never uses Storage.set except [estate.record, estate.record_answer, estate.forget]
 
 // Only the pin saves a date, so a hint never does.
 claim never uses estate.record except [visit.pin]
+claim never uses Progress.add except [estate.record, Progress.read]
+claim never uses estate.record_answer except [visit.answer]
 
 view Page() {
   <main class="page light">

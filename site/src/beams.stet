@@ -40,7 +40,12 @@ pub view Beam(site: Site) {
     <rect class="halo" x="-56" y="-56" width="112" height="112" rx="7"/>
     <g clip-path="url(#squared)">
       <g transform={grain_placement}>
-        <EndGrain widths={@timber.rings} color={color(clues.toolmarks(@timber.cut))} has_bark={@timber.has_bark()} sapwood={@timber.sapwood}/>
+        <EndGrain
+          widths={@timber.rings}
+          color={color(clues.toolmarks(@timber.cut))}
+          has_bark={@timber.has_bark()}
+          sapwood={@timber.sapwood}
+        />
         if @is_picked and visit.pointed_ring is some(ring) {
           <PointedRing widths={@timber.rings} ring={ring}/>
         }
@@ -55,7 +60,9 @@ pub view Beam(site: Site) {
         } else {
           // On one line, it would cover its neighbor's.
           <rect x="-70" y="46" width="140" height="88" rx="9"/>
-          <text y="84">"{span.first} "<tspan x="0" y="122"><tspan class="to">"to "</tspan>"{span.last}"</tspan></text>
+          <text y="84">
+            "{span.first} "<tspan x="0" y="122"><tspan class="to">"to "</tspan>"{span.last}"</tspan>
+          </text>
         }
       </g>
     }

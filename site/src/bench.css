@@ -15,7 +15,8 @@ p { margin: 0; font-size: 0.9rem }
 .found { color: var(--agreed); font-weight: 600 }
 .refused { color: #a12d14; font-weight: 600 }
 
-.controls { display: flex; align-items: center; gap: 0.4rem }
+.controls, #answers { display: flex; align-items: center; gap: 0.4rem }
+#answers { border-radius: var(--radius); outline-offset: 3px }
 
 .gauge { width: 10.5rem; margin-right: 0.5rem; font-size: 0.85rem; font-variant-numeric: tabular-nums }
 .track { position: relative; height: 0.55rem; border-radius: 1rem; background: var(--rule) }
@@ -38,6 +39,8 @@ p { margin: 0; font-size: 0.9rem }
   .gauge { display: flex; flex: 1 0 100%; align-items: center; gap: 0.5rem; margin: 0 }
   .gauge span { width: 9.5rem }
   .track, .pin { flex: 1 }
+  #answers { gap: 0.25rem }
+  #answers button { flex: auto; padding-inline: 0.3rem }
 }
 
 @media (max-height: 35rem) and (orientation: landscape) {

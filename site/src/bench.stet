@@ -1,32 +1,50 @@
-// The workbench, where a timber is slid along the chain and pinned.
+// The workbench, where a timber is slid along the chain and pinned, and a worn room is judged.
 import icons { Icon }
 import ./chronicle
 import ./clues
 import ./estate
 import ./findings
-import ./layout { Site }
+import ./layout { Room, Site }
+import ./readings { Verdict }
 import ./replay { ReplayControls }
 import ./rings { Fit, match_percent, present }
 import ./strip { Strip }
-import ./telling
+import ./telling { answer_label, meaning }
+import ./time_scale { TimeScale }
 import ./visit
 import ./whole_chain { WholeChain }
+
+const choices: List<Verdict> = [:older, :added, :as_told, :cant_tell]
 
 pub view Bench() {
   <section class="bench" class.worn={estate.house.is_worn} aria-label="The bench">
     <header>
       <div class="words" role="status">
-        if visit.picked is some(site) { <AboutTimber site={site}/> } else { <AboutChain/> }
+        if visit.picked is some(site) {
+          <AboutTimber site={site}/>
+        } else if visit.asked is some(room) {
+          <AboutRoom room={room}/>
+        } else {
+          <AboutChain/>
+        }
       </div>
       if visit.picked is some(site) and visit.standing(site) == :ready {
         <Controls site={site}/>
-      } else if estate.survey.is_complete() and visit.is_at_whole_house {
+      } else if visit.asked is some(room) and estate.survey.awaits_answer(room) {
+        <Answers/>
+      } else if estate.survey.is_finished() and visit.is_at_whole_house {
         <ReplayControls/>
       } else {
         <Onward/>
       }
     </header>
-    if visit.picked is some(site) { <Strip site={site} key={site}/> } else { <WholeChain/> }
+    if visit.picked is some(site) {
+      <Strip site={site} key={site}/>
+    } else if visit.asked is some(room) {
+      <TimeScale room={room}/>
+    } else {
+      <WholeChain/>
+    }
   </section>
 }
 
@@ -36,9 +54,13 @@ view AboutChain() {
     <p>
       "It was cut at the end of {present}. Count in from the bark, and its {estate.house.oak.size} rings take you to {present - estate.house.oak.size + 1}."
     </p>
-  } else if estate.survey.is_complete() {
+  } else if estate.survey.is_finished() {
     <h2>{chronicle.headline(estate.survey)}</h2>
     <p>{chronicle.summary(estate.survey)}</p>
+  } else if estate.survey.is_complete() {
+    waiting = Room.all.count(room => estate.survey.awaits_answer(room))
+    <h2>"Every timber is pinned"</h2>
+    <p>"You have {waiting.with_noun("room", "rooms")} left to judge."</p>
   } else {
     <h2>"The chain reaches back to {estate.survey.first_year()}"</h2>
     if estate.survey.dates.is_empty() {
@@ -85,6 +107,35 @@ view AboutTimber(site: Site) {
   }
 }
 
+view AboutRoom(room: Room) {
+  legend = estate.house.legend
+
+  if telling.reason(estate.survey, room) is some(reason) {
+    <h2>"{room.label} " <small>{telling.about_room(estate.survey, room)}</small></h2>
+    <p><b class="found">"Right. "</b>{reason}</p>
+  } else {
+    <h2>"How old is {telling.the(room)}?"</h2>
+    if visit.refused_answer is some(wrong) {
+      <p class="refused">
+        "No. “{answer_label(wrong)}” would mean that {meaning(wrong, legend)}. Try again."
+      </p>
+    } else {
+      <p>
+        "The family says {legend}, which takes at least two timbers cut at the end of {legend - 1}. Which summers fit these three?"
+      </p>
+    }
+  }
+}
+
+view Answers() {
+  <div id="answers" role="group" aria-label="Your answer" tabindex="-1">
+    for choice in choices {
+      <button on.click={visit.answer(choice)}>{answer_label(choice)}</button>
+    }
+    <button class="ghost" on.click={visit.put_off()}>"Not now"</button>
+  </div>
+}
+
 view Controls(site: Site) {
   live fit = estate.survey.fit(site, visit.ring_year)
 
@@ -124,8 +175,15 @@ view Gauge(fit: Fit) {
 }
 
 view Onward() {
-  <button class="primary" autofocus={visit.picked is not none} on.click={visit.pick_next()}>
-    if estate.survey.is_complete() {
+  <button
+    id="onward"
+    class="primary"
+    autofocus={visit.picked is not none or visit.asked is not none}
+    on.click={visit.go_on()}
+  >
+    if visit.next_question is some(room) {
+      "Judge {telling.the(room)}"
+    } else if estate.survey.is_finished() {
       "See the verdict"
     } else if estate.survey.dates.is_empty() {
       "Find a beam"

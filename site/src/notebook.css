@@ -40,7 +40,8 @@ li { margin: 0 }
 .rooms li { display: flex; align-items: center; gap: 0.25rem; padding-block: 0.12rem; border-top: 1px solid var(--rule) }
 .rooms div { flex: 1; display: flex; flex-wrap: wrap; align-items: baseline; gap: 0 0.4rem; line-height: 1.2 }
 .rooms b { font: 700 0.95rem / 1.2 var(--font-heading) }
-.verdict { font-size: 0.78rem; color: var(--faded-ink) }
+.verdict { flex: initial; min-height: 0; font-size: 0.78rem; line-height: inherit; text-align: start; white-space: normal; color: var(--faded-ink) }
+.verdict.waiting { font-weight: 700; color: #9a4a1e }
 
 .chip {
   flex: none;
@@ -67,4 +68,5 @@ li { margin: 0 }
   .notebook { padding-block: 1rem; border-top: 3px solid #7a5233; border-left: 0 }
   .rooms li { padding-block: 0.25rem }
   .chip { min-height: 2.25rem }
+  button.verdict { min-height: 1.5rem }
 }

@@ -29,13 +29,34 @@ pub view Notebook() {
         <li>
           <div>
             <b>{room.label}</b>
-            <span class="verdict">{telling.about_room(estate.survey, room)}</span>
+            <Finding room={room}/>
           </div>
           for site in room.sites() { <Chip site={site}/> }
         </li>
       }
     </ul>
   </aside>
+}
+
+// In a worn house, this leads to the room's time scale.
+view Finding(room: Room) {
+  words = telling.about_room(estate.survey, room)
+
+  if estate.survey.awaits_answer(room) {
+    <button
+      class="verdict waiting link"
+      aria-label="{room.label}: judge it"
+      on.click={visit.ask(room)}
+    >
+      "Judge it"
+    </button>
+  } else if estate.survey.has_question(room) {
+    <button class="verdict link" aria-label="{room.label}: {words}" on.click={visit.ask(room)}>
+      {words}
+    </button>
+  } else {
+    <span class="verdict">{words}</span>
+  }
 }
 
 view Chip(site: Site) {

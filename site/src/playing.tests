@@ -3,8 +3,8 @@
 import json
 import test_tabs { BrowserTab, css, open_blank_tab, wait }
 import ./builder { HouseNumber }
-import ./layout { Site }
-import ./progress { Pin, Progress }
+import ./layout { Room, Site }
+import ./progress { Answer, Pin, Progress }
 
 pub const strip = css("#strip")
 pub const save_key = "rings-in-the-rafters"
@@ -77,6 +77,17 @@ pub fn save_of(numbers: [HouseNumber], count: Size) -> Text {
     for site in Site.all.sorted_by(site => -house.timber(site).last_year).first_items(count) {
       progress.add(number, Pin { site, year: house.timber(site).last_year })
     }
+  }
+
+  json.encode(progress)
+}
+
+// The saved text for a worn house with every timber pinned, and the first `count` rooms judged.
+pub fn save_with_answers(number: HouseNumber, count: Size) -> Text {
+  var progress = Progress.read(save_of([number], 15)) else panic("the save was refused")
+  house = builder.build(number)
+  for room in Room.all.first_items(count) {
+    progress.add_answer(number, Answer { room, verdict: house.right_answer(room) })
   }
 
   json.encode(progress)

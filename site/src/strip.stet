@@ -69,7 +69,13 @@ pub view Strip(site: Site) {
     preserveAspectRatio="xMidYMid slice"
     role={if @is_movable { "slider" } else { "img" }}
     tabindex="0"
-    aria-label={if @is_movable { "Year of the {telling.outer_ring(estate.house.timber(site))}" } else { "The chain of rings" }}
+    aria-label={
+      if @is_movable {
+        "Year of the {telling.outer_ring(estate.house.timber(site))}"
+      } else {
+        "The chain of rings"
+      }
+    }
     aria-valuemin={if @is_movable { @first_year + least_overlap - 1 }}
     aria-valuemax={if @is_movable { present }}
     aria-valuenow={if @is_movable { visit.ring_year }}
@@ -184,12 +190,16 @@ view Sample(site: Site, year: Int) {
       <rect class="pointed" x={-ring * year_width - 4} y="-1" width="8" height="72" rx="2"/>
     }
     top = if @timber.sapwood is none { 31 } else { 14 }
-    <text x="19" y={top}>if @timber.has_bark() { "bark" } else { "last ring" }</text>
+    <text x="19" y={top}>
+      if @timber.has_bark() { "bark" } else { "last ring" }
+    </text>
     <text class="bark-year" x="19" y={top + 17}>
       if visit.standing(site) == :out_of_reach { "?" } else { "{year}" }
     </text>
     if @timber.sapwood is some(count) {
-      if count > 0 { <path class="sapwood-brace" d="M 3.5 64 v 4 h {-count * year_width} v -4"/> }
+      if count > 0 {
+        <path class="sapwood-brace" d="M 3.5 64 v 4 h {-count * year_width} v -4"/>
+      }
       <text class="sapwood-count" x="19" y="52">
         if count > 0 { "{count} of " } else { "no " }
         <tspan x="19" y="65">"sapwood"</tspan>

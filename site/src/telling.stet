@@ -2,7 +2,7 @@
 import ./findings { is_in_doubt, is_settled }
 import ./house { House }
 import ./layout { Room, Site }
-import ./readings { Verdict }
+import ./readings { Role, Verdict }
 import ./survey { Survey }
 import ./timber { Timber }
 
@@ -76,7 +76,7 @@ pub table answer_label(verdict: Verdict) -> Str {
 
 fn years(count: Int) -> Text { count.with_noun("year", "years") }
 
-fn the(room: Room) -> Text { "the {room.label.lower_ascii()}" }
+pub fn the(room: Room) -> Text { "the {room.label.lower_ascii()}" }
 
 pub fn about_room(survey: Survey, room: Room) -> Text {
   span = findings.years_built(survey, room) else return "Not yet dated"
@@ -90,7 +90,9 @@ pub fn about_room(survey: Survey, room: Room) -> Text {
   if gap < 0 { "{built}, {years(-gap)} earlier" } else { "{built}, {years(gap)} later" }
 }
 
-pub fn outer_ring(timber: Timber) -> Str { if timber.has_bark() { "bark ring" } else { "last ring" } }
+pub fn outer_ring(timber: Timber) -> Str {
+  if timber.has_bark() { "bark ring" } else { "last ring" }
+}
 
 // What she can count on a timber's end.
 pub fn about_rings(timber: Timber) -> Text {
@@ -133,5 +135,51 @@ fn about_worn_timber(survey: Survey, site: Site) -> Text {
 
 // What a dated timber is called in a worn house.
 pub fn role_label(survey: Survey, site: Site) -> Str {
-  if findings.role(survey, site) == :original { "Original" } else { timber_tone(survey, site).label }
+  if findings.role(survey, site) == :original {
+    "Original"
+  } else {
+    timber_tone(survey, site).label
+  }
+}
+
+// What an answer says of a room.
+pub fn meaning(verdict: Verdict, legend: Int) -> Text {
+  match verdict {
+    :older => "every summer that fits is before {legend}"
+    :added => "every summer that fits is after {legend}"
+    :as_told => "{legend} is the only summer that fits"
+    :cant_tell | :unknown => "the room's span has {legend} and other years too"
+  }
+}
+
+// Why a judged room has its span and its answer, and its timbers their roles.
+pub fn reason(survey: Survey, room: Room) -> Text? {
+  span = try findings.years_built(survey, room)
+  legend = survey.house.legend
+  comparison = match findings.verdict(survey, room) {
+    :older => "before the family's {legend}"
+    :added => "after the family's {legend}"
+    :as_told => "as the family says"
+    :cant_tell | :unknown => "so you can't tell if {legend} is right"
+  }
+
+  "{grounds(survey, room)}, which dates {the(room)} to {span.brief()}, {comparison}."
+}
+
+fn grounds(survey: Survey, room: Room) -> Text {
+  if parts(survey, room, :reused) is [part] {
+    return "The {part} was reused, so the other two share a later winter"
+  }
+
+  if parts(survey, room, :repair) is [part] {
+    return "The {part} only fits as a repair, so the other two share an earlier winter"
+  }
+
+  in_doubt = parts(survey, room, none)
+  if in_doubt.is_empty() { return "None can be a repair, so all three share a winter" }
+  "The {in_doubt.join(" or ")} may be a repair, but at least two share a winter"
+}
+
+fn parts(survey: Survey, room: Room, role: Role?) -> List<Text> {
+  room.sites().filter(site => findings.role(survey, site) == role).map(site => Text(site.part))
 }

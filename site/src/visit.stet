@@ -4,12 +4,13 @@ import ./camera
 import ./clues
 import ./estate
 import ./frame
-import ./layout { Site }
+import ./layout { Room, Site }
 import ./measurements
+import ./readings { Verdict }
 import ./rings { Year, present }
 import ./years { Years }
 
-type Subject = whole_house | oak | timber(Site)
+type Subject = whole_house | oak | timber(Site) | question(Room)
 
 // How far along a timber is.
 pub table Standing | label: Str {
@@ -30,9 +31,29 @@ pub var hint: Years? = none
 // The ring that the pointer or the keys have picked out, counted in from the last.
 pub var pointed_ring: Size? = none
 
-pub live is_at_whole_house = @subject == :whole_house
+// The last wrong answer to the question that's open.
+pub var refused_answer: Verdict? = none
+
+pub live is_at_whole_house = not @is_at_oak and @picked is none and @asked is none
 pub live is_at_oak = @subject == :oak
 pub live picked: Site? = if @subject is :timber(site) { site } else { none }
+
+// The room whose time scale is on the bench. Another tab can take its pins away.
+pub live asked: Room? = if @subject is :question(room) and estate.survey.has_question(room) {
+  room
+} else {
+  none
+}
+
+// The question that the bench's main button leads to, if it doesn't lead to a beam.
+pub live next_question: Room? = if @picked is some(site)
+    and estate.survey.awaits_answer(site.room) {
+  site.room
+} else if estate.survey.is_complete() {
+  estate.survey.next_question()
+} else {
+  none
+}
 
 // The year that the picked timber's last ring lies against. Another tab can shorten the chain, so
 // it's kept within that here.
@@ -86,10 +107,11 @@ pub fn pick(site: Site) {
 // The frame, the bench's header and the strip fit the window together, and these are their ends.
 fn scroll_to_work() {
   Window.scroll_into_view("camera")
-  Window.scroll_into_view("strip")
+  Window.scroll_into_view(if @subject is :question(_) { "time-scale" } else { "strip" })
 }
 
-pub fn pick_next() {
+pub fn go_on() {
+  if @next_question is some(room) { return ask(room) }
   if estate.survey.next_timber() is some(site) { pick(site) } else { step_back() }
 }
 
@@ -140,7 +162,32 @@ pub fn pin() {
   if standing(site) != :ready { return }
   if estate.survey.match_at(site, @ring_year) is some(found) {
     estate.record(found)
+    if estate.survey.awaits_answer(site.room) { ask(site.room) }
   } else {
     @refused_year = @ring_year
+  }
+}
+
+pub fn ask(room: Room) {
+  @subject = :question(room)
+  @refused_answer = none
+  camera.show_all()
+
+  // The focus goes to the group, so that a second Enter on the pin doesn't give an answer.
+  Window.focus(if estate.survey.awaits_answer(room) { "answers" } else { "onward" })
+  scroll_to_work()
+}
+
+pub fn put_off() {
+  step_back()
+  Window.focus("onward")
+}
+
+pub fn answer(verdict: Verdict) {
+  room = @asked else return
+  if estate.survey.judgment(room, verdict) is some(found) {
+    estate.record_answer(found)
+  } else {
+    @refused_answer = verdict
   }
 }

@@ -1,0 +1,178 @@
+// Judging a worn room. In house 1001 the family says 1793, and the loom room went up in 1919.
+import test_tabs { BrowserTab, css, open_tab, wait }
+import ./playing { advice, date, open_with_dates, open_with_save, save_key, save_with_answers }
+
+with test_tabs
+
+const answers = css("#answers button")
+const colored = css(".floor:not(.tone-undated)")
+
+fn lines(tab: BrowserTab) -> List<Text> { tab.texts(css("#time-scale p")) }
+
+// Quick presses in one place would be taken for a double click.
+fn press(tab: BrowserTab, button: Str) {
+  wait(600ms)
+  tab.click(button)
+}
+
+fn expect_nothing_given_away(tab: BrowserTab) {
+  expect tab.count(css(".plan .year")) == 0 and not tab.screen().contains("1919")
+  expect tab.count(css("[class*=tone-]:not(.key li, .tone-undated, .tone-unexplained, .tone-oak)"))
+    == 0
+}
+
+test "a room's third pin asks about it, and only the right answer colors it or is saved" {
+  set_time_limit(2m)
+  tab = open_with_dates(1001, 2)
+  date(tab, "Loom room wall plate", 1918)
+  expect tab.count(answers) == 0 and tab.count(css("button.verdict")) == 0
+  wait(1s)
+  date(tab, "Loom room joist", 1889)
+  expect tab.texts(answers) == ["Older", "Later", "As told", "Can't tell", "Not now"]
+  expect lines(tab) == ["Purlin 1918", "Joist 1894 to 1926, empty mortise", "Wall plate 1918"]
+  expect tab.is_visible("Family: 1793")
+  saved = tab.stored(:local, save_key)
+  for wrong in ["Older", "As told", "Can't tell"] {
+    press(tab, wrong)
+    expect advice(tab).starts_with("No. “{wrong}” would mean")
+      and tab.stored(:local, save_key) == saved
+    expect_nothing_given_away(tab)
+  }
+
+  press(tab, "Later")
+  expect advice(tab)
+    == "Right. The joist was reused, so the other two share a later winter, which dates the loom room to 1919, after the family's 1793."
+  expect lines(tab) == [
+    "Purlin: Original 1918",
+    "Joist: Reused wood 1894 to 1926, empty mortise",
+    "Wall plate: Original 1918",
+    "Loom room: Later 1919",
+  ]
+  expect tab.count(colored) == 1 and tab.is_focused("Next beam")
+  tab.reload()
+  expect tab.count(css(".floor.tone-added")) == 1 and tab.texts(css(".plan .year")) == ["1919"]
+}
+
+test "a question can be put off, and found again in the list or from one of its timbers" {
+  set_time_limit(2m)
+  tab = open_with_dates(1001, 5)
+  press(tab, "Loom room: judge it")
+  press(tab, "Older")
+  press(tab, "Not now")
+  expect tab.count(answers) == 0 and tab.is_focused("Next beam")
+  playing.pick(tab, "Loom room joist")
+  expect advice(tab).ends_with("All three are pinned, so you can judge the loom room.")
+  expect_nothing_given_away(tab)
+  press(tab, "Judge the loom room")
+  expect advice(tab).starts_with("The family says 1793")
+}
+
+test "a second or a held press of the pin gives no answer" {
+  set_time_limit(2m)
+  tab = open_with_dates(1001, 4)
+  playing.pick(tab, "Loom room joist")
+  playing.slide_to(tab, 1889)
+  if each(true, false) {
+    tab.double_click("Pin it here")
+  } else {
+    tab.key_down("enter")
+    tab.key_repeat("enter")
+    tab.key_up("enter")
+    tab.press("enter")
+  }
+
+  expect advice(tab).starts_with("The family says 1793")
+}
+
+test "the ending waits for the fifth answer" {
+  set_time_limit(2m)
+  tab = open_with_save(save_with_answers(1001, 4))
+  expect advice(tab) == "You have 1 room left to judge."
+  expect not tab.screen().contains("right about") and not tab.is_visible("Watch it grow")
+  tab.click(css(".bench .primary"))
+  expect tab.is_visible("How old is the loom room?")
+  for button in ["Later", "See the verdict"] { press(tab, button) }
+  expect tab.is_visible("The Kettlewells are right about 1 room of 5")
+    and tab.is_visible("Watch it grow")
+}
+
+test "after Start over and the same pins, every room asks again" {
+  set_time_limit(4m)
+  tab = open_with_save(save_with_answers(1001, 5))
+  tab.set_reduced_motion(true)
+  for button in ["Start over", "Forget the dates"] { tab.click(button) }
+  var questions = 0
+  for _ in 0..15 {
+    wait(600ms)
+    playing.date_by_hints(tab)
+    if tab.count(answers) == 0 { continue }
+    questions += 1
+    press(tab, "Not now")
+  }
+
+  expect questions == 5 and tab.count(colored) == 0
+  expect advice(tab) == "You have 5 rooms left to judge."
+}
+
+test "the spans, the years and the family's year are on one scale" {
+  tab = open_with_save(save_with_answers(1001, 5))
+  tab.click("Parlor: 1852 to 1855, later")
+
+  // It has the 156 years from 1785 to 1940.
+  for (nth, first, last) in [(1, 1900, 1932), (2, 1822, 1854), (3, 1851, 1870), (4, 1852, 1855)] {
+    bar = tab.bounding_box(css(":nth-child({nth} of .line) .span"))
+    expect bar.x.is_near(pixel_of(tab, F64(first)), 0.5)
+    expect (bar.x + bar.width).is_near(pixel_of(tab, F64(last + 1)), 0.5)
+  }
+
+  expect tab.texts(css(".tick")) == ["1800", "1850", "1900"]
+  expect tab.bounding_box(css(".tick", text: "1850")).x.is_near(pixel_of(tab, 1850.5), 1.5)
+  expect tab.bounding_box(css(".legend")).x.is_near(pixel_of(tab, 1793.5), 1.5)
+}
+
+fn pixel_of(tab: BrowserTab, year: F64) -> F64 {
+  axis = tab.bounding_box(css("#time-scale .axis"))
+  axis.x + axis.width * (year - 1785.0) / 156.0
+}
+
+test "the reason given suits the timbers' roles and the answer" {
+  set_time_limit(2m)
+  (number, finding, reason) = each(
+    (
+      1003,
+      "Hall: 1743, 36 years earlier",
+      "The ridge beam only fits as a repair, so the other two share an earlier winter, which dates the hall to 1743, before the family's 1779.",
+    ),
+    (
+      1001,
+      "Kitchen: 1793, as told",
+      "The purlin was reused, so the other two share a later winter, which dates the kitchen to 1793, as the family says.",
+    ),
+    (
+      1001,
+      "Dairy: 1827, 34 years later",
+      "The sill may be a repair, but at least two share a winter, which dates the dairy to 1827, after the family's 1793.",
+    ),
+  )
+  tab = open_with_save(save_with_answers(number, 5))
+  tab.click(finding)
+  expect advice(tab) == "Right. {reason}"
+}
+
+test "another tab can answer the open question, or start over under it" {
+  set_time_limit(2m)
+  (first, second) = (open_with_dates(1001, 15), open_tab("/"))
+  first.click("Loom room: judge it")
+  second.click("Loom room: judge it")
+  press(second, "Older")
+  press(first, "Later")
+  expect advice(second).starts_with("Right.") and second.count(colored) == 1
+  for button in ["Start over", "Forget the dates"] { first.click(button) }
+  expect lines(second).is_empty() and second.is_visible("Find a beam")
+}
+
+test "a house with its bark asks nothing" {
+  tab = open_with_dates(1, 4)
+  date(tab, "Dairy joist", 1896)
+  expect tab.count(css("#answers, button.verdict")) == 0 and tab.is_focused("Next beam")
+}
