@@ -27,6 +27,20 @@ test "the guide gives the figures that are proved" {
   expect steps[2].ends_with("once the chain overlaps it by 40 years.")
 }
 
+test "a worn house's guide explains its rules, and opens at its top on a phone" {
+  tab = playing.open_at(360, 640)
+  tab.click("How it works")
+  expect not tab.has_text(css("dialog ol"), "sapwood")
+  tab.visit("/?house=1001")
+  tab.click("How it works")
+  for rule in ["9 to 41 rings", "after 2025", "at least 20 years", "empty mortise", "Can't tell:"] {
+    expect tab.has_text(css("dialog ol"), rule)
+  }
+
+  wait(1s)
+  expect tab.bounding_box(css("dialog h2")).y > 0.0
+}
+
 test "nothing spills or overlaps on a phone, a tablet or a low laptop screen" {
   (width, height) = each((360, 740), (820, 1100), (1366, 650))
   tab = playing.open_with_dates(3, 6)
@@ -45,4 +59,9 @@ test "nothing spills or overlaps on a phone, a tablet or a low laptop screen" {
 test "clicking and typing at random does no harm" {
   set_time_limit(2m)
   playing.open_with_dates(2, each(0, 14, 15)).run_random_steps(30)
+}
+
+test "nor does it in a worn house" {
+  set_time_limit(2m)
+  playing.open_with_save(playing.save_with_answers(1008, each(0, 5))).run_random_steps(30)
 }

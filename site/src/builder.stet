@@ -15,6 +15,11 @@ pub type HouseNumber = Int where 1 <= it <= worn_offset + house_count and it != 
 
 fn is_worn(number: HouseNumber) -> Bool { number > worn_offset }
 
+// The worn house for one with its bark, and the other way round.
+pub fn counterpart(number: HouseNumber) -> HouseNumber {
+  if is_worn(number) { number - worn_offset } else { number + worn_offset }
+}
+
 // The next house of the same kind. The last leads round to the first.
 pub fn next(number: HouseNumber) -> HouseNumber {
   if number % worn_offset == house_count { number - house_count + 1 } else { number + 1 }

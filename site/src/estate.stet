@@ -15,6 +15,7 @@ pub live number = number_in_address() else @last_house
 pub live house = builder.build(@number)
 pub live survey = @saved.value.reopen(@number, @house)
 pub live next_number = builder.next(@number)
+pub live counterpart = builder.counterpart(@number)
 
 // A page that was open before the text was damaged still has her dates.
 pub live has_lost_save = @saved.is_unreadable and @saved.found is none

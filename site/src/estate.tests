@@ -126,6 +126,27 @@ test "the last house leads round to the first" {
   expect status(tab) == "House 1: 0 of 15 timbers dated"
 }
 
+test "the last worn house leads round to the first" {
+  tab = open_tab("/?house=1999")
+  tab.click("Another house")
+  expect status(tab) == "House 1001: 0 of 15 timbers dated"
+}
+
+test "Harder house and Easier house lead between two houses, each with its own dates" {
+  set_time_limit(2m)
+  tab = playing.open_with_save(`{"last_house":1,"pins":[[1,[{"site":"hall_ridge","year":1959}]]]}`)
+  expect status(tab) == "House 1: 1 of 15 timbers dated" and tab.count(css(".notice p")) == 0
+  tab.click("Harder house")
+  expect tab.address() == "/?house=1001" and status(tab) == "House 1001: 0 of 15 timbers dated"
+  playing.date_by_hints(tab)
+  tab.click("Easier house")
+  expect status(tab) == "House 1: 1 of 15 timbers dated"
+  for no_house in [1000, 2000] {
+    tab.visit("/?house={no_house}")
+    expect tab.address() == "/?house=1001" and status(tab) == "House 1001: 1 of 15 timbers dated"
+  }
+}
+
 test "starting over asks first" {
   tab = open_tab("/")
   expect tab.is_disabled("Start over")

@@ -7,6 +7,7 @@ import ./visit
 
 pub view TopBar() {
   var is_guide_open = false
+  live other_kind = if estate.house.is_worn { "Easier house" } else { "Harder house" }
 
   <header class="top">
     <img src="/icon.svg" alt="" width="28" height="28"/>
@@ -25,6 +26,9 @@ pub view TopBar() {
     >
       <Icon name={icons.rotate_ccw}/><span>"Start over"</span>
     </button>
+    <a class="button ghost" aria-label={@other_kind} href="?house={estate.counterpart}">
+      <Icon name={if estate.house.is_worn { icons.chevrons_down } else { icons.chevrons_up }}/><span>{@other_kind}</span>
+    </a>
     <a class="button ghost" aria-label="Another house" href="?house={estate.next_number}">
       <Icon name={icons.signpost}/><span>"Another house"</span>
     </a>
@@ -36,7 +40,11 @@ fn start_over() {
   asked_about = estate.number
   is_sure = await dialog.confirm(
     "Start this house over?",
-    detail: "Its timbers will be undated again. Other houses keep their dates.",
+    detail: if estate.house.is_worn {
+      "Its timbers will be undated again, and its answers forgotten. Other houses keep theirs."
+    } else {
+      "Its timbers will be undated again. Other houses keep their dates."
+    },
     accept: "Forget the dates",
     is_destructive: true,
   )
