@@ -19,6 +19,9 @@ const oak_scale = F64(oak_size) / 190.0
 pub view Beam(site: Site) {
   live timber = estate.house.timber(site)
   live is_picked = visit.picked == site
+
+  // A span's tag is large enough to reach into a neighbor's close-up, where it would be cut off.
+  live has_tag = not @is_picked and not (estate.house.is_worn and camera.is_at_one_beam)
   place = measurements.place(site)
 
   <g
@@ -53,7 +56,7 @@ pub view Beam(site: Site) {
       if @timber.has_mortise() { <EmptyMortise/> }
     </g>
     <rect class="shadow" x="-50" y="-50" width="100" height="100"/>
-    if findings.years_cut(estate.survey, site) is some(span) and not @is_picked {
+    if findings.years_cut(estate.survey, site) is some(span) and @has_tag {
       <g class="tag tone-{telling.timber_tone(estate.survey, site).name}">
         if span.is_exact() {
           <rect x="-54" y="46" width="108" height="48" rx="9"/><text y="84">"{span.first}"</text>

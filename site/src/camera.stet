@@ -22,6 +22,7 @@ live has_taken_over = @shown != @zoom
 live destination = if @aim is some(middle) { @frame.close_up(middle) } else { whole_picture }
 
 pub live is_close = @zoom.scale > 1.2
+pub live is_at_one_beam = @zoom.scale > 8.0
 pub live pixels_a_unit = @frame.pixels_a_unit() * @zoom.scale
 pub live is_cramped = @aim is not none and @frame.is_cramped()
 

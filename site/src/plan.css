@@ -2,7 +2,7 @@
 
 /* A low window gets a smaller plan, so that the list of rooms still fits beside the house. */
 @media (min-width: 60.01rem) and (min-height: 35.01rem) {
-  .plan { max-height: max(7rem, 100vh - 35rem) }
+  .plan { max-height: max(7rem, 100vh - 37.5rem) }
 }
 
 .floor { fill: color-mix(in srgb, var(--tone) 30%, white); transition: fill 0.8s }

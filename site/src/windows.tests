@@ -234,3 +234,114 @@ test "a turn doesn't scroll her away from the findings" {
     expect findings.y < F64(down) / 2.0 < findings.y + findings.height
   }
 }
+
+const worn_windows = [(360, 640), (640, 360), (1366, 768)]
+
+test "a picked worn beam is in view with its bench, and no other beam's span is cut off by it" {
+  set_time_limit(4m)
+  (width, height) = each(worn_windows)
+  tab = open_by_touch(playing.save_of([1001], 11))
+  tab.resize(width, height)
+
+  // The first is ready to be pinned, and the second has a span.
+  for timber in ["Hall girder", "Parlor purlin"] {
+    tab.click(css(".chip[aria-label^='{timber}']"))
+    wait(100ms)
+    expect_work_in_view(tab, width, height)
+    expect_apart_within(tab.bounding_boxes(css(".sample text")), tab.bounding_box(strip))
+    expect not tab.is_visible(css(".tag"))
+  }
+}
+
+test "a worn beam's rings hold still as the advice changes" {
+  set_time_limit(2m)
+  (width, height) = each(worn_windows)
+  tab = open_by_touch(playing.save_of([1001], 11))
+  tab.resize(width, height)
+  playing.pick(tab, "Hall girder")
+  before = tab.bounding_box(strip)
+  playing.slide_to(tab, 1800)
+  expect tab.is_visible("That's a match. Pin it!") and tab.bounding_box(strip) == before
+}
+
+// Lines of type may share a pixel.
+fn expect_apart_within(boxes: [BoundingBox], outer: BoundingBox) {
+  expect not boxes.is_empty()
+  for at, box in boxes {
+    core = BoundingBox { ..box, y: box.y + 1.0, height: box.height - 2.0 }
+    expect is_within(box, outer)
+    expect boxes[..at].filter(other => other.overlaps(core)) == []
+  }
+}
+
+fn expect_question_in_view(tab: BrowserTab, width: Int, height: Int) {
+  parts = css(".bench .words, .bench button, #time-scale")
+  expect_apart_within(tab.bounding_boxes(parts), window_of(width, height))
+  labels = css("#time-scale span, #time-scale .lane")
+  expect_apart_within(tab.bounding_boxes(labels), tab.bounding_box(css("#time-scale")))
+  expect not tab.overflows_horizontally(css("html"))
+}
+
+test "a room's time scale and its answers are in view together, and keys alone can answer" {
+  set_time_limit(4m)
+  (width, height) = each(worn_windows)
+  tab = open_by_touch(playing.save_of([1001], 4))
+  tab.resize(width, height)
+  playing.pick(tab, "Loom room joist")
+  playing.slide_to(tab, 1889)
+  tab.press("enter")
+  for reply in ["No. “Older”", "Right."] {
+    wait(600ms)
+    expect_question_in_view(tab, width, height)
+    for key in ["tab", "enter"] { tab.press(key) }
+    expect playing.advice(tab).starts_with(reply)
+  }
+
+  expect_question_in_view(tab, width, height)
+}
+
+test "in any window, a question that's opened from the list comes into view" {
+  set_time_limit(4m)
+  tab = open_by_touch(playing.save_of([1008], 15))
+  for (width, height) in [(360, 640), (640, 360), (641, 561), (960, 640), (961, 561), (1366, 768)] {
+    tab.resize(width, height)
+    tab.click("Parlor: judge it")
+    wait(100ms)
+    expect_question_in_view(tab, width, height)
+  }
+}
+
+test "no span or name is cut off or covered, in the top bar, the picture, the plan or the list" {
+  set_time_limit(4m)
+  tab = open_by_touch(
+    each(
+      playing.save_of([3], 15),
+      playing.save_with_answers(1003, 5),
+      playing.save_with_answers(1007, 5),
+    )
+  )
+  for (width, height) in worn_windows {
+    tab.resize(width, height)
+    wait(100ms)
+    for (parts, outer) in [
+      (".top > *", ".top"),
+      (".tag, .oak-tag, .scene button", "#camera"),
+      (".plan .name, .plan .year", ".plan"),
+      (".rooms b, .verdict, .chip", ".notebook"),
+    ] {
+      expect_apart_within(tab.bounding_boxes(css(parts)), tab.bounding_box(css(outer)))
+    }
+
+    for (words, around) in [
+      (".tag text", ".tag rect"), (".year text", ".year rect"), (".chip small", ".chip"),
+      (".chip span", ".chip"),
+    ] {
+      frames = tab.bounding_boxes(css(around))
+      for at, box in tab.bounding_boxes(css(words)) { expect is_within(box, frames[at]) }
+    }
+
+    for part in ["html", ".top h1", ".progress"] {
+      expect not tab.overflows_horizontally(css(part))
+    }
+  }
+}
