@@ -101,3 +101,25 @@ test "picking a timber during the replay brings the house back to the present" {
   wait(3s)
   expect tab.value("Year shown") == "2026"
 }
+
+// Its kitchen's span is 1776 to 1788, and its hall went up in 1751.
+test "a worn house's ending names what can't be told, and shows it by its last year" {
+  set_time_limit(2m)
+  tab = playing.open_with_save(playing.save_with_answers(1007, 5))
+  expect advice(tab).ends_with("The kitchen can't be told either way.")
+  expect tab.count(css(".floor.tone-cant_tell")) == 1
+    and tab.texts(css(".key .tone-cant_tell")) == ["Can't tell"]
+  tab.type("Year shown", "1750")
+  expect caption(tab) == ["1750", "No room is known to be standing yet."]
+  tab.type("Year shown", "1787")
+  expect caption(tab) == [
+    "1787",
+    "A tree is cut for some other building by 1760. One day it will be the kitchen purlin.",
+  ]
+  expect standing(tab) == (1, 2) and tab.texts(css(".plan text")) == ["Hall", "1751"]
+  tab.type("Year shown", "1788")
+  expect caption(tab)
+    == ["1788", "The kitchen goes up by 1788, with its purlin, ridge beam and joist."]
+  expect standing(tab) == (2, 5)
+  expect tab.texts(css(".plan text")) == ["Kitchen", "1776 to 1788", "Hall", "1751"]
+}
