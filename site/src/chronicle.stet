@@ -1,5 +1,6 @@
 // The house's story in order, as the timbers tell it.
 import ./findings
+import ./house
 import ./layout { Room, Site }
 import ./readings { Verdict }
 import ./survey { Survey }
@@ -49,6 +50,7 @@ pub fn is_in_place(survey: Survey, site: Site, year: Int) -> Bool {
 
   claim if result { is_standing(survey, site.room, year) }
 
+  proof house.any_timber_gives_its_rooms_span(survey.house.history, site)
   findings.years_installed(survey, site) is some(installed) and installed.last <= year
 }
 

@@ -1,7 +1,6 @@
 import ./builder
 import ./example
 import ./timber
-import ./house
 
 type HouseWithBark = Int where 1 <= it <= 999
 

@@ -37,6 +37,7 @@ pub fn years_built(survey: Survey, room: Room) -> Years? {
   claim if survey.is_finished() { result is not none }
 
   if not survey.house.is_worn { return Years.only(try year_of_pair(survey, room)) }
+  proof house.truth_is_a_reading(survey.house, room.first_site())
   if survey.judged.has(room) { survey.house.history.span(room) } else { none }
 }
 
@@ -45,6 +46,10 @@ fn year_of_pair(survey: Survey, room: Room) -> Year? {
   require not survey.house.is_worn
   claim if result is some(year) { year == survey.house.history.year_built(room) }
   claim (result is not none) == has_dated_pair(survey, room)
+
+  prove every site: Site {
+    survey.house.timber(site).last_year == survey.house.timber(site).cut
+  }
 
   paired = try Site.all.first_where(site => site.room == room and has_twin(survey.dates, site))
   (try survey.dates.get(paired)) + 1
@@ -125,7 +130,11 @@ pub fn years_installed(survey: Survey, site: Site) -> Years? {
   }
 
   built = try years_built(survey, site.room)
-  if survey.house.is_worn { return survey.house.history.trio(site).years_installed() }
+  if survey.house.is_worn {
+    proof house.truth_is_a_reading(survey.house, site)
+    return survey.house.history.trio(site).years_installed()
+  }
+
   Years.only(max((try survey.dates.get(site)) + 1, built.first))
 }
 

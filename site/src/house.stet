@@ -133,6 +133,36 @@ pub proof fn nothing_goes_in_early(house: House, site: Site) {
   claim timber.installed > timber.cut and timber.installed >= house.history.year_built(site.room)
 }
 
+// What really happened is one of a worn room's readings, so no span can leave it out.
+pub proof fn truth_is_a_reading(house: House, site: Site) {
+  require house.is_worn
+
+  spec (trio, built) = (house.history.trio(site), house.history.year_built(site.room))
+  claim trio.summers() is some(span) and span.first <= built <= span.last
+  claim trio.years_installed() is some(span)
+    and span.first <= house.timber(site).installed <= span.last
+
+  spec (second, third) = site.mates()
+  readings.allows_every_reading(
+    trio,
+    built,
+    house.timber(site).cut,
+    house.timber(second).cut,
+    house.timber(third).cut,
+  )
+}
+
+pub proof fn any_timber_gives_its_rooms_span(history: History, site: Site) {
+  claim history.trio(site).summers() == history.trio(site.room.first_site()).summers()
+
+  spec trio = history.trio(site.room.first_site())
+  prove history.trio(site) == trio
+    or history.trio(site) == trio.turned()
+    or history.trio(site) == trio.turned().turned()
+  readings.any_side_gives_one_span(trio)
+  readings.any_side_gives_one_span(trio.turned())
+}
+
 pub fn is_linked(oak: [Width], history: History, site: Site) -> Bool {
   offset = history.timber(site).offset()
   offset + least_overlap <= oak.size or Site.all.any(other => {

@@ -124,14 +124,30 @@ pub fn Progress.reopen(self, number: HouseNumber, take house: House) -> Survey {
   // An answer counts just if it's right, and its room is all pinned.
   claim every room: Room {
     result.judged.has(room)
-      == (dated.has_question(room) and any answer in @answers_of(number) {
-        answer.room == room and answer.verdict == house.right_answer(room)
-      })
+      == (dated.has_question(room) and is_answered(house, @answers_of(number), room))
   }
 
   var survey = @resume(number, house)
-  for answer in @answers_of(number) { survey.answer(answer.room, answer.verdict) }
+  given = @answers_of(number)
+  for at, answer in given {
+    invariant survey.house == dated.house
+      and survey.dates == dated.dates
+      and survey.chain == dated.chain
+    invariant every room: Room {
+      survey.judged.has(room)
+        == (dated.has_question(room) and is_answered(dated.house, given[..at], room))
+    }
+
+    survey.answer(answer.room, answer.verdict)
+  }
+
   survey
+}
+
+spec fn is_answered(house: House, answers: [Answer], room: Room) -> Bool {
+  any answer in answers {
+    answer.room == room and answer.verdict == house.right_answer(room)
+  }
 }
 
 // Saved pins are made again, the earliest first. One that the rings don't bear out is passed over,

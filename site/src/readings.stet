@@ -82,6 +82,10 @@ pub fn Trio.role(self) -> Role? {
 
 // The first and last years in which the timber could have gone in.
 pub fn Trio.years_installed(self) -> Years? {
+  // That's after its tree could have been cut, and it isn't sure to be there before its room is.
+  claim if result is some(span) { @own.cut.first < span.first }
+  claim if result is some(span) { @summers() is some(room) and room.last <= span.last }
+
   if @own.has_mortise { return @summers() }
   repaired = @summers_if_odd() else return @summers()
   earliest_cut = max(@own.cut.first, repaired.first - 1 + repair_gap)

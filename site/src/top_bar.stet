@@ -27,7 +27,8 @@ pub view TopBar() {
       <Icon name={icons.rotate_ccw}/><span>"Start over"</span>
     </button>
     <a class="button ghost" aria-label={@other_kind} href="?house={estate.counterpart}">
-      <Icon name={if estate.house.is_worn { icons.chevrons_down } else { icons.chevrons_up }}/><span>{@other_kind}</span>
+      <Icon name={if estate.house.is_worn { icons.chevrons_down } else { icons.chevrons_up }}/>
+      <span>{@other_kind}</span>
     </a>
     <a class="button ghost" aria-label="Another house" href="?house={estate.next_number}">
       <Icon name={icons.signpost}/><span>"Another house"</span>
