@@ -101,7 +101,12 @@ pub fn role(survey: Survey, site: Site) -> Role? {
       and not is_in_doubt(survey.house, site))
 
   built = try years_built(survey, site.room)
-  if survey.house.is_worn { return survey.house.history.trio(site).role() }
+  if survey.house.is_worn {
+    // A role that every reading gives is the true one.
+    proof house.truth_is_a_reading(survey.house, site)
+    return survey.house.history.trio(site).role()
+  }
+
   cut = try survey.dates.get(site)
   if cut + 1 == built.first { return :original }
   if cut < built.first { :reused } else { :repair }

@@ -133,7 +133,7 @@ pub proof fn nothing_goes_in_early(house: House, site: Site) {
   claim timber.installed > timber.cut and timber.installed >= house.history.year_built(site.room)
 }
 
-// What really happened is one of a worn room's readings, so no span can leave it out.
+// What really happened is one of a worn room's readings, so no span or role can leave it out.
 pub proof fn truth_is_a_reading(house: House, site: Site) {
   require house.is_worn
 
@@ -141,6 +141,8 @@ pub proof fn truth_is_a_reading(house: House, site: Site) {
   claim trio.summers() is some(span) and span.first <= built <= span.last
   claim trio.years_installed() is some(span)
     and span.first <= house.timber(site).installed <= span.last
+
+  claim if trio.role() is some(role) { role == readings.role_in(built, house.timber(site).cut) }
 
   spec (second, third) = site.mates()
   readings.allows_every_reading(

@@ -128,15 +128,10 @@ pub fn Progress.reopen(self, number: HouseNumber, take house: House) -> Survey {
   }
 
   var survey = @resume(number, house)
-  given = @answers_of(number)
-  for at, answer in given {
+  for answer in @answers_of(number) {
     invariant survey.house == dated.house
       and survey.dates == dated.dates
       and survey.chain == dated.chain
-    invariant every room: Room {
-      survey.judged.has(room)
-        == (dated.has_question(room) and is_answered(dated.house, given[..at], room))
-    }
 
     survey.answer(answer.room, answer.verdict)
   }

@@ -92,7 +92,7 @@ pub fn Trio.years_installed(self) -> Years? {
   covering(@summers_if_original(), Years.between(earliest_cut + 1, @own.cut.last + 1))
 }
 
-spec fn role_in(summer: Int, cut: Int) -> Role {
+pub spec fn role_in(summer: Int, cut: Int) -> Role {
   if cut + 1 == summer { return :original }
   if cut < summer { :reused } else { :repair }
 }
