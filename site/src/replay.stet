@@ -13,17 +13,24 @@ const event_time = 2200ms
 
 var chosen_year = present
 
+// A worn timber may go in as late as the present, which then has a caption if she comes up to it.
+var has_begun = false
+
 live is_offered = estate.survey.is_finished() and visit.is_at_whole_house
 live events = chronicle.events(estate.survey)
 
 // The year that's shown, unless that's the present.
 pub live year: Int? = if @is_offered and @chosen_year < present { @chosen_year } else { none }
+live captioned_year: Int? = if @has_begun and has_event(present) { @chosen_year } else { @year }
+
+fn has_event(wanted: Int) -> Bool { @events.any(event => event.year == wanted) }
 
 task return_to_present {
   restart on @is_offered, estate.number
 
   play.stop()
   @chosen_year = present
+  @has_begun = false
 }
 
 pub fn is_unbuilt(room: Room) -> Bool {
@@ -38,18 +45,21 @@ action play() {
   skip if running
 
   camera.show_all()
+  @has_begun = true
   if @chosen_year == present { @chosen_year = @events.first()?.year else present }
   while @chosen_year < present {
-    await sleep(
-      if @events.any(event => event.year == @chosen_year) { event_time } else { year_time }
-    )
+    await sleep(if has_event(@chosen_year) { event_time } else { year_time })
     @chosen_year += 1
   }
+
+  if has_event(present) { await sleep(event_time) }
+  @has_begun = false
 }
 
 fn choose(wanted: Int) {
   play.stop()
   @chosen_year = wanted
+  @has_begun = true
 }
 
 pub view ReplayControls() {
@@ -74,7 +84,7 @@ pub view ReplayControls() {
 
 // The year that's shown, and the last thing that had happened by then.
 pub view Caption() {
-  shown = @year else return
+  shown = @captioned_year else return
   latest = @events.last_where(event => event.year <= shown)?.year
 
   <div class="caption">

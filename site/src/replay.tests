@@ -123,3 +123,19 @@ test "a worn house's ending names what can't be told, and shows it by its last y
   expect standing(tab) == (2, 5)
   expect tab.texts(css(".plan text")) == ["Kitchen", "1776 to 1788", "Hall", "1751"]
 }
+
+test "a timber that could have gone in as late as the present has its caption too" {
+  set_time_limit(2m)
+  tab = playing.open_with_save(playing.save_with_answers(1006, 5))
+  last_words: List<Text> = ["2026", "The loom room wall plate goes in by 2026."]
+  expect caption(tab).is_empty()
+  for year in ["2025", "2026"] { tab.type("Year shown", year) }
+  expect caption(tab) == last_words
+  tab.type("Year shown", "2025")
+  expect standing(tab) == (5, 14)
+  tab.click("Watch it grow")
+  wait(1s)
+  expect caption(tab) == last_words and standing(tab) == (5, 15)
+  wait(2s)
+  expect caption(tab).is_empty() and tab.is_visible("Watch it grow")
+}
