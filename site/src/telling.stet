@@ -160,7 +160,7 @@ pub fn reason(survey: Survey, room: Room) -> Text? {
     :older => "before the family's {legend}"
     :added => "after the family's {legend}"
     :as_told => "as the family says"
-    :cant_tell | :unknown => "so you can't tell if {legend} is right"
+    :cant_tell | :unknown => "and {legend} is just one year of those"
   }
 
   "{grounds(survey, room)}, which dates {the(room)} to {span.brief()}, {comparison}."

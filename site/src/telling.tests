@@ -9,7 +9,7 @@ test "a room that can't be told has its reason, and so has one with no odd timbe
   draft.history.timbers[Int(Site.parlor_purlin)] = example.worn_timber(1797, 16, 1803, 1804)
   survey = example.all_judged(House.keep(draft))
   expect reason(survey, :hall)
-    == "The purlin only fits as a repair, so the other two share an earlier winter, which dates the hall to 1799–1821, so you can't tell if 1804 is right."
+    == "The purlin only fits as a repair, so the other two share an earlier winter, which dates the hall to 1799–1821, and 1804 is just one year of those."
   expect reason(survey, :parlor)
     == "None can be a repair, so all three share a winter, which dates the parlor to 1804, as the family says."
 }
