@@ -11,6 +11,9 @@ import ./visit
 import ./wings { Cutaway, Materials }
 
 pub view Scene() {
+  // During a question the whole house is in the frame, and on a phone the words would cover a beam.
+  live is_icon_only = camera.is_cramped or visit.asked is not none
+
   <section class="scene">
     <Camera>
       <svg class="picture" viewBox="0 0 {picture_width} {picture_height}">
@@ -28,8 +31,8 @@ pub view Scene() {
     </Camera>
     <replay.Caption/>
     if camera.is_close or not visit.is_at_whole_house {
-      <button class="step-back" class.icon={camera.is_cramped} on.click={visit.step_back()}>
-        <Icon name={icons.house}/><span class.sr-only={camera.is_cramped}>"Whole house"</span>
+      <button class="step-back" class.icon={@is_icon_only} on.click={visit.step_back()}>
+        <Icon name={icons.house}/><span class.sr-only={@is_icon_only}>"Whole house"</span>
       </button>
     }
   </section>

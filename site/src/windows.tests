@@ -307,6 +307,8 @@ test "in any window, a question that's opened from the list comes into view" {
     tab.resize(width, height)
     tab.click("Parlor: judge it")
     wait(100ms)
+    way_back = tab.bounding_box("Whole house")
+    expect not tab.bounding_boxes(css(".shadow, .tag")).any(part => part.overlaps(way_back))
     expect_question_in_view(tab, width, height)
   }
 }
