@@ -30,44 +30,57 @@ In every house, the list of rooms names each timber, and the plan grows with the
 
 ## The rules, and what's proved
 
-**Every ring is exactly one year.** A timber spans as many years as it has rings. The chain has one ring for each year, and that ring grew in that very year, in the oak or in a dated timber. It begins in the first year of the oldest of those.
+**Every ring is exactly one year.** A timber covers as many years as it has rings left, and losing some doesn't move the rest. The chain has one ring for each year, and that ring grew in that very year, in the oak or in a dated timber. It begins in the first year of the oldest of those.
 
-**No beam was installed before its tree was cut.** No such timber can be made, and the year that's worked out for a timber's going in is always after its cutting date. In a kept house, none went in before its room was built. The replay counts a timber as in place only once its tree is cut and its room stands.
+**No beam was installed before its tree was cut.** No such timber can be made, and the first year that's given for a timber's going in is after the first in which it could have been cut. In a kept house, none went in before its room was built. The replay counts a timber as in place only once its tree is really cut, and its room both stands and is shown.
 
-**A house is kept only if each beam's true position is its clear best match.** The builder makes drafts, and each is checked at run time before it's used. Two rings agree when their widths, which run from 1 to 100, are within 9. For any house that passes, and in whatever order its timbers are dated:
+**A house is kept only if each beam's true position is its clear best match.** The builder makes drafts, and each is checked at run time before it's used. Two rings agree when their widths, which run from 1 to 100, are within 9. A timber's true year is that of its last ring. For any house that passes, worn or not, and in whatever order its timbers are dated:
 
 - Once the chain overlaps a timber by 40 rings, at least 85% of them agree at its true year. At any other year with that much overlap, no more than 60% do. Sliding can reach the true year, and can't leave less overlap.
 - A pin succeeds just when the timber is undated, the chain reaches it, and the year is the true one.
-- Until the house is finished, there's always a timber that can be dated.
+- Until the house is finished, there's always a timber that can be dated, or a room that can be judged.
 
-**The findings are what really happened.** Any year given for a room is the one in which it was built, and its verdict is right. So is each timber's being called original, reused or a repair, and so is the color that's chosen for each room and timber. A room is judged as soon as two of its timbers are dated to one winter, and no sooner, and its dated timbers are judged with it. Once every timber is dated, none is left undecided, the verdict picks out the right rooms, and the replay counts each room and timber as there from its true year.
+**In houses 1 to 999, the findings are what really happened.** Any year given for a room is the one in which it was built, and its verdict is right. So is each timber's being called original, reused or a repair, and so is the color that's chosen for each room and timber. A room is judged as soon as two of its timbers are dated to one winter, and no sooner, and its dated timbers are judged with it. Once every timber is dated, none is left undecided, the verdict picks out the right rooms, and the replay counts each room and timber as there from its true year.
 
-**Saved dates are kept, and each house has its own.**
+**In a worn house, the findings say just what the evidence does.**
+
+- A timber's span has exactly the years that its last ring, sapwood and toolmarks allow, and the true one is among them.
+- A room's span takes in every summer that fits the rules, the true one too, and both of its ends fit. The same goes for the years in which a timber could have gone in, and the replay counts each room and timber from the last of its years.
+- A timber is given a role just when every reading agrees on it, and then it's the true one. A room that's called Older, Later or As told really was.
+- A room takes an answer just when its three timbers are pinned and the answer is the right one for its span. Until then the findings give it no span or color, and its timbers no roles. The house is finished just when all five are answered. No other house has a question.
+
+**Saved dates and answers are kept, and each house has its own.**
 
 - What the page saves reads back as it was.
 - A house reopens with just those of its saved dates that are true and that the chain reaches, whatever order they were saved in.
 - Once a match is added to a save, the house reopens with that date, with every date that it had, and with none that wasn't saved. That holds even if the save had wrong ones.
 - Saving a date takes a match, and a match can only be made for a timber at its true year.
-- Adding a date changes no other house's dates. Starting over forgets all of one house's, and none of another's.
-- The page starts a house over only after the visitor has answered yes. Only that and pinning write to the save, so a hint never does. These two rest on Stet's experimental model of a page.
+- A house reopens with just those of its saved answers that are right, and whose rooms are all pinned. Saving one takes a judgment, which can only be made for the right answer.
+- Adding a date or an answer changes no other house's. Starting over forgets all of one house's, and none of another's.
+- The page starts a house over only after the visitor has answered yes. Only that, pinning and answering write to the save, so a hint never does. These two rest on Stet's experimental model of a page.
 
 ## What's only tested
 
 The proofs stop at the values that the rules work out. They don't cover what the page passes to the rules, or what it draws from their answers.
 
-- That the builder finds a house at all. Each of the 999 takes at most 60 drafts, and has an addition, two repairs and two reused timbers.
-- That each number gives the same house as when the page came out, which saved dates depend on. One hash covers every ring and year of all 999.
+- That the builder finds a house at all. Each takes at most 60 drafts, and each of the first 999 has an addition, two repairs and two reused timbers.
+- That every worn house has eight timbers without bark, of both kinds, and at most two rooms that can't be told. That's also checked on every draft. Each answer is right for at least a tenth of all worn rooms.
+- That each number gives the same house as when the page came out, which saved dates depend on. One hash covers every ring and year of the first 999, and another the worn ones.
 - That a damaged save, if it's still JSON with a list of houses, loses only the parts that can't be read, and that one that can't be read at all brings the notice.
 - That a house reopens with the same rings in its chain.
-- That the page asks for a match at the year that she pinned, writes that timber and year to the save, and changes the save only by the rules above. That it's the open house that's saved, reopened or forgotten, and that the browser keeps the text.
+- That the page asks for a match at the year that she pinned, or a judgment of the answer that she gave, writes just that to the save, and changes the save only by the rules above. That it's the open house that's saved, reopened or forgotten, and that the browser keeps the text.
 - That an address keeps its house through Back, Forward and reloads.
-- All that's drawn or put into words: the rings on a beam's end, the bars, the plan, the clues, the verdict and the replay's captions. Page tests read those back, mostly in the first house. The plan and the beams are also read in one house of each of the eight stories.
+- All that's drawn or put into words: the rings on a beam's end, the bars, the plan, the clues, the verdict and the replay's captions. Page tests read those back, mostly in the first house. The plan and the beams are also read in one house of each of the eight stories. Sapwood, spans, the time scale and the reasons are read in a few worn houses.
+- That the words give nothing away. Worn houses with the same evidence and different histories get the same findings, reasons and captions.
 - Dragging, keys, where Tab stops, touch, double and held presses, hints, two tabs at once, turning the phone, and what's in view on each side of every change of layout.
 
 ## Choices where the brief is silent
 
 - Trees are cut in winter and used green. So a room is dated to the summer after two of its timbers were cut, a younger timber is a repair, and an older one was reused.
 - The pin that completes a worn room brings up its question at once. Not now puts it off. The list of rooms leads back to it, and so does the bench's main button, from one of that room's timbers or once every timber is pinned.
+- In a worn house, a timber with bark shows its sapwood too. The rings that are left always fill a beam's end, and its neighbors' tags are hidden in a close-up. Under the whole chain, a timber's line and label end at its last ring.
+- If a room can't be told, the verdict says how many the family is "proved right" about, since they may be right about more.
+- In the replay, a reused timber's tree is cut by the last year that its span and its room allow. A timber whose span runs to 2025 may go in "by 2026", so the present has a caption if she plays or slides up to it.
 - A room's span may have years in it that no reading fits. If the family's is one of those, the answer is still Can't tell, since the answers go by the span.
 - A saved answer whose room isn't all pinned is dropped when she next pins in that room, so she's asked again. An answer doesn't change which house was last pinned in.
 - A pin adds only the rings that are older than the chain, and doesn't average the rest.
@@ -88,17 +101,18 @@ It's all in site/src.
 
 | Files | What they have |
 |-|-|
-| rings, timber, envelope, house, survey, findings, clues | The rules and their claims. envelope explains how one check covers every order of dating |
+| rings, timber, envelope, house, survey, findings, clues, years, evidence, readings | The rules and their claims. envelope explains how one check covers every order of dating |
 | layout, weather, builder | The rooms, and making up a house |
 | progress, estate, visit, camera, frame, flight, replay | The page's state, and how it moves |
 | scene, landscape, wings, furniture, measurements, beams, end_grain, grain | The picture of the house |
-| bench, strip, whole_chain | The matching |
+| bench, strip, whole_chain, time_scale | The matching and the judging |
 | notebook, plan, telling, chronicle, top_bar, notice, guide | The findings and the words |
 
 It uses Stet's look, icons, extra/zoomable, dialogs and tooltips. It leaves these parts:
 
 - **extra/data_table,** since the five rooms are a fixed list in the plan's order, with nothing to sort or filter.
 - **extra/gestures** for the bench, which needs one pointer's distance in whole years, and no pinch.
-- **widgets/shortcuts,** since the only keys are those of the focused slider.
+- **widgets/shortcuts,** since the only keys are those of the focused slider or button.
+- **widgets/dialog** for a room's question, since she can put it off, and should see the plan take its color.
 - **widgets/toasts,** since what a pin found should stay beside the rings. The notice about a save has a row of its own, since on a phone a toast would cover the rings or the beam until it was dismissed.
 - **extra/panes** and **widgets/tabs,** since the house, the plan and the bench are meant to be seen together, and stack on a phone.

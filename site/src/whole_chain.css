@@ -11,7 +11,7 @@ line { stroke: var(--rule) }
 .link { fill: var(--tone) }
 .tone-oak { --tone: #7a5233 }
 
-/* A phone has no room for the labels. The same years are in the list of rooms. */
+/* A phone has no room for the labels. The list of rooms has each timber's date. */
 @media (max-width: 40rem) {
   .cut { display: none }
 }
