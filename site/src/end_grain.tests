@@ -54,6 +54,7 @@ test "a timber without bark is hinted at and pinned by its last ring, and then s
   expect tab.texts(css(".chip[aria-current] span")) == ["1900–1932"]
   expect tab.is_visible("Parlor sill, cut from 1900 to 1932, dated")
   tab.click("Whole house")
+  wait(2s)
   expect tab.texts(css("[aria-label='Parlor sill'] .tag")) == ["1900 to 1932"]
   expect tab.count(css("[data-tip='Parlor sill, rings left from 1813 to 1897']")) == 1
   expect not tab.screen().contains("1903")
