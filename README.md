@@ -28,6 +28,17 @@ Harder house leads from house N to N + 1000, and Easier house leads back. Anothe
 
 In every house, the list of rooms names each timber, and the plan grows with the picture during the replay.
 
+## Taking a pin back
+
+A pinned timber on the bench has Take it back beside the main button, in any house and whenever it was pinned.
+
+- **The timber** is undated again. It stays on the bench and starts as a newly picked one does, away from its true year and with no hint, in any other tab too.
+- **Its room** goes back to what its other pins show. A worn room's answer is forgotten, and she's asked again once all three are pinned. The verdict and the replay wait until the house is finished again.
+- **It's saved at once,** and doesn't change which house was last pinned in.
+- **Dates that rest on it are set aside.** The chain is made only of the oak and dated timbers, and no date stands unless the chain reaches it. So if the timber was the only link to older ones, they and their rooms show as undated too, and the bench says how many are waiting. Their dates and the other rooms' answers stay in the save, and come back by themselves once the chain reaches them. Start over forgets those too, and can be pressed even if they're all that the house has.
+
+**A question for the owner:** is setting those dates aside what you want? In a finished house 1, taking back the hall ridge beam shows 0 of 15 until it's pinned again, and then 15 of 15. Keeping the other fourteen in view would take a chain with a gap in it, or one with an undated timber's rings, and the rules below allow neither.
+
 ## The rules, and what's proved
 
 **Every ring is exactly one year.** A timber covers as many years as it has rings left, and losing some doesn't move the rest. The chain has one ring for each year, and that ring grew in that very year, in the oak or in a dated timber. It begins in the first year of the oldest of those.
