@@ -99,6 +99,26 @@ pub fn Progress.add(edit self, number: HouseNumber, pin: Pin) {
   @set_answers(number, @answers_of(number).filter(it => it.room != pin.site.room))
 }
 
+// Forgets one timber's date, and its room's answer. Dates that rest on it stay in the save.
+pub fn Progress.take_back(edit self, number: HouseNumber, site: Site) {
+  claim @pins_of(number) == old @pins_of(number).filter(pin => pin.site != site)
+  claim @answers_of(number) == old @answers_of(number).filter(it => it.room != site.room)
+  claim @last_house == old @last_house
+
+  // "No other house's dates or answers change."
+  claim every other: Int {
+    other == number or @pins.get(other) == (old @pins).get(other)
+  }
+
+  claim every other: HouseNumber {
+    other == number or @answers_of(other) == (old self).answers_of(other)
+  }
+
+  kept = @pins_of(number).filter(pin => pin.site != site)
+  if kept.is_empty() { @pins.swap_remove(number) } else { @pins[number] = kept }
+  @set_answers(number, @answers_of(number).filter(it => it.room != site.room))
+}
+
 pub fn Progress.forget(edit self, number: HouseNumber) {
   claim not @pins.has(number) and @last_house == old @last_house
 

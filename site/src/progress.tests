@@ -141,3 +141,95 @@ test "an answer that can't be read is the only one that's dropped" {
 test "answers that can't be read at all cost no date" {
   expect read_answers(each("3", "null", `{"1001": 1}`, `"oak"`)).pins_of(1) == pins
 }
+
+test "taking a pin back drops each saved date of that timber, and its room's answer" {
+  var progress = Progress {}
+  for number in [1001, 1002] {
+    for year in [1869, 1870, 1870] { progress.add(number, Pin { ..last_pin, year }) }
+    progress.add_answer(number, right)
+  }
+
+  progress.add(1001, pins[0])
+  progress.add_answer(1001, Answer { room: :hall, verdict: :older })
+  progress.last_house = 1002
+  progress.take_back(1001, :dairy_joist)
+  expect progress.pins_of(1001) == [pins[0]]
+  expect progress.answers_of(1001) == [Answer { room: :hall, verdict: :older }]
+  expect progress.pins_of(1002).size == 3 and progress.answers_of(1002) == [right]
+  expect progress.last_house == 1002
+}
+
+test "taking back the only pin leaves nothing of it in the save" {
+  var progress = Progress {}
+  progress.add(1, pins[0])
+  progress.take_back(1, :hall_ridge)
+  expect json.encode(progress) == `{"last_house":1,"pins":[]}`
+}
+
+// The pinned timbers that the oak leads to, forty years of overlap at a time, by calendar years.
+fn linked_to_oak(house: House, pinned: Set<Site>) -> Set<Site> {
+  var linked = Set<Site>(), first_year = 2027 - house.oak.size
+  for site in Site.all.sorted_by(site => -house.timber(site).last_year) {
+    timber = house.timber(site)
+    if not pinned.has(site) or timber.last_year - first_year + 1 < 40 { continue }
+    linked.add(site)
+    first_year = min(first_year, timber.last_year - timber.rings.size + 1)
+  }
+
+  linked
+}
+
+// Pins the youngest timber or answers a question, and says whether there was one.
+fn work_on(edit progress: Progress, number: HouseNumber, house: House) -> Bool {
+  survey = progress.reopen(number, house)
+  if survey.next_question() is some(room) {
+    progress.add_answer(number, Answer { room, verdict: house.right_answer(room) })
+    return true
+  }
+
+  site = survey.next_timber() else return false
+  progress.add(number, Pin { site, year: house.timber(site).last_year })
+  true
+}
+
+test "whatever she pins, answers and takes back, the rest of her work is kept and she can finish" (
+  number: HouseNumber,
+  steps: [(Site, Bool)],
+) {
+  set_time_limit(2m)
+  house = builder.build(number)
+  var progress = Progress {}
+  while work_on(edit progress, number, house) {}
+  var pinned = Set.of(Site.all), answered = Set.of(Room.all.filter(_ => house.is_worn))
+  for (site, answers) in steps.first_items(30) {
+    before = progress.reopen(number, house)
+    if answers and before.awaits_answer(site.room) {
+      progress.add_answer(number, Answer {
+        room: site.room,
+        verdict: house.right_answer(site.room),
+      })
+
+      answered.add(site.room)
+    } else if before.dates.has(site) {
+      progress.take_back(number, site)
+      pinned.swap_remove(site)
+      answered.swap_remove(site.room)
+      expect progress.reopen(number, house).is_ready(site)
+    } else if before.is_ready(site) {
+      progress.add(number, Pin { site, year: house.timber(site).last_year })
+      pinned.add(site)
+    }
+
+    (after, linked) = (progress.reopen(number, house), linked_to_oak(house, pinned))
+    expect Set.of(after.dates.keys()) == linked
+    for room in Room.all {
+      expect after.judged.has(room)
+        == (answered.has(room) and room.sites().all(it => linked.has(it)))
+    }
+  }
+
+  // She has only to do again what she took back.
+  var steps_left = 15 - pinned.size + (if house.is_worn { 5 - answered.size } else { 0 })
+  while work_on(edit progress, number, house) { steps_left -= 1 }
+  expect steps_left == 0 and progress.reopen(number, house).is_finished()
+}
