@@ -9,15 +9,19 @@ import ./scene { Scene }
 import ./top_bar { TopBar }
 import ./visit
 
-// Dates are forgotten only after the visitor has said yes, and nothing else writes to the save.
+// A house is forgotten only after the visitor has said yes, and nothing else writes to the save.
 claim before estate.forget() { dialog.confirm returned true }
 claim never uses Progress.forget except [estate.forget]
-claim never uses Storage.set except [estate.record, estate.record_answer, estate.forget]
+claim never uses Storage.set except [estate.record, estate.record_answer, estate.take_back, estate.forget]
 
 // Only the pin saves a date, so a hint never does.
 claim never uses estate.record except [visit.pin]
 claim never uses Progress.add except [estate.record, Progress.read]
 claim never uses estate.record_answer except [visit.answer]
+
+// Only Take it back drops a single date.
+claim never uses estate.take_back except [visit.take_back]
+claim never uses Progress.take_back except [estate.take_back]
 
 view Page() {
   <main class="page light">

@@ -15,7 +15,7 @@ p { margin: 0; font-size: 0.9rem }
 .found { color: var(--agreed); font-weight: 600 }
 .refused { color: #a12d14; font-weight: 600 }
 
-.controls, #answers { display: flex; align-items: center; gap: 0.4rem }
+.controls, .ways-on, #answers { display: flex; align-items: center; gap: 0.4rem }
 #answers { border-radius: var(--radius); outline-offset: 3px }
 
 .gauge { width: 10.5rem; margin-right: 0.5rem; font-size: 0.85rem; font-variant-numeric: tabular-nums }
@@ -28,7 +28,7 @@ p { margin: 0; font-size: 0.9rem }
 @media (max-width: 60rem), (max-height: 35rem) {
   header { flex-direction: column; align-items: stretch; justify-content: space-between; min-height: 7.5rem; padding-block: 0.6rem }
   .words { flex: none }
-  .gauge { flex: 1 }
+  .gauge, #onward { flex: 1 }
 }
 
 @media (max-width: 40rem), (max-height: 35rem) {

@@ -35,7 +35,14 @@ pub view Bench() {
       } else if estate.survey.is_finished() and visit.is_at_whole_house {
         <ReplayControls/>
       } else {
-        <Onward/>
+        <div class="ways-on">
+          if visit.picked is some(site) and visit.standing(site) == :dated {
+            <button class="ghost" on.click={visit.take_back()}>
+              <Icon name={icons.pin_off}/>"Take it back"
+            </button>
+          }
+          <Onward/>
+        </div>
       }
     </header>
     if visit.picked is some(site) {

@@ -3,6 +3,7 @@
 import router
 import storage
 import ./builder { HouseNumber }
+import ./layout { Site }
 import ./progress { Answer, Pin, Progress }
 import ./survey { Judgment, Match }
 
@@ -37,6 +38,11 @@ pub fn record(found: Match) {
 pub fn record_answer(found: Judgment) {
   (open, answer) = (@number, Answer { room: found.room, verdict: found.verdict })
   @saved.change(it => it.add_answer(open, answer))
+}
+
+pub fn take_back(site: Site) {
+  open = @number
+  @saved.change(it => it.take_back(open, site))
 }
 
 pub fn forget() {

@@ -1,15 +1,8 @@
 import test_tabs { BrowserTab, css, open_tab, wait }
 import ./builder { HouseNumber }
-import ./playing { advice, answers, date, number_in }
+import ./playing { advice, answers, date, number_in, tones }
 
 with test_tabs
-
-fn tones(tab: BrowserTab, selector: Str) -> List<Text> {
-  List.filled_by(tab.count(css(selector)), at => {
-    classes = tab.attribute(css(":nth-child({at + 1} of {selector})"), "class") else ""
-    classes.words().list().filter_map(name => name.strip_prefix("tone-")).join("")
-  })
-}
 
 fn play(tab: BrowserTab, from: Size, to: Size) {
   for (label, year) in answers[from..to] { date(tab, label, year) }

@@ -44,6 +44,13 @@ pub fn advice(tab: BrowserTab) -> Text { tab.texts(css(".bench .words p")).join(
 
 pub fn status(tab: BrowserTab) -> Text { tab.texts(css(".progress")).join("") }
 
+pub fn tones(tab: BrowserTab, selector: Str) -> List<Text> {
+  List.filled_by(tab.count(css(selector)), at => {
+    classes = tab.attribute(css(":nth-child({at + 1} of {selector})"), "class") else ""
+    classes.words().list().filter_map(name => name.strip_prefix("tone-")).join("")
+  })
+}
+
 // Opens the page in a window of this size, with nothing saved.
 pub fn open_at(width: Int, height: Int) -> BrowserTab {
   tab = open_blank_tab()

@@ -70,6 +70,20 @@ task arrive {
   step_back()
 }
 
+// A timber that loses its pin, in this tab or another, mustn't be left lying at its true year.
+task start_afresh {
+  run while @picked is some(site) and not estate.survey.dates.has(site)
+
+  lay_out(site)
+}
+
+// Nor does a wrong answer carry over, if another tab closes the question and brings it back.
+task ask_afresh {
+  run while @asked is none
+
+  @refused_answer = none
+}
+
 // When the frame changes size, a close-up that was in the window stays there. If she had scrolled
 // on to the findings, she's left with them.
 task keep_work_in_view {
@@ -94,14 +108,18 @@ pub fn standing(site: Site) -> Standing {
 pub fn pick(site: Site) {
   if @picked != site {
     @subject = :timber(site)
-    @hint = none
-    @pointed_ring = none
-    slide_to(clues.starting_year(estate.survey, site))
+    lay_out(site)
   }
 
   camera.close_in(measurements.place(site))
   Window.focus("strip")
   scroll_to_work()
+}
+
+fn lay_out(site: Site) {
+  @hint = none
+  @pointed_ring = none
+  slide_to(clues.starting_year(estate.survey, site))
 }
 
 // The frame, the bench's header and the strip fit the window together, and these are their ends.
@@ -166,6 +184,12 @@ pub fn pin() {
   } else {
     @refused_year = @ring_year
   }
+}
+
+pub fn take_back() {
+  site = @picked else return
+  estate.take_back(site)
+  pick(site)
 }
 
 pub fn ask(room: Room) {
