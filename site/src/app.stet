@@ -12,7 +12,13 @@ import ./visit
 // A house is forgotten only after the visitor has said yes, and nothing else writes to the save.
 claim before estate.forget() { dialog.confirm returned true }
 claim never uses Progress.forget except [estate.forget]
-claim never uses Storage.set except [estate.record, estate.record_answer, estate.take_back, estate.forget]
+
+claim never uses Storage.set except [
+  estate.record,
+  estate.record_answer,
+  estate.take_back,
+  estate.forget,
+]
 
 // Only the pin saves a date, so a hint never does.
 claim never uses estate.record except [visit.pin]

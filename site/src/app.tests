@@ -27,6 +27,12 @@ test "the guide gives the figures that are proved" {
   expect steps[2].ends_with("once the chain overlaps it by 40 years.")
 }
 
+test "the guide mentions Take it back" {
+  tab = open_tab("/?house={each(1, 1001)}")
+  tab.click("How it works")
+  expect tab.has_text(css("dialog"), "pick it and press Take it back, which")
+}
+
 test "a worn house's guide explains its rules, and opens at its top on a phone" {
   tab = playing.open_at(360, 640)
   tab.click("How it works")

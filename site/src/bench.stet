@@ -70,7 +70,9 @@ view AboutChain() {
     <p>"You have {waiting.with_noun("room", "rooms")} left to judge."</p>
   } else {
     <h2>"The chain reaches back to {estate.survey.first_year()}"</h2>
-    if estate.survey.dates.is_empty() {
+    if not estate.set_aside.is_empty() {
+      <p>"Pick a glowing beam. " <SetAside/></p>
+    } else if estate.survey.dates.is_empty() {
       <p>
         "Each bar is one ring of the freshly cut oak: tall for a good year, short for a bad one. Pick a glowing beam to match against it."
       </p>
@@ -88,6 +90,9 @@ view AboutTimber(site: Site) {
     <small>"{telling.about_rings(timber)}. {clues.toolmarks(timber.cut).clue}."</small>
   </h2>
   match visit.standing(site) {
+    :out_of_reach if estate.set_aside.has(site) => <p>
+      "Its date is kept, and comes back when the chain reaches it. Date a younger timber first."
+    </p>
     :out_of_reach => <p>
       "The chain doesn't reach far enough back for this one yet. Date a younger timber first."
     </p>
@@ -110,8 +115,20 @@ view AboutTimber(site: Site) {
     :ready if visit.hint is some(years) => <p>
       "The {telling.outer_ring(timber)} is somewhere from {years.first} to {years.last}."
     </p>
+    :ready if not estate.set_aside.is_empty() => <p>"Drag it to mirror the chain. " <SetAside/></p>
     :ready => <p>"Drag it until it mirrors the chain above. Line up the dark, narrow years."</p>
   }
+}
+
+// Taking back a link in the chain can hide many dates, which would otherwise look lost.
+view SetAside() {
+  <b>
+    if estate.set_aside.size == 1 {
+      "1 older date comes back when the chain reaches it."
+    } else {
+      "{estate.set_aside.size} older dates come back when the chain reaches them."
+    }
+  </b>
 }
 
 view AboutRoom(room: Room) {

@@ -15,6 +15,7 @@ var last_house = @saved.value.last_house
 pub live number = number_in_address() else @last_house
 pub live house = builder.build(@number)
 pub live survey = @saved.value.reopen(@number, @house)
+pub live set_aside = @saved.value.set_aside(@number, @survey)
 pub live next_number = builder.next(@number)
 pub live counterpart = builder.counterpart(@number)
 

@@ -35,6 +35,10 @@ pub view Guide(on.close) {
         </li>
       }
     </ol>
+    <p>
+      "To try a pinned beam again, pick it and press " <b>"Take it back"</b>
+      ", which also sets aside any dates that rest on it until the chain reaches them again."
+    </p>
     <p class="muted">
       "At the bench, " <kbd>"←"</kbd> " and " <kbd>"→"</kbd> " slide by a year, or by ten with "
       <kbd>"Shift"</kbd> ", and " <kbd>"Enter"</kbd> " pins. To find a bar's ring in the beam, "

@@ -200,6 +200,19 @@ spec fn is_saved(house: House, pins: [Pin], site: Site) -> Bool {
   }
 }
 
+// The timbers whose true dates are saved, but wait for the chain to reach them.
+pub fn Progress.set_aside(self, number: HouseNumber, survey: Survey) -> List<Site> {
+  claim every site: Site {
+    result.has(site)
+      == (is_saved(survey.house, @pins_of(number), site) and not survey.dates.has(site))
+  }
+
+  Site.all.filter(site => {
+    true_pin = Pin { site, year: survey.house.timber(site).last_year }
+    not survey.dates.has(site) and @pins_of(number).has(true_pin)
+  })
+}
+
 // What's saved reads back as it was.
 pub proof fn a_save_reads_back(progress: Progress) {
   claim Progress.read(json.encode(progress)) == progress

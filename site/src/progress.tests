@@ -233,3 +233,14 @@ test "whatever she pins, answers and takes back, the rest of her work is kept an
   while work_on(edit progress, number, house) { steps_left -= 1 }
   expect steps_left == 0 and progress.reopen(number, house).is_finished()
 }
+
+test "a date is set aside only if it's true, and the chain doesn't reach it" {
+  var progress = Progress {}
+  for (site, year) in [(Site.dairy_sill, 1899), (:dairy_sill, 1899), (:dairy_joist, 1898)] {
+    progress.add(1, Pin { site, year })
+  }
+
+  expect progress.set_aside(1, progress.reopen(1, example.kept())) == [:dairy_sill]
+  progress.add(1, Pin { site: :hall_ridge, year: 1950 })
+  expect progress.set_aside(1, progress.reopen(1, example.kept())) == []
+}

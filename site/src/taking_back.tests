@@ -201,3 +201,56 @@ test "keys alone take a pin back, and then slide the timber" {
   expect status(tab) == "House 1: 0 of 15 timbers dated"
   expect bark_year(tab) == 1946 and advice(tab).starts_with("Drag it")
 }
+
+const fourteen_wait = "14 older dates come back when the chain reaches them."
+
+// In each of these houses, the oak reaches just one timber.
+test "dates and answers that rest on the timber are set aside, and come back with it" {
+  set_time_limit(2m)
+  is_worn = each(false, true)
+  tab = if is_worn { open_with_save(save_with_answers(1001, 5)) } else { open_with_dates(1, 15) }
+  finished = findings(tab)
+  take_back(tab, "Hall ridge beam")
+  expect status(tab).ends_with(": 0 of 15 timbers dated")
+  expect advice(tab) == "Drag it to mirror the chain. {fourteen_wait}"
+  expect_same_after_reload(tab)
+  expect advice(tab) == "Pick a glowing beam. {fourteen_wait}"
+  pick(tab, "Dairy sill")
+  expect advice(tab).starts_with("Its date is kept") and not tab.is_visible("Take it back")
+  playing.date_by_hints(tab)
+  expect status(tab).ends_with(": 15 of 15 timbers dated")
+  if is_worn {
+    expect tab.is_visible("How old is the hall?") and tab.count(css(".verdict.waiting")) == 1
+    press(tab, "Later")
+  }
+
+  expect findings(tab) == finished
+}
+
+test "only the dates that the chain no longer reaches are set aside" {
+  tab = open_with_dates(1, 3)
+  take_back(tab, "Loom room purlin")
+  expect tab.texts(css(".tag")) == ["1959"]
+  expect advice(tab).ends_with("1 older date comes back when the chain reaches it.")
+  pick(tab, "Dairy sill")
+  expect advice(tab).starts_with("The chain doesn't reach")
+
+  // A second link can be taken back while the first is out.
+  take_back(tab, "Hall ridge beam")
+  date(tab, "Hall ridge beam", 1959)
+  expect status(tab) == "House 1: 1 of 15 timbers dated"
+  wait(600ms)
+  date(tab, "Loom room purlin", 1926)
+  expect status(tab) == "House 1: 3 of 15 timbers dated"
+}
+
+test "Start over forgets dates that are set aside, even if there are no others" {
+  tab = open_with_dates(1, 15)
+  take_back(tab, "Hall ridge beam")
+  for button in ["Start over", "Forget the dates"] { press(tab, button) }
+  expect tab.is_disabled("Start over") and advice(tab).starts_with("Each bar is one ring")
+  date(tab, "Hall ridge beam", 1959)
+  expect status(tab) == "House 1: 1 of 15 timbers dated"
+  press(tab, "Take it back")
+  expect tab.is_disabled("Start over")
+}

@@ -21,7 +21,7 @@ pub view TopBar() {
     <button
       class="ghost"
       aria-label="Start over"
-      disabled={estate.survey.dates.is_empty()}
+      disabled={estate.survey.dates.is_empty() and estate.set_aside.is_empty()}
       on.click={await start_over()}
     >
       <Icon name={icons.rotate_ccw}/><span>"Start over"</span>
