@@ -39,6 +39,7 @@ p { margin: 0; font-size: 0.9rem }
   .gauge { display: flex; flex: 1 0 100%; align-items: center; gap: 0.5rem; margin: 0 }
   .gauge span { width: 9.5rem }
   .track, .pin { flex: 1 }
+  .ways-on button { padding-inline: 0.5rem }
   #answers { gap: 0.25rem }
   #answers button { flex: auto; padding-inline: 0.3rem }
 }

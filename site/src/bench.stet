@@ -37,9 +37,7 @@ pub view Bench() {
       } else {
         <div class="ways-on">
           if visit.picked is some(site) and visit.standing(site) == :dated {
-            <button class="ghost" on.click={visit.take_back()}>
-              <Icon name={icons.pin_off}/>"Take it back"
-            </button>
+            <button on.click={visit.take_back()}>"Take it back"</button>
           }
           <Onward/>
         </div>

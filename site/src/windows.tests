@@ -347,3 +347,52 @@ test "no span or name is cut off or covered, in the top bar, the picture, the pl
     }
   }
 }
+
+fn expect_bench_in_view(tab: BrowserTab, width: Int, height: Int) {
+  expect_work_in_view(tab, width, height)
+  parts = css(".picked .shadow, .bench .words, .bench button, #strip")
+  expect_apart_within(tab.bounding_boxes(parts), window_of(width, height))
+  expect not tab.overflows_horizontally(css(".bench header"))
+}
+
+test "a pinned beam is in view with its name, its rings, Take it back and the main button" {
+  set_time_limit(4m)
+
+  // The last has the longest main button, "Judge the loom room".
+  tab = open_by_touch(
+    each(playing.save_of([1], 15), playing.save_with_answers(1001, 5), playing.save_of([1001], 15))
+  )
+  for (width, height) in worn_windows {
+    tab.resize(width, height)
+    for timber in ["Loom room wall plate", "Loom room joist", "Kitchen joist", "Dairy sill"] {
+      tab.click(css(".chip[aria-label^='{timber}']"))
+      wait(100ms)
+      expect tab.texts(css(".bench button"))[0] == "Take it back"
+      expect_bench_in_view(tab, width, height)
+    }
+  }
+}
+
+test "the work stays in view as a pin is taken back and made again, and the rings hold still" {
+  set_time_limit(4m)
+  (width, height) = each(worn_windows)
+  tab = open_by_touch(playing.save_of([each(1, 1001)], 2))
+  tab.resize(width, height)
+  tab.click(css(".chip[aria-label^='Hall ridge beam']"))
+  year = playing.bark_year(tab)
+  wait(600ms)
+  tab.double_click("Take it back")
+  wait(600ms)
+  expect_bench_in_view(tab, width, height)
+  expect playing.advice(tab).ends_with("1 older date comes back when the chain reaches it.")
+
+  // On a phone the second click lands on Hint, which takes the focus but gives no hint.
+  expect tab.is_visible("Hint")
+  before = tab.bounding_box(strip)
+  playing.slide_to(tab, year)
+  expect tab.bounding_box(strip) == before
+  tab.double_click("Pin it here")
+  wait(600ms)
+  expect_bench_in_view(tab, width, height)
+  expect playing.status(tab).ends_with(": 2 of 15 timbers dated") and tab.is_focused("Next beam")
+}
