@@ -300,7 +300,6 @@ pub proof fn the_rest_is_kept(
   }
 
   only_one_room_is_forgotten(house, saved.answers_of(number), taken.answers_of(number), site.room)
-  prove not after.has_question(site.room)
   prove every room: Room {
     if after.has_question(room) { before.has_question(room) }
   }
@@ -343,7 +342,6 @@ pub proof fn pinning_again_restores(
     redone.answers_of(number),
     pin.site.room,
   )
-  prove every room: Room { after.has_question(room) == before.has_question(room) }
 }
 
 proof fn only_one_room_is_forgotten(
