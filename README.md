@@ -67,8 +67,10 @@ A pinned timber on the bench has Take it back beside the main button, in any hou
 - Once a match is added to a save, the house reopens with that date, with every date that it had, and with none that wasn't saved. That holds even if the save had wrong ones.
 - Saving a date takes a match, and a match can only be made for a timber at its true year.
 - A house reopens with just those of its saved answers that are right, and whose rooms are all pinned. Saving one takes a judgment, which can only be made for the right answer.
-- Adding a date or an answer changes no other house's. Starting over forgets all of one house's, and none of another's.
-- The page starts a house over only after the visitor has answered yes. Only that, pinning and answering write to the save, so a hint never does. These two rest on Stet's experimental model of a page.
+- Once a pin is taken back, the house reopens with that timber undated and within the chain's reach, and with no new date. Every other date stays if the chain still reaches it, and is otherwise set aside in the save. A room keeps its answer just if it's still all pinned.
+- Pinning that timber again brings back just the dates that she had, and every answer but its own room's.
+- Adding a date or an answer changes no other house's. Nor does taking a pin back, which also leaves the house that was last pinned in as it was. Starting over forgets all of one house's, and none of another's.
+- The page starts a house over only after the visitor has answered yes. Only that, pinning, answering and taking a pin back write to the save, so a hint never does. These two rest on Stet's experimental model of a page.
 
 ## What's only tested
 
@@ -79,7 +81,8 @@ The proofs stop at the values that the rules work out. They don't cover what the
 - That each number gives the same house as when the page came out, which saved dates depend on. One hash covers every ring and year of the first 999, and another the worn ones.
 - That a damaged save, if it's still JSON with a list of houses, loses only the parts that can't be read, and that one that can't be read at all brings the notice.
 - That a house reopens with the same rings in its chain.
-- That the page asks for a match at the year that she pinned, or a judgment of the answer that she gave, writes just that to the save, and changes the save only by the rules above. That it's the open house that's saved, reopened or forgotten, and that the browser keeps the text.
+- That the page asks for a match at the year that she pinned, or a judgment of the answer that she gave, writes just that to the save, and changes the save only by the rules above. That it's the open house that's saved, reopened or forgotten, and the picked timber that's taken back, and that the browser keeps the text.
+- That a timber that's taken back starts afresh on the bench, in each tab, and that a reload shows what she saw. That she can finish after any run of pins, answers and taking back, doing again only what she took back.
 - That an address keeps its house through Back, Forward and reloads.
 - All that's drawn or put into words: the rings on a beam's end, the bars, the plan, the clues, the verdict and the replay's captions. Page tests read those back, mostly in the first house. The plan and the beams are also read in one house of each of the eight stories. Sapwood, spans, the time scale and the reasons are read in a few worn houses.
 - That the words give nothing away. Worn houses with the same evidence and different histories get the same findings, reasons and captions.
@@ -94,15 +97,16 @@ The proofs stop at the values that the rules work out. They don't cover what the
 - In the replay, a reused timber's tree is cut by the last year that its span and its room allow. A timber whose span runs to 2025 may go in "by 2026", so the present has a caption if she plays or slides up to it.
 - A room's span may have years in it that no reading fits. If the family's is one of those, the answer is still Can't tell, since the answers go by the span.
 - A saved answer whose room isn't all pinned is dropped when she next pins in that room, so she's asked again. An answer doesn't change which house was last pinned in.
+- Take it back doesn't ask first, since pinning the timber again, and answering for a worn room, undoes it.
 - A pin adds only the rings that are older than the chain, and doesn't average the rest.
 - The page says when a timber is too old for the chain so far, so that nobody searches for a match that isn't there.
 - The oak was cut at the end of 2026. The named years, such as 1816, were really hard ones, but all the widths are made up. Trees here agree far better than real ones do, and don't grow more slowly with age.
 - The address always names the open house, so Back, Forward, a reload and a bookmark stay on it. With no number, or one that isn't a house's, the page opens the house that was last pinned in, and fills in its number without a step in the history.
-- In any window of at least 640 by 360, either way up, picking a beam leaves its whole end, its name, the sliding rings and the pin in view together. A low window puts the bench's words beside the house, and the findings below. The frame's buttons keep clear of the beam, so in a narrow frame Whole house is just its icon.
+- In any window of at least 640 by 360, either way up, picking a beam leaves its whole end, its name, the sliding rings and the pin in view together. For a pinned beam, Take it back and the main button take the pin's place. A low window puts the bench's words beside the house, and the findings below. The frame's buttons keep clear of the beam, so in a narrow frame Whole house is just its icon.
 - When the frame changes size, the picked beam or the oak is fitted to it again, unless she has panned or zoomed since picking it. The page scrolls to keep the close-up and the bench in view only if the close-up was in view before, so she's left at the findings if she was reading them.
 - Tab skips any beam, and the oak, that's wholly outside the frame. The camera doesn't follow the focus, and the list of rooms reaches every timber.
 - The numbers on a timber's rings are at least 10 pixels high at any zoom. Every tenth ring keeps its dot, but a number that would crowd the one before is left out.
-- Saved dates are pinned again on loading, in the order that they were found. One that's wrong or can't be read is dropped. Those that the chain reached only through it are hidden until that timber is dated again. A change to the builder or the weather would lose people's progress, and a test stops that.
+- Saved dates are pinned again on loading, in the order that they were found. One that's wrong or can't be read is dropped. Those that the chain reached only through it are set aside, as when a pin is taken back. A change to the builder or the weather would lose people's progress, and a test stops that.
 - If the saved text can't be read at all, as when it isn't JSON, every house starts afresh, and the text isn't mended. A notice says so, and a screen reader announces it. She can dismiss it or play on, and it shows at each load until a new date is saved. That sets the text aside under `rings-in-the-rafters.unread`. A save that's read in part brings no notice, even if none of its dates could be read.
 - Dates are kept in local storage. So a browser that's killed can lose its last minute of pins, and two tabs that save in the same instant can lose one.
 
