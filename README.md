@@ -41,40 +41,46 @@ A pinned timber on the bench has Take it back beside the main button, in any hou
 
 ## The rules, and what's proved
 
+The proofs cover the code that works out the dates, the findings and the save. What the page passes to that code, and what it draws and says from the answers, is only tested.
+
 **Every ring is exactly one year.** A timber covers as many years as it has rings left, and losing some doesn't move the rest. The chain has one ring for each year, and that ring grew in that very year, in the oak or in a dated timber. It begins in the first year of the oldest of those.
 
-**No beam was installed before its tree was cut.** No such timber can be made, and the first year that's given for a timber's going in is after the first in which it could have been cut. In a kept house, none went in before its room was built. The replay counts a timber as in place only once its tree is really cut, and its room both stands and is shown.
+**No beam was installed before its tree was cut.** Nor did any go in before its room was built. The findings never put a timber in before its tree could have been cut. The replay counts one as in place only after its tree was really cut, and once its room is shown.
 
 **A house is kept only if each beam's true position is its clear best match.** The builder makes drafts, and each is checked at run time before it's used. Two rings agree when their widths, which run from 1 to 100, are within 9. A timber's true year is that of its last ring. For any house that passes, worn or not, and in whatever order its timbers are dated:
 
-- Once the chain overlaps a timber by 40 rings, at least 85% of them agree at its true year. At any other year with that much overlap, no more than 60% do. Sliding can reach the true year, and can't leave less overlap.
+- Once the chain overlaps a timber by 40 rings, at least 85% of them agree at its true year. At any other year with that much overlap, no more than 60% do. Sliding can reach the true year, and always leaves 40 rings overlapping.
 - A pin succeeds just when the timber is undated, the chain reaches it, and the year is the true one.
 - Until the house is finished, there's always a timber that can be dated, or a room that can be judged.
 
-**In houses 1 to 999, the findings are what really happened.** Any year given for a room is the one in which it was built, and its verdict is right. So is each timber's being called original, reused or a repair, and so is the color that's chosen for each room and timber. A room is judged as soon as two of its timbers are dated to one winter, and no sooner, and its dated timbers are judged with it. Once every timber is dated, none is left undecided, the verdict picks out the right rooms, and the replay counts each room and timber as there from its true year.
+**In houses 1 to 999, the findings are what really happened.**
 
-**In a worn house, the findings say just what the evidence does.**
+- A room gets its year as soon as two of its timbers are dated to one winter, and no sooner. That's the year in which it was built, and it's rightly called older, later or as told.
+- From then on, each of its dated timbers is rightly called original, reused or a repair. Each room and timber gets the right color.
+- Once every timber is dated, nothing is left undecided. The verdict picks out the right rooms, and the replay counts each room and timber from its true year.
+
+**In a worn house, the findings never say more than the evidence does.**
 
 - A timber's span has exactly the years that its last ring, sapwood and toolmarks allow, and the true one is among them.
-- A room's span takes in every summer that fits the rules, the true one too, and both of its ends fit. The same goes for the years in which a timber could have gone in, and the replay counts each room and timber from the last of its years.
-- A timber is given a role just when every reading agrees on it, and then it's the true one. A room that's called Older, Later or As told really was.
+- A room's span takes in every summer that fits its timbers, the true one too. The same goes for the years in which a timber could have gone in. The replay counts each room and timber from the last of its years.
+- A room's span begins and ends on summers that fit. That's proved of the function that works it out, and the step that hands it to the room is only tested.
+- A timber is called original, reused or a repair just when nothing else fits, and then it really was.
+- A room that's called Older, Later or As told really was. Can't tell means only that its span has the family's year and others too. A year inside a span may not fit, so in three houses a room is Can't tell though its timbers rule out the family's year.
 - A room takes an answer just when its three timbers are pinned and the answer is the right one for its span. Until then the findings give it no span or color, and its timbers no roles. The house is finished just when all five are answered. No other house has a question.
 
 **Saved dates and answers are kept, and each house has its own.**
 
 - What the page saves reads back as it was.
 - A house reopens with just those of its saved dates that are true and that the chain reaches, whatever order they were saved in.
-- Once a match is added to a save, the house reopens with that date, with every date that it had, and with none that wasn't saved. That holds even if the save had wrong ones.
-- Saving a date takes a match, and a match can only be made for a timber at its true year.
-- A house reopens with just those of its saved answers that are right, and whose rooms are all pinned. Saving one takes a judgment, which can only be made for the right answer.
-- Once a pin is taken back, the house reopens with that timber undated and within the chain's reach, and with no new date. Every other date stays if the chain still reaches it, and is otherwise set aside in the save. A room keeps its answer just if it's still all pinned.
+- Once a new pin is saved, the house reopens with that date, with every date that it had, and with none that wasn't saved. That holds even if the save had wrong ones.
+- The step that saves a date can only be given a timber's true year, and the one that saves an answer only the right answer.
+- A house reopens with just those of its saved answers that are right, and whose rooms are all pinned.
+- Once a pin is taken back, the house reopens with that timber undated and ready to be dated again, and with no new date. Every other date stays if the chain still reaches it, and is otherwise set aside in the save. Every other room keeps its answer, unless one of its dates is set aside.
 - Pinning that timber again brings back just the dates that she had, and every answer but its own room's.
 - Adding a date or an answer changes no other house's. Nor does taking a pin back, which also leaves the house that was last pinned in as it was. Starting over forgets all of one house's, and none of another's.
-- The page starts a house over only after the visitor has answered yes. Only that, pinning, answering and taking a pin back write to the save, so a hint never does. These two rest on Stet's experimental model of a page.
+- The page starts a house over only after the visitor has answered yes. Only that, pinning, answering and taking a pin back write to the save. These two rest on Stet's experimental model of a page. Which buttons set those off is only tested, so it isn't proved that a hint never pins a timber.
 
 ## What's only tested
-
-The proofs stop at the values that the rules work out. They don't cover what the page passes to the rules, or what it draws from their answers.
 
 - That the builder finds a house at all. Each takes at most 60 drafts, and each of the first 999 has an addition, two repairs and two reused timbers.
 - That every worn house has eight timbers without bark, of both kinds, and at most two rooms that can't be told. That's also checked on every draft. Each answer is right for at least a tenth of all worn rooms.
