@@ -32,3 +32,36 @@ Two smaller things aren't in README.md. A double click on Easier house goes ther
 - Two tabs, taking a pin back during the other's replay, and leaving the page and coming Back after another tab's change.
 - Twelve damaged saves, full storage, fifteen odd addresses, and a 1.4 MB save with every house finished, where a pin took 0.1 seconds.
 - What's in view for each timber and question, in twelve houses at each of five small window sizes.
+
+## 2027-01-09, at 78b72a6
+
+I looked where the review above didn't. I found two small bugs in what's shown, and no wrong date or finding, nor any lost work. Everything was tried on the built site in Chromium, with phones and high contrast emulated. The code is as it was then, and How it works still opens at its end.
+
+### The bugs
+
+**1. On a phone, the zoom buttons cover the loom room's beams once she zooms out from a close-up.**
+
+- **Input:** at 360 by 640 or 640 by 360, pin the five timbers of the ticket's case 1 in house 1. With the dairy joist on the bench, press the frame's Show all. The loom room's joist and wall plate are now the beams to date. Tap either.
+- **Right answer:** the tap picks it, as it does after Whole house, which shows the same view with every beam clear. She's told to pick a glowing beam.
+- **What it did:** the buttons stayed in a column over the loom room. The wall plate was wholly under Zoom in, so the tap zoomed. The joist was under the disabled Zoom out, so the tap did nothing. Pressing Zoom out all the way covers them too. Some part of a beam was covered at ten of twelve phone sizes, and at no tablet or laptop size.
+- **A double tap on the wall plate,** in the whole house, meets the same buttons. The second tap lands on Zoom in, and the close-up never comes: the beam is on the bench, but about 10 pixels wide. With a slower double tap at 360 by 640, it ends up outside the frame. The other two beams that I tried, and the oak, closed in.
+
+**2. In a high-contrast theme, the time scale has no bars, and the plan's key has no colors.**
+
+- **Input:** turn on forced colors, light or dark, as Windows' contrast themes do. Pin all of house 1001, and open the dairy's question.
+- **Right answer:** three bars show the timbers' spans against the family's year, and the key says what each of the plan's colors means. The plan is how the page shows additions, repairs and reused wood.
+- **What it did:** the scale was empty but for its grid and the family's line, though the years were still written beside it. The plan kept its colors, while the key and the list of rooms lost theirs, so nothing said which color was which. In the dark theme, the plan's room names were dark brown on black, a timber that's ready was white on pale yellow in the list, and the gauge had no bar.
+
+### For the owner to decide
+
+1. **After Hint, the arrow keys stop sliding, and Enter gives the answer away.** How it works says that at the bench the arrows slide and Enter pins. In house 1, press Find a beam and click Hint. Five presses of → left the timber at 1949, and Enter then pressed Show me, which moved it to 1959. The arrows also stop after a click on Pin it here is refused, as the bench says "Keep sliding". README.md gives keys only to what has the focus, so this may be meant.
+2. **If the browser blocks storage, the warning covers the sliding rings on a phone.** It comes at the first pin, and after Dismiss the next pin, which isn't saved either, brings none. The house can still be played.
+
+### What else I tried, and found right
+
+- Every year of the replay, in all 1,998 houses. Each of the 17,866 sentences about an event was true of the house's history. No room or timber appeared early or without a caption, and the plan had as many of each as the picture.
+- All 4,995 judged rooms, at 360 by 640 and 640 by 360. The heading, the time scale and the main button were in view, and no tick or span's label overlapped. I read one reason of each of the 33 forms.
+- A pinned and an undated timber in houses 1 and 1001, at 126 window sizes on both sides of each change of layout. All was in view, and the rings held still as the advice changed.
+- Drags that leave the strip, or meet a right click, a key or a change of house, and slanted and upright swipes. Double clicks in the picture, at five speeds.
+- A tab that was frozen while another took a pin back and pinned in house 2. Its next pin kept both changes.
+- Ending a worn house and starting over by keys, dark mode, 24-pixel text on a laptop, and a processor slowed six times, where no press took half a second. Going through 999 houses without a reload left a heap of 9 MB.
