@@ -14,6 +14,26 @@ test "a room that can't be told has its reason, and so has one with no odd timbe
     == "None can be a repair, so all three share a winter, which dates the parlor to 1804, as the family says."
 }
 
+test "a year that's ruled out isn't left open, and the family is wrong about that room" {
+  survey = example.all_judged(builder.build(1513))
+  expect reason(survey, :hall)
+    == "The purlin may be a repair, but at least two share a winter, which dates the hall to 1756–1790. The family's 1772 doesn't fit: only 1756 to 1770 and 1782 to 1790 do."
+  expect chronicle.headline(survey) == "The Garricks are right about 1 room of 5"
+  expect chronicle.summary(survey)
+    == "The kitchen did go up in 1772. The parlor already stood. The dairy and loom room came later. The hall didn't go up in 1772, but could be older or later."
+}
+
+test "one room can rule out the family's year while another leaves it open" {
+  survey = example.all_judged(builder.build(1962))
+  expect reason(survey, :hall)
+    == "The purlin may be a repair, but at least two share a winter, which dates the hall to 1768–1786. The family's 1779 doesn't fit: only 1768 to 1770 and 1786 do."
+  expect reason(survey, :dairy)
+    == "The purlin only fits as a repair, so the other two share an earlier winter, which dates the dairy to 1778–1780, and 1779 is just one year of those."
+  expect chronicle.headline(survey) == "The Loveridges are proved right about 0 rooms of 5"
+  expect chronicle.summary(survey)
+    == "The kitchen already stood. The parlor and loom room came later. The hall didn't go up in 1779, but could be older or later. The dairy can't be told either way."
+}
+
 test "a worn timber is given a role only if no other reading fits" {
   survey = example.all_judged(example.worn())
   for (site, label, words) in [

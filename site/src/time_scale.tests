@@ -176,3 +176,25 @@ test "a house with its bark asks nothing" {
   date(tab, "Dairy joist", 1896)
   expect tab.count(css("#answers, button.verdict")) == 0 and tab.is_focused("Next beam")
 }
+
+test "a room whose timbers rule out the family's year says so, once she has answered" {
+  set_time_limit(2m)
+  tab = open_with_save(save_with_answers(1036, 3))
+  press(tab, "Parlor: judge it")
+  expect lines(tab) == ["Sill 1749 to 1789", "Ridge beam 1780 to 1789", "Purlin 1768 to 1789"]
+  for wrong in ["Older", "Later", "As told"] {
+    press(tab, wrong)
+    expect advice(tab).starts_with("No. “{wrong}” would mean")
+    expect not tab.screen().contains("doesn't fit") and not tab.screen().contains("1781")
+  }
+
+  press(tab, "Can't tell")
+  expect lines(tab).last() == "Parlor: Can't tell 1769 to 1790"
+  expect advice(tab)
+    == "Right. The ridge beam may be a repair, but at least two share a winter, which dates the parlor to 1769–1790. The family's 1773 doesn't fit: only 1769 to 1770 and 1781 to 1790 do."
+  expect tab.count(css(".floor.tone-cant_tell")) == 1
+  for button in ["Judge the loom room", "Later", "See the verdict"] { press(tab, button) }
+  expect tab.is_visible("The Fairbrothers are right about 1 room of 5")
+  expect advice(tab)
+    == "The hall did go up in 1773. The dairy, kitchen and loom room came later. The parlor didn't go up in 1773, but could be older or later."
+}
