@@ -127,8 +127,8 @@ fn listed(words: [Text]) -> Text {
 pub fn headline(survey: Survey) -> Text {
   count = rooms_judged(survey, :as_told).size
 
-  // They may be right about a room that can't be told, too.
-  right = if rooms_judged(survey, :cant_tell).is_empty() { "right" } else { "proved right" }
+  // They may be right about a room that's left open, too.
+  right = if rooms_left_open(survey).is_empty() { "right" } else { "proved right" }
   "The {survey.house.family}s are {right} about {count.with_noun("room", "rooms")} of {Room.all.size}"
 }
 
@@ -137,7 +137,7 @@ pub fn summary(survey: Survey) -> Text {
     sentence(rooms_judged(survey, :as_told), "did go up in {survey.house.legend}"),
     sentence(rooms_judged(survey, :older), "already stood"),
     sentence(rooms_judged(survey, :added), "came later"),
-    sentence(rooms_judged(survey, :cant_tell), "can't be told either way"),
+    sentence(rooms_left_open(survey), "can't be told either way"),
   ]
     .filter_map(it => it)
     .join(" ")
@@ -165,6 +165,10 @@ fn rooms_judged(survey: Survey, verdict: Verdict) -> List<Room> {
   }
 
   rooms
+}
+
+fn rooms_left_open(survey: Survey) -> List<Room> {
+  Room.all.filter(room => findings.is_left_open(survey, room))
 }
 
 fn sentence(rooms: [Room], ending: Str) -> Text? {

@@ -79,6 +79,15 @@ pub fn verdict(survey: Survey, room: Room) -> Verdict {
   readings.judge(span, survey.house.legend)
 }
 
+// Whether the family may be right or wrong about a room, for all that its timbers show.
+pub fn is_left_open(survey: Survey, room: Room) -> Bool {
+  spec trio = survey.house.history.trio(room.first_site())
+  claim result
+    == (verdict(survey, room) == :cant_tell and readings.has_reading(trio, survey.house.legend))
+
+  verdict(survey, room) == :cant_tell
+}
+
 // Whether the evidence lets a timber be either original or a repair.
 pub spec fn is_in_doubt(house: House, site: Site) -> Bool {
   house.is_worn and house.history.trio(site).role() is none

@@ -41,6 +41,13 @@ pub spec fn is_reading(trio: Trio, summer: Int, own: Int, second: Int, third: In
     }
 }
 
+// Whether the timbers allow the room to have gone up in that summer.
+pub spec fn has_reading(trio: Trio, summer: Int) -> Bool {
+  any own: Int {
+    any second: Int { any third: Int { is_reading(trio, summer, own, second, third) } }
+  }
+}
+
 spec fn could_serve(timber: Evidence, cut: Int, winter: Int) -> Bool {
   timber.cut.first <= cut <= timber.cut.last
     and if timber.has_mortise { cut < winter } else { cut == winter or cut >= winter + 20 }

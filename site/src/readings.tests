@@ -74,6 +74,10 @@ fn every_reading(timbers: [Evidence]) -> List<Told> {
   found
 }
 
+pub fn summers_of_every_reading(timbers: [Evidence]) -> Set<Int> {
+  Set.of(every_reading(timbers).map(told => told.summer))
+}
+
 fn ends(all: [Int]) -> Years? { Years { first: try all.min(), last: try all.max() } }
 
 test "spans and roles are those found by trying every reading" (seed: u32) {

@@ -1,6 +1,7 @@
 import ./builder
 import ./chronicle
 import ./clues
+import ./evidence { Evidence }
 import ./example
 import ./rings
 
@@ -80,5 +81,54 @@ test "every worn house can be finished, and has something to say of each room" {
     survey = example.all_judged(builder.build(number))
     expect survey.is_finished() and Room.all.all(room => reason(survey, room) is not none)
     expect chronicle.events(survey).all(event => survey.first_year() <= event.year <= 2026)
+  }
+}
+
+// The years that words such as "1768 to 1770 and 1786" take in.
+fn years_named(words: Str) -> List<Int> {
+  var named = List<Int>(), is_end = false
+  for word in words.replace(",", "").words() {
+    if word.to_int() is some(year) {
+      from = if is_end { named[named.size - 1] + 1 } else { year }
+      for each_year in from..=year { named.push(each_year) }
+    }
+
+    is_end = word == "to"
+  }
+
+  named
+}
+
+// What the verdict says of a room, after the names.
+fn verdict_on(survey: Survey, room: Room) -> Text {
+  sentences = chronicle.summary(survey).split('.').list()
+  naming = sentences.filter(it => it.contains(room.label.lower_ascii()))
+  expect naming.size == 1
+  naming[0]
+}
+
+test "in every worn house, the words leave the family's year open just where some reading has it" {
+  set_time_limit(4m)
+  for number in 1001..=1999 {
+    survey = example.all_judged(builder.build(number))
+    legend: Int = survey.house.legend
+    var is_any_open = false
+    for room in Room.all {
+      timbers = room.sites().map(site => Evidence.of(survey.house.timber(site)))
+      summers = readings.summers_of_every_reading(timbers)
+      is_open = summers.has(legend) and summers.size > 1
+      is_in_gap = not summers.has(legend)
+        and summers.any(it => it < legend)
+        and summers.any(it => it > legend)
+      (why, verdict) = (reason(survey, room) else panic("no reason"), verdict_on(survey, room))
+      expect why.contains("{legend} is just one year of those") == is_open
+      expect verdict.ends_with("can't be told either way") == is_open
+      expect verdict.ends_with("didn't go up in {legend}, but could be older or later") == is_in_gap
+      expect why.cut_text("{legend} doesn't fit").1.map(rest => years_named(rest))
+        == if is_in_gap { some(summers.keys().sorted()) } else { none }
+      is_any_open = is_any_open or is_open
+    }
+
+    expect chronicle.headline(survey).contains("proved right") == is_any_open
   }
 }
