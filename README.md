@@ -24,6 +24,7 @@ Harder house leads from house N to N + 1000, and Easier house leads back. Anothe
 - **A timber's span** is the first and last years at whose end it could have been cut, by its own last ring, sapwood and toolmarks. None was cut after 2025.
 - **A room's span** is the first and last summers that fit its timbers. At least two were cut in the winter before. The third may be reused, so cut earlier, or a repair, cut at least 20 years after them. Just the reused ones have an empty mortise.
 - **She judges** a room once its three timbers are pinned: Older if its whole span is before the family's year, Later if it's all after, As told if it's that year alone, and otherwise Can't tell. At most two rooms in a house can't be told. A wrong answer is refused. The right one is saved, and only then are the room's span, its color and its timbers' roles shown. A timber that may be either original or a repair stays "Dated".
+- **A span can have a gap,** of years that no reading fits. If the family's year is in one, the answer is still Can't tell, since the room could be older or later. Once she has answered, its reason says that their year doesn't fit and gives the summers that do, and the verdict says that the room didn't go up then.
 - **The ending** waits for all five answers. The replay shows each room and timber from the last year in which it could have gone in, and says "by" where that isn't the only one.
 
 In every house, the list of rooms names each timber, and the plan grows with the picture during the replay.
@@ -65,7 +66,8 @@ The proofs cover the code that works out the dates, the findings and the save. W
 - A room's span takes in every summer that fits its timbers, the true one too. The same goes for the years in which a timber could have gone in. The replay counts each room and timber from the last of its years.
 - A room's span begins and ends on summers that fit. That's proved of the function that works it out, and the step that hands it to the room is only tested.
 - A timber is called original, reused or a repair just when nothing else fits, and then it really was.
-- A room that's called Older, Later or As told really was. Can't tell means only that its span has the family's year and others too. A year inside a span may not fit, so in three houses a room is Can't tell though its timbers rule out the family's year.
+- A room that's called Older, Later or As told really was. Can't tell means only that its span has the family's year and others too.
+- A Can't tell room is left open just when some reading has the family's year, and otherwise their year is ruled out. Then they really are wrong about it, she has already answered, and both an older and a later summer fit. The summers that are found for its reason are just those that fit. Putting all that into words is only tested.
 - A room takes an answer just when its three timbers are pinned and the answer is the right one for its span. Until then the findings give it no span or color, and its timbers no roles. The house is finished just when all five are answered. No other house has a question.
 
 **Saved dates and answers are kept, and each house has its own.**
@@ -91,6 +93,7 @@ The proofs cover the code that works out the dates, the findings and the save. W
 - That a timber that's taken back starts afresh on the bench, in each tab, and that a reload shows what she saw. That she can finish after any run of pins, answers and taking back, doing again only what she took back.
 - That an address keeps its house through Back, Forward and reloads.
 - All that's drawn or put into words: the rings on a beam's end, the bars, the plan, the clues, the verdict and the replay's captions. Page tests read those back, mostly in the first house. The plan and the beams are also read in one house of each of the eight stories. Sapwood, spans, the time scale and the reasons are read in a few worn houses.
+- That no reason or verdict leaves the family's year open when the timbers rule it out, or rules it out when they allow it. Every room of every worn house is compared with a model that tries each reading.
 - That the words give nothing away. Worn houses with the same evidence and different histories get the same findings, reasons and captions.
 - Dragging, keys, where Tab stops, touch, double and held presses, hints, two tabs at once, turning the phone, and what's in view on each side of every change of layout.
 
@@ -99,9 +102,8 @@ The proofs cover the code that works out the dates, the findings and the save. W
 - Trees are cut in winter and used green. So a room is dated to the summer after two of its timbers were cut, a younger timber is a repair, and an older one was reused.
 - The pin that completes a worn room brings up its question at once. Not now puts it off. The list of rooms leads back to it, and so does the bench's main button, from one of that room's timbers or once every timber is pinned.
 - In a worn house, a timber with bark shows its sapwood too. The rings that are left always fill a beam's end, and its neighbors' tags are hidden in a close-up. Under the whole chain, a timber's line and label end at its last ring.
-- If a room can't be told, the verdict says how many the family is "proved right" about, since they may be right about more.
+- If a room's timbers leave the family's year open, the verdict says how many the family is "proved right" about, since they may be right about more.
 - In the replay, a reused timber's tree is cut by the last year that its span and its room allow. A timber whose span runs to 2025 may go in "by 2026", so the present has a caption if she plays or slides up to it.
-- A room's span may have years in it that no reading fits. If the family's is one of those, the answer is still Can't tell, since the answers go by the span.
 - A saved answer whose room isn't all pinned is dropped when she next pins in that room, so she's asked again. An answer doesn't change which house was last pinned in.
 - Take it back doesn't ask first, since pinning the timber again, and answering for a worn room, undoes it.
 - A pin adds only the rings that are older than the chain, and doesn't average the rest.

@@ -4,6 +4,7 @@ import ./house
 import ./layout { Room, Site }
 import ./readings { Verdict }
 import ./survey { Survey }
+import ./telling { listed }
 import ./years { Years }
 
 // If it isn't exact, it happened by that year, and its text says so.
@@ -119,11 +120,6 @@ fn years_cut_for_reuse(survey: Survey, site: Site) -> Years? {
 // Such as "kitchen, hall and parlor".
 fn names(rooms: [Room]) -> Text { listed(rooms.map(room => room.label.lower_ascii())) }
 
-fn listed(words: [Text]) -> Text {
-  last = words.last() else return ""
-  if words.size == 1 { last } else { "{words[..words.size - 1].join(", ")} and {last}" }
-}
-
 pub fn headline(survey: Survey) -> Text {
   count = rooms_judged(survey, :as_told).size
 
@@ -137,6 +133,10 @@ pub fn summary(survey: Survey) -> Text {
     sentence(rooms_judged(survey, :as_told), "did go up in {survey.house.legend}"),
     sentence(rooms_judged(survey, :older), "already stood"),
     sentence(rooms_judged(survey, :added), "came later"),
+    sentence(
+      Room.all.filter(room => findings.is_ruled_out(survey, room)),
+      "didn't go up in {survey.house.legend}, but could be older or later",
+    ),
     sentence(rooms_left_open(survey), "can't be told either way"),
   ]
     .filter_map(it => it)

@@ -86,6 +86,42 @@ pub fn is_left_open(survey: Survey, room: Room) -> Bool {
     == (verdict(survey, room) == :cant_tell and readings.has_reading(trio, survey.house.legend))
 
   verdict(survey, room) == :cant_tell
+    and survey.house.history.trio(room.first_site()).allows(survey.house.legend)
+}
+
+// Whether the family is wrong about a room, though it can't be told if it's older or later.
+pub fn is_ruled_out(survey: Survey, room: Room) -> Bool {
+  spec trio = survey.house.history.trio(room.first_site())
+  spec legend = survey.house.legend
+  claim result == (verdict(survey, room) == :cant_tell and not readings.has_reading(trio, legend))
+
+  // She's never told that the family is wrong when they're right, nor told before she has answered.
+  claim if result {
+    survey.house.history.year_built(room) != legend and survey.judged.has(room)
+  }
+
+  // It could be older, and it could be later.
+  claim if result {
+    span = survey.house.history.span(room)
+    span.first < legend < span.last
+      and readings.has_reading(trio, span.first)
+      and readings.has_reading(trio, span.last)
+  }
+
+  proof readings.has_readings_at_its_ends(trio)
+  verdict(survey, room) == :cant_tell and not is_left_open(survey, room)
+}
+
+// The summers that fit a judged room's timbers, in order.
+pub fn summers_that_fit(survey: Survey, room: Room) -> List<Int> {
+  claim every summer: Int {
+    result.has(summer)
+      == (survey.judged.has(room)
+        and readings.has_reading(survey.house.history.trio(room.first_site()), summer))
+  }
+
+  if not survey.judged.has(room) { return [] }
+  survey.house.history.trio(room.first_site()).every_summer()
 }
 
 // Whether the evidence lets a timber be either original or a repair.

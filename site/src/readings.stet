@@ -44,7 +44,9 @@ pub spec fn is_reading(trio: Trio, summer: Int, own: Int, second: Int, third: In
 // Whether the timbers allow the room to have gone up in that summer.
 pub spec fn has_reading(trio: Trio, summer: Int) -> Bool {
   any own: Int {
-    any second: Int { any third: Int { is_reading(trio, summer, own, second, third) } }
+    any second: Int {
+      any third: Int { is_reading(trio, summer, own, second, third) }
+    }
   }
 }
 
@@ -71,14 +73,49 @@ fn Trio.summers_if_odd(self) -> Years? {
   }
 }
 
+fn Trio.summers_if_none_odd(self) -> Years? {
+  if @own.has_mortise { none } else { @summers_of_others(@own.cut.first, @own.cut.last) }
+}
+
 fn Trio.summers_if_original(self) -> Years? {
   if @own.has_mortise { return none }
   another_is_odd = covering(@turned().summers_if_odd(), @turned().turned().summers_if_odd())
-  covering(@summers_of_others(@own.cut.first, @own.cut.last), another_is_odd)
+  covering(@summers_if_none_odd(), another_is_odd)
 }
 
 // The room's span. It's none if no reading fits.
 pub fn Trio.summers(self) -> Years? { covering(@summers_if_original(), @summers_if_odd()) }
+
+// Whether a reading has this summer. One that's inside the room's span may have none.
+pub fn Trio.allows(self, summer: Int) -> Bool {
+  claim result == has_reading(self, summer)
+
+  is_allowed = takes_in(@summers_if_none_odd(), summer)
+    or takes_in(@summers_if_odd(), summer)
+    or takes_in(@turned().summers_if_odd(), summer)
+    or takes_in(@turned().turned().summers_if_odd(), summer)
+  prove if is_allowed { could_go_up(self, summer) }
+  is_allowed
+}
+
+// The summers that have a reading, in order.
+pub fn Trio.every_summer(self) -> List<Int> {
+  claim every summer: Int { result.has(summer) == has_reading(self, summer) }
+
+  span = @summers() else return []
+  var found = List<Int>()
+  for summer in span.first..=span.last {
+    invariant every year: Int {
+      found.has(year) == (year < summer and has_reading(self, year))
+    }
+
+    if @allows(summer) { found.push(summer) }
+  }
+
+  found
+}
+
+fn takes_in(span: Years?, year: Int) -> Bool { span is some(years) and years.has(year) }
 
 // It's none if the timber could be either original or a repair.
 pub fn Trio.role(self) -> Role? {
@@ -148,6 +185,14 @@ pub proof fn says_all_it_can(trio: Trio) {
       and trio.summers_if_original() is some(span)
       and fits(trio, span.first, span.first - 1)
   }
+}
+
+pub proof fn has_readings_at_its_ends(trio: Trio) {
+  claim if trio.summers() is some(span) {
+    has_reading(trio, span.first) and has_reading(trio, span.last)
+  }
+
+  prove if trio.summers() is some(span) { trio.allows(span.first) and trio.allows(span.last) }
 }
 
 pub proof fn any_side_gives_one_span(trio: Trio) { claim trio.turned().summers() == trio.summers() }

@@ -91,6 +91,7 @@ test "spans and roles are those found by trying every reading" (seed: u32) {
     all = every_reading(timbers)
     for at, side in sides(Trio { own: timbers[0], second: timbers[1], third: timbers[2] }) {
       expect side.summers() == ends(all.map(told => told.summer))
+      expect side.every_summer() == summers_of_every_reading(timbers).keys().sorted()
       expect side.years_installed() == ends(all.map(told => told.timbers[at].1))
       role = (all.first() else continue).timbers[at].0
       expect side.role()

@@ -5,6 +5,7 @@ import ./layout { Room, Site }
 import ./readings { Role, Verdict }
 import ./survey { Survey }
 import ./timber { Timber }
+import ./years { runs }
 
 // What colors a timber, wherever it's shown. One of a room's own timbers takes that room's color.
 pub table Tone | label: Str {
@@ -77,6 +78,11 @@ pub table answer_label(verdict: Verdict) -> Str {
 fn years(count: Int) -> Text { count.with_noun("year", "years") }
 
 pub fn the(room: Room) -> Text { "the {room.label.lower_ascii()}" }
+
+pub fn listed(words: [Text]) -> Text {
+  last = words.last() else return ""
+  if words.size == 1 { last } else { "{words[..words.size - 1].join(", ")} and {last}" }
+}
 
 pub fn about_room(survey: Survey, room: Room) -> Text {
   span = findings.years_built(survey, room) else return "Not yet dated"
@@ -156,6 +162,12 @@ pub fn meaning(verdict: Verdict, legend: Int) -> Text {
 pub fn reason(survey: Survey, room: Room) -> Text? {
   span = try findings.years_built(survey, room)
   legend = survey.house.legend
+  dating = "{grounds(survey, room)}, which dates {the(room)} to {span.brief()}"
+  if findings.is_ruled_out(survey, room) {
+    fitting = runs(findings.summers_that_fit(survey, room)).map(run => run.words())
+    return "{dating}. The family's {legend} doesn't fit: only {listed(fitting)} do."
+  }
+
   comparison = match findings.verdict(survey, room) {
     :older => "before the family's {legend}"
     :added => "after the family's {legend}"
@@ -163,7 +175,7 @@ pub fn reason(survey: Survey, room: Room) -> Text? {
     :cant_tell | :unknown => "and {legend} is just one year of those"
   }
 
-  "{grounds(survey, room)}, which dates {the(room)} to {span.brief()}, {comparison}."
+  "{dating}, {comparison}."
 }
 
 fn grounds(survey: Survey, room: Room) -> Text {

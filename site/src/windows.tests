@@ -313,6 +313,19 @@ test "in any window, a question that's opened from the list comes into view" {
   }
 }
 
+test "a reason that rules out the family's year is in view with its time scale" {
+  set_time_limit(4m)
+  (number, room) = each((1036, "Parlor"), (1513, "Hall"), (1962, "Hall"))
+  tab = open_by_touch(playing.save_with_answers(number, 5))
+  for (width, height) in worn_windows {
+    tab.resize(width, height)
+    tab.click(css(".verdict[aria-label^='{room}']"))
+    wait(100ms)
+    expect playing.advice(tab).contains("doesn't fit")
+    expect_question_in_view(tab, width, height)
+  }
+}
+
 test "no span or name is cut off or covered, in the top bar, the picture, the plan or the list" {
   set_time_limit(4m)
   tab = open_by_touch(

@@ -17,6 +17,20 @@ pub fn covering(a: Years?, b: Years?) -> Years? {
   Years { first: min(one.first, other.first), last: max(one.last, other.last) }
 }
 
+// Years that are in order, with those that follow one another joined up.
+pub fn runs(all: [Int]) -> List<Years> {
+  var found = List<Years>()
+  for year in all {
+    if found.last() is some(run) and run.last + 1 == year {
+      found[found.size - 1] = Years { first: run.first, last: year }
+    } else {
+      found.push(Years.only(year))
+    }
+  }
+
+  found
+}
+
 pub fn Years.words(self) -> Text {
   if @is_exact() { "{@first}" } else { "{@first} to {@last}" }
 }
@@ -32,3 +46,6 @@ pub fn Years.when(self) -> Text {
 
 expect Years.only(1803).when() == "in 1803" and Years.only(1803).brief() == "1803"
 expect Years { first: 1795, last: 1820 }.when() == "from 1795 to 1820"
+
+expect runs([1768, 1769, 1770, 1772, 1786, 1787]).map(run => run.brief())
+  == ["1768–1770", "1772", "1786–1787"]
