@@ -67,3 +67,105 @@ test "Enter held down on Hint gives the hint alone" {
   tab.key_up("enter")
   expect bark_year(tab) == 1949 and advice(tab) == "The bark ring is somewhere from 1950 to 1964."
 }
+
+type Press = click | double_click | tap | enter | space
+
+fn press_by(tab: BrowserTab, button: Str, press: Press) {
+  wait(600ms)
+  match press {
+    :click => tab.click(button)
+    :double_click => tab.double_click(button)
+    :tap => tab.tap(button)
+    :enter | :space => tab.press_in(button, press.name)
+  }
+}
+
+// The keys go to whatever has the focus.
+fn expect_arrows_reach(tab: BrowserTab, goal: Int) {
+  var year = bark_year(tab)
+  while year != goal {
+    (arrow, sign) = if goal > year { ("right", 1) } else { ("left", -1) }
+    (shift, step) = if (goal - year).abs() >= 10 { ("shift+", 10) } else { ("", 1) }
+    tab.press("{shift}{arrow}")
+    year += sign * step
+    expect bark_year(tab) == year
+  }
+}
+
+test "after any button that leaves a timber undated, the arrows slide it, and after a pointer Enter tries the pin" {
+  set_time_limit(4m)
+
+  // The second half of a double click lands on other buttons in a narrow window.
+  (press, width) = each(
+    (Press.click, 1280),
+    (Press.double_click, 1280),
+    (Press.double_click, 360),
+    (Press.tap, 360),
+    (Press.enter, 1280),
+    (Press.space, 1280),
+  )
+  tab = playing.open_at(width, 640)
+  tab.set_reduced_motion(true)
+  for button in [
+    "Find a beam", "A year earlier", "A year later", "Pin it here", "Hint", "Show me",
+    "Take it back", "Next beam",
+  ] {
+    if button == "Take it back" or button == "Next beam" {
+      expect_arrows_reach(tab, 1959)
+      press_by(tab, "Pin it here", press)
+    }
+
+    press_by(tab, button, press)
+    if press is :click | :double_click | :tap and button != "Show me" {
+      year = bark_year(tab)
+      tab.press("enter")
+      expect is_refused_at(tab, year)
+    }
+
+    // It goes past the true year, since the hint's button is disabled there.
+    true_year = if button == "Next beam" { 1926 } else { 1959 }
+    for goal in [true_year + 1, true_year - 2] { expect_arrows_reach(tab, goal) }
+  }
+}
+
+test "the keys go on if the hint is disabled under the focus, or is clicked while it's disabled" {
+  tab = at_first_beam()
+  tab_to(tab, "Hint")
+  for goal in [1960, 1959] { expect_arrows_reach(tab, goal) }
+  (hint, controls) = (tab.bounding_box("Hint"), tab.bounding_box(css(".controls")))
+  tab.point_at(css(".controls"), hint.x - controls.x + 20.0, hint.y - controls.y + 10.0)
+  tab.pointer_down()
+  tab.pointer_up()
+  for goal in [1958, 1959] { expect_arrows_reach(tab, goal) }
+  tab.press("enter")
+  expect advice(tab).starts_with("It grew from")
+}
+
+test "a button that Tab reaches still takes Enter after an arrow" {
+  set_time_limit(2m)
+  tab = at_first_beam()
+  for (button, year, words) in [
+    ("A year earlier", 1945, "Drag it"),
+    ("A year later", 1947, "Drag it"),
+    ("Pin it here", 1948, "That's no better than chance"),
+    ("Hint", 1949, "The bark ring is somewhere"),
+  ] {
+    tab.focus(playing.strip)
+    tab_to(tab, button)
+    for key in ["right", "enter"] { tab.press(key) }
+    expect bark_year(tab) == year and advice(tab).starts_with(words)
+  }
+}
+
+test "a second Enter on Hint shows the answer, but once she has slid the timber it tries the pin" {
+  tab = at_first_beam()
+  tab_to(tab, "Hint")
+  tab.press("enter")
+  if each(true, false) {
+    tab.press("enter")
+    expect bark_year(tab) == 1959
+  } else {
+    for key in ["right", "enter"] { tab.press(key) }
+    expect is_refused_at(tab, 1950)
+  }
+}
