@@ -112,6 +112,7 @@ The proofs cover the code that works out the dates, the findings and the save. W
 - The address always names the open house, so Back, Forward, a reload and a bookmark stay on it. With no number, or one that isn't a house's, the page opens the house that was last pinned in, and fills in its number without a step in the history.
 - In any window of at least 640 by 360, either way up, picking a beam leaves its whole end, its name, the sliding rings and the pin in view together. For a pinned beam, Take it back and the main button take the pin's place. A low window puts the bench's words beside the house, and the findings below. The frame's buttons keep clear of the beam, so in a narrow frame Whole house is just its icon.
 - When the frame changes size, the picked beam or the oak is fitted to it again, unless she has panned or zoomed since picking it. The page scrolls to keep the close-up and the bench in view only if the close-up was in view before, so she's left at the findings if she was reading them.
+- The arrows slide an undated timber from its rings or from any button beside them. A click or a tap on one of those leaves the focus on the rings, so Enter tries the pin. A button that she reaches by Tab takes Enter itself. But sliding from Show me, or from Hint onto a match, moves the focus to the rings, so Enter never gives the answer away after an arrow.
 - Tab skips any beam, and the oak, that's wholly outside the frame. The camera doesn't follow the focus, and the list of rooms reaches every timber.
 - The numbers on a timber's rings are at least 10 pixels high at any zoom. Every tenth ring keeps its dot, but a number that would crowd the one before is left out.
 - Saved dates are pinned again on loading, in the order that they were found. One that's wrong or can't be read is dropped. Those that the chain reached only through it are set aside, as when a pin is taken back. A change to the builder or the weather would lose people's progress, and a test stops that.
@@ -135,7 +136,7 @@ It uses Stet's look, icons, extra/zoomable, dialogs and tooltips. It leaves thes
 
 - **extra/data_table,** since the five rooms are a fixed list in the plan's order, with nothing to sort or filter.
 - **extra/gestures** for the bench, which needs one pointer's distance in whole years, and no pinch.
-- **widgets/shortcuts,** since the only keys are those of the focused slider or button.
+- **widgets/shortcuts,** since the bench's keys work only while the focus is on its rings or its buttons.
 - **widgets/dialog** for a room's question, since she can put it off, and should see the plan take its color.
 - **widgets/toasts,** since what a pin found should stay beside the rings. The notice about a save has a row of its own, since on a phone a toast would cover the rings or the beam until it was dismissed.
 - **extra/panes** and **widgets/tabs,** since the house, the plan and the bench are meant to be seen together, and stack on a phone.

@@ -18,6 +18,9 @@ p { margin: 0; font-size: 0.9rem }
 .controls, .ways-on, #answers { display: flex; align-items: center; gap: 0.4rem }
 #answers { border-radius: var(--radius); outline-offset: 3px }
 
+/* A click on it would otherwise take the focus from the rings, and the controls wouldn't hear of it. */
+.hint:disabled { pointer-events: none }
+
 .gauge { width: 10.5rem; margin-right: 0.5rem; font-size: 0.85rem; font-variant-numeric: tabular-nums }
 .track { position: relative; height: 0.55rem; border-radius: 1rem; background: var(--rule) }
 .level { height: 100%; border-radius: inherit; background: #a9793f }

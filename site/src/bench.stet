@@ -1,5 +1,6 @@
 // The workbench, where a timber is slid along the chain and pinned, and a worn room is judged.
 import icons { Icon }
+import page
 import ./chronicle
 import ./clues
 import ./estate
@@ -161,7 +162,22 @@ view Answers() {
 view Controls(site: Site) {
   live fit = estate.survey.fit(site, visit.ring_year)
 
-  <div class="controls">
+  // Once she slides from Show me, Enter mustn't give the answer away. Nor may the focus be left on
+  // Hint at a match, where it's disabled and hears no keys.
+  fn handle_key_on_hint(event: KeyEvent) {
+    if not strip.handle_key(event, true) { return }
+    event.stop_propagation()
+    if visit.hint is not none or @fit.is_match() { Window.focus("strip") }
+  }
+
+  // A pointer never leaves the focus on one of these buttons, so after a click, Enter tries the
+  // pin.
+  <div
+    class="controls"
+    on.keydown={strip.handle_key(event, true)}
+    on.mousedown={event.prevent_default()}
+    on.click={if event.click_count > 0 and visit.standing(site) == :ready { Window.focus("strip") }}
+  >
     <Gauge fit={@fit}/>
     // Each hint has a new button, since Stet drops the rest of a double click that lands on one.
     <button
@@ -170,6 +186,7 @@ view Controls(site: Site) {
       autofocus={visit.hint is not none}
       disabled={@fit.is_match()}
       on.click={visit.give_hint()}
+      on.keydown={handle_key_on_hint(event)}
     >
       <Icon name={icons.lightbulb}/>
       if visit.hint is none { "Hint" } else { "Show me" }

@@ -224,7 +224,7 @@ test "a first hint brings an early timber up to its years, and not into them" {
   tab = open_tab("/")
   pick(tab, "Hall ridge beam")
   tab.click("Hint")
-  expect bark_year(tab) == 1949 and tab.is_focused("Show me")
+  expect bark_year(tab) == 1949 and tab.is_visible("Show me") and tab.is_focused(strip)
 }
 
 test "pointing at a bar picks out that ring in the beam" {

@@ -124,7 +124,7 @@ test "after any button that leaves a timber undated, the arrows slide it, and af
 
     // It goes past the true year, since the hint's button is disabled there.
     true_year = if button == "Next beam" { 1926 } else { 1959 }
-    for goal in [true_year + 1, true_year - 2] { expect_arrows_reach(tab, goal) }
+    for goal in [true_year + 1, true_year - 3] { expect_arrows_reach(tab, goal) }
   }
 }
 
@@ -168,4 +168,19 @@ test "a second Enter on Hint shows the answer, but once she has slid the timber 
     for key in ["right", "enter"] { tab.press(key) }
     expect is_refused_at(tab, 1950)
   }
+}
+
+test "a click on a step doesn't scroll the button from under her, though the rings are out of view" {
+  set_time_limit(2m)
+  (width, height) = each((640, 360), (360, 640), (360, 480))
+  tab = playing.open_at(width, height)
+  tab.set_reduced_motion(true)
+  tab.click("Find a beam")
+  tab.scroll_by(css(".bench h2"), 0.0, -2000.0)
+  wait(1s)
+  before = tab.bounding_box("A year later")
+  tab.click("A year later")
+  wait(1s)
+  expect tab.bounding_box("A year later") == before
+  expect_arrows_reach(tab, 1947)
 }

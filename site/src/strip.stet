@@ -61,6 +61,13 @@ pub view Strip(site: Site) {
     if @grip?.pointer == event.id { @grip = none }
   }
 
+  // A held Enter is the one that brought the focus here.
+  fn pin_at_enter(event: KeyEvent) {
+    if event.key != "Enter" or event.repeat or has_modifier(event) or not @is_movable { return }
+    visit.pin()
+    event.prevent_default()
+  }
+
   <svg
     id="strip"
     class.movable={@is_movable}
@@ -84,7 +91,7 @@ pub view Strip(site: Site) {
     on.pointerup={let_go(event)}
     on.pointerleave={visit.point_at(none)}
     on.pointercancel={let_go(event)}
-    on.keydown={handle_key(event, @is_movable)}
+    on.keydown={if not handle_key(event, @is_movable) { pin_at_enter(event) }}
   >
     <g class="viewed" style.transform="translateX({-x_of(@viewed_year)}px)">
       if @is_movable and visit.hint is some(years) {
@@ -105,25 +112,27 @@ pub view Strip(site: Site) {
   </svg>
 }
 
-fn handle_key(event: KeyEvent, is_movable: Bool) {
-  if event.ctrl or event.alt or event.meta { return }
+fn has_modifier(event: KeyEvent) -> Bool { event.ctrl or event.alt or event.meta }
+
+// The keys that work on the rings, and from the buttons beside them. Returns whether it was one.
+pub fn handle_key(event: KeyEvent, is_movable: Bool) -> ignorable Bool {
+  if has_modifier(event) { return false }
   step = if event.shift { 10 } else { 1 }
   match event.key {
     "," => visit.point_inward(1)
     "." => visit.point_inward(-1)
-    _ if not is_movable => return
+    _ if not is_movable => return false
     "ArrowLeft" | "ArrowDown" => visit.slide_by(-step)
     "ArrowRight" | "ArrowUp" => visit.slide_by(step)
     "PageDown" => visit.slide_by(-10)
     "PageUp" => visit.slide_by(10)
     "Home" => visit.slide_to(0)
     "End" => visit.slide_to(present)
-    // A held Enter is the one that brought the focus here.
-    "Enter" if not event.repeat => visit.pin()
-    else => return
+    else => return false
   }
 
   event.prevent_default()
+  true
 }
 
 view Years(first_year: Int) {

@@ -399,8 +399,8 @@ test "the work stays in view as a pin is taken back and made again, and the ring
   expect_bench_in_view(tab, width, height)
   expect playing.advice(tab).ends_with("1 older date comes back when the chain reaches it.")
 
-  // On a phone the second click lands on Hint, which takes the focus but gives no hint.
-  expect tab.is_visible("Hint")
+  // On a phone the second click lands on Hint, which neither takes the focus nor gives a hint.
+  expect tab.is_visible("Hint") and tab.is_focused(strip)
   before = tab.bounding_box(strip)
   playing.slide_to(tab, year)
   expect tab.bounding_box(strip) == before
