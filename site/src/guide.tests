@@ -1,0 +1,38 @@
+import test_tabs { BrowserTab, css, wait }
+import ./playing
+
+with test_tabs
+
+fn is_title_in_view(tab: BrowserTab, height: Int) -> Bool {
+  (title, box) = (tab.bounding_box(css("dialog[open] h2")), tab.bounding_box(css("dialog[open]")))
+  title.y >= max(0.0, box.y) and title.y + title.height <= min(F64(height), box.y + box.height)
+}
+
+fn open_guide(tab: BrowserTab) {
+  wait(600ms)
+  tab.click("How it works")
+  wait(1s)
+}
+
+test "the guide opens at its title each time, and keys alone can close it" {
+  set_time_limit(2m)
+  (width, height) = each((360, 640), (640, 360), (1366, 600))
+  tab = playing.open_at(width, height)
+  tab.set_frame_rate(10)
+  for number in [1, 1001] {
+    tab.visit("/?house={number}")
+    open_guide(tab)
+    expect tab.is_visible("How to date a house") and is_title_in_view(tab, height)
+    tab.scroll_by(css("dialog[open] ol"), 0.0, 5000.0)
+    wait(500ms)
+    expect not is_title_in_view(tab, height)
+    tab.press("escape")
+    expect not tab.is_visible("How to date a house")
+    open_guide(tab)
+    expect is_title_in_view(tab, height)
+    tab.press("tab")
+    expect tab.is_focused("Back to the house")
+    tab.press("enter")
+    expect not tab.is_visible("How to date a house")
+  }
+}
