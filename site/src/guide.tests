@@ -36,3 +36,21 @@ test "the guide opens at its title each time, and keys alone can close it" {
     expect not tab.is_visible("How to date a house")
   }
 }
+
+test "every dialog opens at its title, in either kind of house and in any window" {
+  set_time_limit(4m)
+  tab = playing.open_with_dates(each(1, 1001), 1)
+  tab.set_reduced_motion(true)
+  tab.set_frame_rate(10)
+  for width in [360, 640, 1366] {
+    for height in [240, 360, 640, 960] {
+      tab.resize(width, height)
+      for opener in ["How it works", "Start over"] {
+        tab.press_in(opener, "enter")
+        wait(300ms)
+        expect is_title_in_view(tab, height)
+        tab.press("escape")
+      }
+    }
+  }
+}
