@@ -113,6 +113,7 @@ The proofs cover the code that works out the dates, the findings and the save. W
 - In any window of at least 640 by 360, either way up, picking a beam leaves its whole end, its name, the sliding rings and the pin in view together. For a pinned beam, Take it back and the main button take the pin's place. A low window puts the bench's words beside the house, and the findings below. The frame's buttons keep clear of the beam, so in a narrow frame Whole house is just its icon.
 - When the frame changes size, the picked beam or the oak is fitted to it again, unless she has panned or zoomed since picking it. The page scrolls to keep the close-up and the bench in view only if the close-up was in view before, so she's left at the findings if she was reading them.
 - The arrows slide an undated timber from its rings or from any button beside them. A click or a tap on one of those leaves the focus on the rings, so Enter tries the pin. A button that she reaches by Tab takes Enter itself. But sliding from Show me, or from Hint onto a match, moves the focus to the rings, so Enter never gives the answer away after an arrow.
+- How it works opens at its title, which has the focus. Tab goes on to Back to the house, and Escape closes it.
 - Tab skips any beam, and the oak, that's wholly outside the frame. The camera doesn't follow the focus, and the list of rooms reaches every timber.
 - The numbers on a timber's rings are at least 10 pixels high at any zoom. Every tenth ring keeps its dot, but a number that would crowd the one before is left out.
 - Saved dates are pinned again on loading, in the order that they were found. One that's wrong or can't be read is dropped. Those that the chain reached only through it are set aside, as when a pin is taken back. A change to the builder or the weather would lose people's progress, and a test stops that.

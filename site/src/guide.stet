@@ -6,10 +6,8 @@ import ./timber { least_sapwood, most_sapwood }
 
 pub view Guide(on.close) {
   <Dialog aria-label="How it works" on.close={on.close()}>
-    // A worn house's guide is long, and would open at its end if the button had the focus.
-    <h2 tabindex={if estate.house.is_worn { -1 }} autofocus={estate.house.is_worn}>
-      "How to date a house"
-    </h2>
+    // In a small window, the guide would open at its end if the button had the focus.
+    <h2 tabindex="-1" autofocus>"How to date a house"</h2>
     <p>
       "A tree adds one ring a year, wide if the year was good and narrow if it was bad. Neighbors share their weather, so they share their pattern."
     </p>
@@ -44,9 +42,7 @@ pub view Guide(on.close) {
       <kbd>"Shift"</kbd> ", and " <kbd>"Enter"</kbd> " pins. To find a bar's ring in the beam, "
       "point at it, or step to it with " <kbd>","</kbd> " and " <kbd>"."</kbd> "."
     </p>
-    <button class="primary" autofocus={not estate.house.is_worn} on.click={on.close()}>
-      "Back to the house"
-    </button>
+    <button class="primary" on.click={on.close()}>"Back to the house"</button>
   </Dialog>
 }
 
