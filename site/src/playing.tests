@@ -1,7 +1,7 @@
 // Steps that the page tests share. They play the first house, where the family says 1804, the oak
 // has 136 rings, and the timbers are these.
 import json
-import test_tabs { BrowserTab, css, open_blank_tab, wait }
+import test_tabs { BoundingBox, BrowserTab, css, open_blank_tab, wait }
 import ./builder { HouseNumber }
 import ./layout { Room, Site }
 import ./progress { Answer, Pin, Progress }
@@ -57,6 +57,24 @@ pub fn open_at(width: Int, height: Int) -> BrowserTab {
   tab.resize(width, height)
   tab.visit("/")
   tab
+}
+
+// A finger gets larger buttons.
+pub fn open_by_touch(save: Str) -> BrowserTab {
+  tab = open_blank_tab()
+  tab.add_touch_screen()
+  tab.set_reduced_motion(true)
+  tab.store(:local, save_key, save)
+  tab.visit("/")
+  tab
+}
+
+// The browser scrolls by whole pixels, so an edge may be a part of one out.
+pub fn is_within(inner: BoundingBox, outer: BoundingBox) -> Bool {
+  inner.x > outer.x - 1.0
+    and inner.y > outer.y - 1.0
+    and inner.x + inner.width < outer.x + outer.width + 1.0
+    and inner.y + inner.height < outer.y + outer.height + 1.0
 }
 
 // Dates whichever timber is next, in any house.

@@ -1,19 +1,11 @@
 // What's in view in windows of each size.
-import test_tabs { BoundingBox, BrowserTab, css, open_blank_tab, wait }
-import ./playing { open_at, strip }
+import test_tabs { BoundingBox, BrowserTab, css, wait }
+import ./playing { is_within, open_at, open_by_touch, strip }
 
 with test_tabs
 
 const beam = css(".picked .shadow")
 const frame = css("#camera")
-
-// The browser scrolls by whole pixels, so an edge may be a part of one out.
-fn is_within(inner: BoundingBox, outer: BoundingBox) -> Bool {
-  inner.x > outer.x - 1.0
-    and inner.y > outer.y - 1.0
-    and inner.x + inner.width < outer.x + outer.width + 1.0
-    and inner.y + inner.height < outer.y + outer.height + 1.0
-}
 
 fn window_of(width: Int, height: Int) -> BoundingBox {
   BoundingBox { x: 0.0, y: 0.0, width: F64(width), height: F64(height) }
@@ -48,16 +40,6 @@ test "on a phone, a picked beam is in view with its name, its rings and the pin"
 // These are the least sizes, and those on each side of a change of layout.
 const widths = [360, 640, 641, 960, 961, 1920]
 const heights = [360, 560, 561, 640, 721, 960]
-
-// A finger gets larger buttons.
-fn open_by_touch(save: Str) -> BrowserTab {
-  tab = open_blank_tab()
-  tab.add_touch_screen()
-  tab.set_reduced_motion(true)
-  tab.store(:local, playing.save_key, save)
-  tab.visit("/")
-  tab
-}
 
 test "in any window of 640 by 360 or more, a picked beam and its bench are in view together" {
   set_time_limit(4m)

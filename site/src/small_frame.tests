@@ -1,0 +1,109 @@
+// The frame's buttons and the beams, which share a small frame on a phone.
+import test_tabs { BoundingBox, BrowserTab, css, wait }
+import ./playing { is_within, open_by_touch }
+
+with test_tabs
+
+const frame = css("#camera")
+const picked_end = css(".picked .shadow")
+const buttons = css(".scene button")
+
+fn covered(tab: BrowserTab, parts: Str) -> List<BoundingBox> {
+  covers = tab.bounding_boxes(buttons)
+  tab.bounding_boxes(parts).filter(part => covers.any(button => button.overlaps(part)))
+}
+
+fn expect_house_clear(tab: BrowserTab) {
+  ends = tab.bounding_boxes(css(".halo"))
+  outer = tab.bounding_box(frame)
+  expect ends.size == 16 and ends.all(end => is_within(end, outer))
+  expect covered(tab, css(".halo")) == []
+}
+
+type WayOut = show_all | zoom_out | pinch
+
+fn pull_back(tab: BrowserTab, way: WayOut) {
+  match way {
+    :show_all => tab.tap("Show all")
+    :zoom_out => for _ in 0..6 {
+      if tab.is_enabled("Zoom out") { tab.tap("Zoom out") }
+      wait(600ms)
+    }
+    :pinch => for _ in 0..2 {
+      tab.finger_down(frame, 70.0, 90.0)
+      tab.finger_down(frame, 220.0, 90.0, finger: 2)
+      tab.finger_move(frame, 80.0, 90.0, finger: 2)
+      for finger in [1, 2] { tab.finger_up(finger) }
+    }
+  }
+
+  wait(600ms)
+}
+
+fn close_in_on(tab: BrowserTab, timber: Str) {
+  tab.click(css(".chip[aria-label^='{timber}']"))
+  wait(600ms)
+}
+
+test "on a phone, the loom room's beams can be tapped once she pulls back from a close-up" {
+  set_time_limit(4m)
+  (width, height) = each((360, 640), (640, 360))
+  tab = open_by_touch(playing.save_of([1], 5))
+  tab.resize(width, height)
+  tab.set_frame_rate(10)
+  for way in WayOut.all {
+    for timber in ["Loom room wall plate", "Loom room joist"] {
+      close_in_on(tab, "Dairy joist")
+      expect covered(tab, picked_end) == []
+      pull_back(tab, way)
+      expect_house_clear(tab)
+      tab.tap(timber)
+      wait(600ms)
+      expect tab.has_text(css(".bench h2"), timber)
+    }
+  }
+}
+
+// Taps one point of the window, whatever has come to be there.
+fn tap_at(tab: BrowserTab, x: F64, y: F64) {
+  page = tab.bounding_box(css(".page"))
+  tab.finger_down(css(".page"), x - page.x, y - page.y)
+  tab.finger_up()
+}
+
+// Taps a timber in the whole house, and again after each pause. Returns where its close-up is.
+fn close_up_after_taps(tab: BrowserTab, timber: Str, pauses: [Duration]) -> BoundingBox {
+  if tab.is_visible("Whole house") { tab.press_in("Whole house", "enter") }
+  tab.focus("How it works")
+  wait(1500ms)
+  end = tab.bounding_box(css(".beam[aria-label='{timber}'] > .halo"))
+  (x, y) = (end.x + end.width / 2.0, end.y + end.height / 2.0)
+  tap_at(tab, x, y)
+  for pause in pauses {
+    wait(pause)
+    tap_at(tab, x, y)
+  }
+
+  wait(1500ms)
+  expect tab.attribute(css(".beam.picked"), "aria-label") == timber
+  tab.bounding_box(css(".picked > .halo"))
+}
+
+fn open_in_motion(width: Int, height: Int) -> BrowserTab {
+  tab = open_by_touch(playing.save_of([1], 0))
+  tab.resize(width, height)
+  tab.set_reduced_motion(false)
+  tab.set_frame_rate(20)
+  tab
+}
+
+test "a double tap on the wall plate ends in the close-up that one tap gives" {
+  set_time_limit(4m)
+  (width, height) = each((360, 640), (640, 360), (844, 390))
+  tab = open_in_motion(width, height)
+  once = close_up_after_taps(tab, "Loom room wall plate", [])
+  for pause in [120ms, 300ms] {
+    expect close_up_after_taps(tab, "Loom room wall plate", [pause]) == once
+    expect is_within(tab.bounding_box(picked_end), tab.bounding_box(frame))
+  }
+}
