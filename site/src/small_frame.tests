@@ -1,5 +1,6 @@
 // The frame's buttons and the beams, which share a small frame on a phone.
 import test_tabs { BoundingBox, BrowserTab, css, wait }
+import ./layout { Site }
 import ./playing { is_within, open_by_touch }
 
 with test_tabs
@@ -20,7 +21,7 @@ fn expect_house_clear(tab: BrowserTab) {
   expect covered(tab, css(".halo")) == []
 }
 
-type WayOut = show_all | zoom_out | pinch
+type WayOut = show_all | zoom_out | pinch | zero_key | wheel | whole_house
 
 fn pull_back(tab: BrowserTab, way: WayOut) {
   match way {
@@ -29,6 +30,9 @@ fn pull_back(tab: BrowserTab, way: WayOut) {
       if tab.is_enabled("Zoom out") { tab.tap("Zoom out") }
       wait(600ms)
     }
+    :zero_key => tab.press_in("The farmhouse", "0")
+    :wheel => for _ in 0..12 { tab.scroll_by("The farmhouse", 0.0, 2000.0) }
+    :whole_house => tab.tap("Whole house")
     :pinch => for _ in 0..2 {
       tab.finger_down(frame, 70.0, 90.0)
       tab.finger_down(frame, 220.0, 90.0, finger: 2)
@@ -51,7 +55,7 @@ test "on a phone, the loom room's beams can be tapped once she pulls back from a
   tab = open_by_touch(playing.save_of([1], 5))
   tab.resize(width, height)
   tab.set_frame_rate(10)
-  for way in WayOut.all {
+  for way in [WayOut.show_all, :zoom_out, :pinch] {
     for timber in ["Loom room wall plate", "Loom room joist"] {
       close_in_on(tab, "Dairy joist")
       expect covered(tab, picked_end) == []
@@ -60,6 +64,30 @@ test "on a phone, the loom room's beams can be tapped once she pulls back from a
       tab.tap(timber)
       wait(600ms)
       expect tab.has_text(css(".bench h2"), timber)
+    }
+  }
+}
+
+test "however she pulls back, in any window, no button covers a beam or the oak" {
+  set_time_limit(4m)
+  tab = open_by_touch(playing.save_of([1], 5))
+  tab.set_frame_rate(5)
+  (width, heights) = each(
+    (360, [640, 740]),
+    (390, [664, 844]),
+    (640, [360, 561]),
+    (740, [360, 640]),
+    (844, [390, 640]),
+    (961, [360, 561]),
+  )
+  for height in heights {
+    tab.resize(width, height)
+    for way in WayOut.all {
+      playing.pick(tab, if Int(way) % 2 == 0 { "Dairy joist" } else { "The fresh oak" })
+      wait(600ms)
+      if Int(way) % 2 == 0 { expect covered(tab, picked_end) == [] }
+      pull_back(tab, way)
+      expect_house_clear(tab)
     }
   }
 }
@@ -73,9 +101,11 @@ fn tap_at(tab: BrowserTab, x: F64, y: F64) {
 
 // Taps a timber in the whole house, and again after each pause. Returns where its close-up is.
 fn close_up_after_taps(tab: BrowserTab, timber: Str, pauses: [Duration]) -> BoundingBox {
+  tab.set_reduced_motion(true)
   if tab.is_visible("Whole house") { tab.press_in("Whole house", "enter") }
   tab.focus("How it works")
-  wait(1500ms)
+  wait(300ms)
+  tab.set_reduced_motion(false)
   end = tab.bounding_box(css(".beam[aria-label='{timber}'] > .halo"))
   (x, y) = (end.x + end.width / 2.0, end.y + end.height / 2.0)
   tap_at(tab, x, y)
@@ -89,21 +119,38 @@ fn close_up_after_taps(tab: BrowserTab, timber: Str, pauses: [Duration]) -> Boun
   tab.bounding_box(css(".picked > .halo"))
 }
 
-fn open_in_motion(width: Int, height: Int) -> BrowserTab {
+fn open_on_phone(width: Int, height: Int) -> BrowserTab {
   tab = open_by_touch(playing.save_of([1], 0))
   tab.resize(width, height)
-  tab.set_reduced_motion(false)
-  tab.set_frame_rate(20)
+  tab.set_frame_rate(10)
   tab
 }
 
 test "a double tap on the wall plate ends in the close-up that one tap gives" {
   set_time_limit(4m)
   (width, height) = each((360, 640), (640, 360), (844, 390))
-  tab = open_in_motion(width, height)
+  tab = open_on_phone(width, height)
   once = close_up_after_taps(tab, "Loom room wall plate", [])
   for pause in [120ms, 300ms] {
     expect close_up_after_taps(tab, "Loom room wall plate", [pause]) == once
     expect is_within(tab.bounding_box(picked_end), tab.bounding_box(frame))
   }
+}
+
+// By the second tap, the picture has moved and the page may have scrolled.
+test "a double tap on any beam or the oak, quick or slow, ends in its close-up" {
+  set_time_limit(4m)
+  (width, height, turn) = each((360, 640, 0), (640, 360, 1), (640, 360, 2))
+  tab = open_on_phone(width, height)
+  pauses = [100ms, 300ms, 450ms]
+  for at, site in Site.all {
+    end = close_up_after_taps(tab, site.label(), [pauses[(at + turn) % 3]])
+    outer = tab.bounding_box(frame)
+    expect (end.x + end.width / 2.0).is_near(outer.x + outer.width / 2.0, 2.0)
+    expect (end.y + end.height / 2.0).is_near(outer.y + outer.height / 2.0, 2.0)
+    expect 0.8 * outer.height < end.height < outer.height and tab.is_focused(playing.strip)
+  }
+
+  expect close_up_after_taps(tab, "The fresh oak", [pauses[turn]])
+    == close_up_after_taps(tab, "The fresh oak", [])
 }
