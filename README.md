@@ -110,7 +110,8 @@ The proofs cover the code that works out the dates, the findings and the save. W
 - The page says when a timber is too old for the chain so far, so that nobody searches for a match that isn't there.
 - The oak was cut at the end of 2026. The named years, such as 1816, were really hard ones, but all the widths are made up. Trees here agree far better than real ones do, and don't grow more slowly with age.
 - The address always names the open house, so Back, Forward, a reload and a bookmark stay on it. With no number, or one that isn't a house's, the page opens the house that was last pinned in, and fills in its number without a step in the history.
-- In any window of at least 640 by 360, either way up, picking a beam leaves its whole end, its name, the sliding rings and the pin in view together. For a pinned beam, Take it back and the main button take the pin's place. A low window puts the bench's words beside the house, and the findings below. The frame's buttons keep clear of the beam, so in a narrow frame Whole house is just its icon.
+- In any window of at least 640 by 360, either way up, picking a beam leaves its whole end, its name, the sliding rings and the pin in view together. For a pinned beam, Take it back and the main button take the pin's place. A low window puts the bench's words beside the house, and the findings below. The frame's buttons keep clear of the beam, so in a narrow frame Whole house is just its icon, and the zoom buttons are stacked in a close-up. They go back to a row, below the beams, whenever the whole house is shown.
+- A double tap or click on a beam or the oak ends in its close-up, whatever the second half lands on in the frame. That's a press that ends within 0.6 seconds and 24 pixels of the first.
 - When the frame changes size, the picked beam or the oak is fitted to it again, unless she has panned or zoomed since picking it. The page scrolls to keep the close-up and the bench in view only if the close-up was in view before, so she's left at the findings if she was reading them.
 - The arrows slide an undated timber from its rings or from any button beside them. A click or a tap on one of those leaves the focus on the rings, so Enter tries the pin. A button that she reaches by Tab takes Enter itself. But sliding from Show me, or from Hint onto a match, moves the focus to the rings, so Enter never gives the answer away after an arrow.
 - How it works opens at its title, which has the focus. Tab goes on to Back to the house, and Escape closes it.
@@ -128,7 +129,7 @@ It's all in site/src.
 |-|-|
 | rings, timber, envelope, house, survey, findings, clues, years, evidence, readings | The rules and their claims. envelope explains how one check covers every order of dating |
 | layout, weather, builder | The rooms, and making up a house |
-| progress, estate, visit, camera, frame, flight, replay | The page's state, and how it moves |
+| progress, estate, visit, camera, frame, flight, taps, replay | The page's state, and how it moves |
 | scene, landscape, wings, furniture, measurements, beams, end_grain, grain | The picture of the house |
 | bench, strip, whole_chain, time_scale | The matching and the judging |
 | notebook, plan, telling, chronicle, top_bar, notice, guide | The findings and the words |
@@ -136,7 +137,7 @@ It's all in site/src.
 It uses Stet's look, icons, extra/zoomable, dialogs and tooltips. It leaves these parts:
 
 - **extra/data_table,** since the five rooms are a fixed list in the plan's order, with nothing to sort or filter.
-- **extra/gestures** for the bench, which needs one pointer's distance in whole years, and no pinch.
+- **extra/gestures** for the bench, which needs one pointer's distance in whole years, and no pinch. Nor does it tell a beam's double tap, since it measures from an element that the first tap may scroll.
 - **widgets/shortcuts,** since the bench's keys work only while the focus is on its rings or its buttons.
 - **widgets/dialog** for a room's question, since she can put it off, and should see the plan take its color.
 - **widgets/toasts,** since what a pin found should stay beside the rings. The notice about a save has a row of its own, since on a phone a toast would cover the rings or the beam until it was dismissed.

@@ -7,6 +7,7 @@ import ./findings
 import ./layout { Site }
 import ./measurements { beam_size, oak_middle, oak_size }
 import ./rings { present }
+import ./taps
 import ./telling
 import ./visit
 
@@ -33,7 +34,7 @@ pub view Beam(site: Site) {
     tabindex={if is_beam_in_frame(site) { 0 } else { -1 }}
     aria-label={site.label()}
     aria-description={visit.standing(site).label}
-    on.click={visit.pick(site)}
+    on.click={taps.pick(:timber(site), event)}
     on.keydown.enter={visit.pick(site)}
     on.keydown.space.prevent={visit.pick(site)}
   >
@@ -118,7 +119,7 @@ pub view Oak() {
     role="button"
     tabindex={if is_oak_in_frame() { 0 } else { -1 }}
     aria-label="The fresh oak"
-    on.click={visit.look_at_oak()}
+    on.click={taps.pick(:oak, event)}
     on.keydown.enter={visit.look_at_oak()}
     on.keydown.space.prevent={visit.look_at_oak()}
   >

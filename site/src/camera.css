@@ -3,4 +3,4 @@
 /* The camera aims by shares of this element, so it must have exactly the picture's shape. */
 #camera :global(.zoomable-picture) { width: min(100cqw, 100cqh * 1600 / 740); margin: auto }
 
-.cramped :global(.zoomable-buttons) { flex-direction: column }
+.stacked :global(.zoomable-buttons) { flex-direction: column }

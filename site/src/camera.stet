@@ -18,6 +18,10 @@ var aim: Point? = none
 // The view that the page last chose, until the visitor pans or zooms.
 var shown: Zoom? = none
 
+// Whether the camera has reached a close-up since the whole house was last shown. The zoom buttons
+// are stacked only then, since they'd cover the loom room, and they hold still while she zooms in.
+var has_closed_in = false
+
 live has_taken_over = @shown != @zoom
 live destination = if @aim is some(middle) { @frame.close_up(middle) } else { whole_picture }
 
@@ -39,6 +43,12 @@ task hand_over {
   @shown = none
 }
 
+task spread_buttons {
+  run while not @is_close
+
+  @has_closed_in = false
+}
+
 task refit {
   restart on @frame
 
@@ -46,7 +56,7 @@ task refit {
 }
 
 pub view Camera(children: view()) {
-  <div id="camera" class.cramped={@is_cramped} on.pointerdown={fly.stop()} on.wheel={fly.stop()}>
+  <div id="camera" class.stacked={@is_cramped and @has_closed_in} on.pointerdown={fly.stop()} on.wheel={fly.stop()}>
     <Zoomable
       label="The farmhouse"
       zoom={edit @zoom}
@@ -75,6 +85,7 @@ pub fn close_in(middle: Point) {
 fn show(shot: Shot) {
   @zoom = Zoom.new(1.0 / shot.extent, shot.x, shot.y)
   @shown = @zoom
+  if @is_at_one_beam { @has_closed_in = true }
 }
 
 action fly() {

@@ -7,6 +7,7 @@ import ./landscape { Landscape }
 import ./layout { Room, Site }
 import ./measurements { picture_height, picture_width }
 import ./replay
+import ./taps
 import ./visit
 import ./wings { Cutaway, Materials }
 
@@ -14,7 +15,12 @@ pub view Scene() {
   // During a question the whole house is in the frame, and on a phone the words would cover a beam.
   live is_icon_only = camera.is_cramped or visit.asked is not none
 
-  <section class="scene">
+  // The second half of a double tap would stop the camera, zoom it and take the focus.
+  <section
+    class="scene"
+    on.pointerup={taps.pick_again_if_second(event)}
+    on.mousedown={if taps.is_second(event) { event.prevent_default() }}
+  >
     <Camera>
       <svg class="picture" viewBox="0 0 {picture_width} {picture_height}">
         <Materials/>
