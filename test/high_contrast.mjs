@@ -7,6 +7,9 @@ import { withTab } from "./support/browser.mjs";
 const themes = ["plain", "light", "dark"];
 const faults = [];
 
+// Each kind of mark takes a picture in each theme, so it's measured on the first screen that has it.
+const measured = new Set();
+
 await withTab(async ({ send, call, visit }) => {
   const setTheme = theme => send("Emulation.setEmulatedMedia", {
     features: [
@@ -83,14 +86,36 @@ await withTab(async ({ send, call, visit }) => {
     }, selector);
   }
 
-  // Runs the checks on what the page now shows, in each theme.
-  async function look(screen, check) {
+  // A selector for each kind of word, bar, line or swatch in the findings and on the bench.
+  const kindsOfMark = () => call(() => {
+    const name = element => element.localName + (element.classList[0] ? `.${element.classList[0]}` : "");
+    const kinds = new Set([".key li::before"]);
+    for (const region of [".notebook", ".bench"]) {
+      for (const leaf of document.querySelectorAll(`${region} :not(:has(*))`)) {
+        kinds.add(`${region} ${name(leaf.parentElement)} > ${name(leaf)}`);
+      }
+    }
+
+    return [...kinds];
+  });
+
+  // Runs the checks on what the page now shows, in each theme. Every mark must also stand out
+  // nearly as well as it does without forced colors, or else by 3 to 1.
+  async function look(screen, check = () => {}) {
+    const plain = new Map((await kindsOfMark()).filter(kind => !measured.has(kind)).map(kind => [kind, []]));
+    for (const kind of plain.keys()) measured.add(kind);
     for (const theme of themes) {
       await setTheme(theme);
       await settle();
       const picture = await capture("shown");
       if (process.env.PICTURES) writeFileSync(`${process.env.PICTURES}/${screen}-${theme}.png`, picture, "base64");
       const expect = (isRight, fault) => isRight || faults.push(`${screen}, ${theme}: ${fault}`);
+      for (const [kind, before] of plain) {
+        const marks = await measure(kind);
+        if (theme === "plain") before.push(...marks);
+        expect(marks.every((it, at) => it.contrast >= Math.min(3, 0.9 * before[at].contrast)), `${kind} fades`);
+      }
+
       await check(expect, async (selector, count, least) => {
         const marks = await measure(selector);
         expect(marks.length === count, `there are ${marks.length} of ${selector}`);
@@ -102,6 +127,9 @@ await withTab(async ({ send, call, visit }) => {
   await send("Emulation.setDeviceMetricsOverride", { width: 1280, height: 800, deviceScaleFactor: 1, mobile: false });
   await setTheme("plain");
   await visit("/?house=1001");
+
+  // The house is slow to paint, and forced colors leave an SVG's shapes alone.
+  await call(() => { document.querySelector(".picture").style.visibility = "hidden" });
   await pinTimbers(1);
   await press("Next beam");
   await look("bench", async (expect, expectSeen) => {
@@ -110,8 +138,10 @@ await withTab(async ({ send, call, visit }) => {
     await expectSeen(".chip span", 15, 4);
   });
 
-  for (const name of ["Hint", "Show me", "Pin it here"]) await press(name);
-  await pinTimbers(13);
+  await press("Kitchen purlin, too old for the chain so far");
+  await look("out-of-reach", (expect, expectSeen) => expectSeen(".chip span", 15, 4));
+
+  await pinTimbers(14);
   await press("Dairy: judge it");
   await look("question", async (expect, expectSeen) => {
     const lines = await call(() => [...document.querySelectorAll("#time-scale p, .legend")].map(it => it.textContent));
