@@ -14,6 +14,7 @@ It's written in Stet, whose pages are experimental, and it has only been tried i
     stet run --watch    # serves it at http://127.0.0.1:8080
     stet prove          # proves the claims
     stet test           # runs the tests, some of them in Chromium
+    stet test --scripts # also checks the high-contrast themes
     stet release        # writes the site to site/dist
 
 ## Worn houses
@@ -96,6 +97,7 @@ The proofs cover the code that works out the dates, the findings and the save. W
 - That no reason or verdict leaves the family's year open when the timbers rule it out, or rules it out when they allow it. Every room of every worn house is compared with a model that tries each reading.
 - That the words give nothing away. Worn houses with the same evidence and different histories get the same findings, reasons and captions.
 - Dragging, keys, where Tab stops, touch, double and held presses, hints, two tabs at once, turning the phone, and what's in view on each side of every change of layout.
+- That each word, bar and swatch in the findings and on the bench can be made out with forced colors, light and dark. A page test can't force them, so test/high_contrast.mjs measures the pixels in Chromium, in house 1001.
 
 ## Choices where the brief is silent
 
@@ -115,6 +117,7 @@ The proofs cover the code that works out the dates, the findings and the save. W
 - When the frame changes size, the picked beam or the oak is fitted to it again, unless she has panned or zoomed since picking it. The page scrolls to keep the close-up and the bench in view only if the close-up was in view before, so she's left at the findings if she was reading them.
 - The arrows slide an undated timber from its rings or from any button beside them. A click or a tap on one of those leaves the focus on the rings, so Enter tries the pin. A button that she reaches by Tab takes Enter itself. But sliding from Show me, or from Hint onto a match, moves the focus to the rings, so Enter never gives the answer away after an arrow.
 - How it works opens at its title, which has the focus. Tab goes on to Back to the house, and Escape closes it.
+- In a high-contrast theme the findings keep their colors: in the plan, which has its own paper, and in the key, the list of rooms, the time scale and the gauge. The rest takes the theme's.
 - Tab skips any beam, and the oak, that's wholly outside the frame. The camera doesn't follow the focus, and the list of rooms reaches every timber.
 - The numbers on a timber's rings are at least 10 pixels high at any zoom. Every tenth ring keeps its dot, but a number that would crowd the one before is left out.
 - Saved dates are pinned again on loading, in the order that they were found. One that's wrong or can't be read is dropped. Those that the chain reached only through it are set aside, as when a pin is taken back. A change to the builder or the weather would lose people's progress, and a test stops that.

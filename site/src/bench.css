@@ -52,3 +52,8 @@ p { margin: 0; font-size: 0.9rem }
   .bench > :global(svg) { grid-area: strip }
   header { grid-area: header; border-left: 3px solid #7a5233; background: var(--paper) }
 }
+
+@media (forced-colors: active) {
+  .track { forced-color-adjust: none; background: Canvas; outline: 1px solid CanvasText }
+  .mark { inset-block: -0.3rem; background: CanvasText }
+}

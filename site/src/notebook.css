@@ -70,3 +70,12 @@ li { margin: 0 }
   .chip { min-height: 2.25rem }
   button.verdict { min-height: 1.5rem }
 }
+
+/* These colors are findings, so a high-contrast theme mustn't replace them. */
+@media (forced-colors: active) {
+  .key li[class^="tone-"]::before { forced-color-adjust: none; outline: 1px solid CanvasText }
+  .chip:is(.ready, .dated) { forced-color-adjust: none; outline-color: CanvasText }
+
+  /* Stet's look would put the picked one's faded ink on the theme's highlight. */
+  .chip.out_of_reach { forced-color-adjust: auto; background: Canvas }
+}

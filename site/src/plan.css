@@ -22,3 +22,8 @@ text { font: 44px var(--font-heading); text-anchor: middle; fill: var(--ink) }
 .year text { font-size: 56px; font-weight: 700 }
 .year .span { font-size: 50px }
 .year .to { font-size: 36px; font-weight: 400 }
+
+/* Forced colors leave the plan's ink alone, so it brings its own paper. */
+@media (forced-colors: active) {
+  .plan { forced-color-adjust: none; background: #fffaf0 }
+}

@@ -32,3 +32,9 @@ p { display: grid; margin: 0; font-size: inherit; line-height: inherit }
 @media (min-width: 60.01rem) and (min-height: 45.01rem) {
   #time-scale { --labels: 13rem; font-size: 0.85rem }
 }
+
+/* A high-contrast theme would replace the bars' colors with that of the page. */
+@media (forced-colors: active) {
+  .span { forced-color-adjust: none; outline: 1px solid CanvasText }
+  .mortised { border-color: CanvasText }
+}
