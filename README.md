@@ -39,8 +39,6 @@ A pinned timber on the bench has Take it back beside the main button, in any hou
 - **It's saved at once,** and doesn't change which house was last pinned in.
 - **Dates that rest on it are set aside.** The chain is made only of the oak and dated timbers, and no date stands unless the chain reaches it. So if the timber was the only link to older ones, they and their rooms show as undated too, and the bench says how many are waiting. Their dates and the other rooms' answers stay in the save, and come back by themselves once the chain reaches them. Start over forgets those too, and can be pressed even if they're all that the house has.
 
-**A question for the owner:** is setting those dates aside what you want? In a finished house 1, taking back the hall ridge beam shows 0 of 15 until it's pinned again, and then 15 of 15. Keeping the other fourteen in view would take a chain with a gap in it, or one with an undated timber's rings, and the rules below allow neither.
-
 ## The rules, and what's proved
 
 The proofs cover the code that works out the dates, the findings and the save. What the page passes to that code, and what it draws and says from the answers, is only tested.
