@@ -11,11 +11,11 @@ In houses 1 to 999, at `?house=1` and on, every beam has its bark and the page d
 
 It's written in Stet, whose pages are experimental, and it has only been tried in Chromium.
 
-    stet run --watch    # serves it at http://127.0.0.1:8080
-    stet prove          # proves the claims
-    stet test           # runs the tests, some of them in Chromium
-    stet test --scripts # also checks the high-contrast themes
-    stet release        # writes the site to site/dist
+    stet run --watch     # serves it at http://127.0.0.1:8080
+    stet prove           # proves the claims
+    stet test            # runs the tests, some of them in Chromium
+    stet test --scripts  # also checks the high-contrast themes
+    stet release         # writes the site to site/dist
 
 ## Worn houses
 
@@ -113,7 +113,7 @@ The proofs cover the code that works out the dates, the findings and the save. W
 - In any window of at least 640 by 360, either way up, picking a beam leaves its whole end, its name, the sliding rings and the pin in view together. For a pinned beam, Take it back and the main button take the pin's place. A low window puts the bench's words beside the house, and the findings below. The frame's buttons keep clear of the beam, so in a narrow frame Whole house is just its icon, and the zoom buttons are stacked in a close-up. They go back to a row, below the beams, whenever the whole house is shown.
 - A double tap or click on a beam or the oak ends in its close-up, whatever the second half lands on in the frame. That's a press that ends within 0.6 seconds and 24 pixels of the first.
 - When the frame changes size, the picked beam or the oak is fitted to it again, unless she has panned or zoomed since picking it. The page scrolls to keep the close-up and the bench in view only if the close-up was in view before, so she's left at the findings if she was reading them.
-- The arrows slide an undated timber from its rings or from any button beside them. A click or a tap on one of those leaves the focus on the rings, so Enter tries the pin. A button that she reaches by Tab takes Enter itself. But sliding from Show me, or from Hint onto a match, moves the focus to the rings, so Enter never gives the answer away after an arrow.
+- The arrows slide an undated timber from its rings or from any button beside them. A click or a tap on one of those leaves the focus on the rings, so Enter tries the pin. A button that she reaches by Tab takes Enter itself. But sliding from Show me, or from Hint onto a match, moves the focus to the rings, so that the next Enter tries the pin.
 - How it works opens at its title, which has the focus. Tab goes on to Back to the house, and Escape closes it.
 - In a high-contrast theme the findings keep their colors: in the plan, which has its own paper, and in the key, the list of rooms, the time scale and the gauge. The rest takes the theme's.
 - Tab skips any beam, and the oak, that's wholly outside the frame. The camera doesn't follow the focus, and the list of rooms reaches every timber.
@@ -138,7 +138,7 @@ It's all in site/src.
 It uses Stet's look, icons, extra/zoomable, dialogs and tooltips. It leaves these parts:
 
 - **extra/data_table,** since the five rooms are a fixed list in the plan's order, with nothing to sort or filter.
-- **extra/gestures** for the bench, which needs one pointer's distance in whole years, and no pinch. Nor does it tell a beam's double tap, since it measures from an element that the first tap may scroll.
+- **extra/gestures** for the bench, which needs one pointer's distance in whole years, and no pinch. It's left for a beam's double tap too, since it measures from an element's corner, and the first tap may scroll the page.
 - **widgets/shortcuts,** since the bench's keys work only while the focus is on its rings or its buttons.
 - **widgets/dialog** for a room's question, since she can put it off, and should see the plan take its color.
 - **widgets/toasts,** since what a pin found should stay beside the rings. The notice about a save has a row of its own, since on a phone a toast would cover the rings or the beam until it was dismissed.

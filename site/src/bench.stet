@@ -170,8 +170,7 @@ view Controls(site: Site) {
     if visit.hint is not none or @fit.is_match() { Window.focus("strip") }
   }
 
-  // A pointer never leaves the focus on one of these buttons, so after a click, Enter tries the
-  // pin.
+  // A pointer never leaves the focus on these buttons, so after a click, Enter tries the pin.
   <div
     class="controls"
     on.keydown={strip.handle_key(event, true)}

@@ -56,7 +56,12 @@ task refit {
 }
 
 pub view Camera(children: view()) {
-  <div id="camera" class.stacked={@is_cramped and @has_closed_in} on.pointerdown={fly.stop()} on.wheel={fly.stop()}>
+  <div
+    id="camera"
+    class.stacked={@is_cramped and @has_closed_in}
+    on.pointerdown={fly.stop()}
+    on.wheel={fly.stop()}
+  >
     <Zoomable
       label="The farmhouse"
       zoom={edit @zoom}

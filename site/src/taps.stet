@@ -1,5 +1,6 @@
-// Picking a beam or the oak with a pointer. The first half of a double tap moves the picture and may
-// scroll the page, so the second can land on anything. Whatever it does there, the first one wins.
+// Picking a beam or the oak with a pointer. The first half of a double tap moves the picture and
+// may scroll the page, so the second can land on anything. Whatever it does there, the first one
+// wins.
 import ./layout { Site }
 import ./visit
 
