@@ -1,6 +1,6 @@
-import test_tabs { BrowserTab, css, open_tab, wait }
+import test_tabs { css, open_tab, wait }
 import ./builder
-import ./playing { advice, bark_year, date, number_in, pick, slide_to, strip }
+import ./playing { Press, advice, bark_year, date, hold, number_in, pick, press, slide_to, strip }
 
 with test_tabs
 
@@ -182,36 +182,17 @@ test "a double click on Hint doesn't give the answer away" {
 test "holding Enter on a beam picks it, and doesn't go on to pin it" {
   tab = open_tab("/")
   tab.focus("Hall ridge beam")
-  tab.key_down("enter")
-  tab.key_repeat("enter")
-  tab.key_up("enter")
+  hold(tab, "enter")
   expect advice(tab).starts_with("Drag it")
 }
 
-type Press = click | double_click | enter | held_enter
-
 // What the bench shows after each step of dating the first timber and going on to the second.
-fn bench_after_each(press: Press) -> List<Text> {
-  tab = open_tab("/", browser: press.name)
+fn bench_after_each(how: Press) -> List<Text> {
+  tab = open_tab("/", browser: how.name)
   ["Find a beam", "Hint", "Show me", "Pin it here", "Next beam", "Pin it here"].map(button => {
-    wait(600ms)
-    press_by(tab, button, press)
+    press(tab, button, how)
     tab.texts(css(".bench header, .bark-year")).join(" ")
   })
-}
-
-fn press_by(tab: BrowserTab, button: Str, press: Press) {
-  match press {
-    :click => tab.click(button)
-    :double_click => tab.double_click(button)
-    :enter => tab.press_in(button, "enter")
-    :held_enter => {
-      tab.focus(button)
-      tab.key_down("enter")
-      for _ in 0..3 { tab.key_repeat("enter") }
-      tab.key_up("enter")
-    }
-  }
 }
 
 test "a double or a held press takes one step at the bench, as a click does" {

@@ -9,8 +9,7 @@ fn is_title_in_view(tab: BrowserTab, height: Int) -> Bool {
 }
 
 fn open_guide(tab: BrowserTab) {
-  wait(600ms)
-  tab.click("How it works")
+  playing.press(tab, "How it works")
   wait(1s)
 }
 

@@ -1,6 +1,6 @@
 // The bench's keys, after each of its buttons. The first timber starts at 1945, and is from 1959.
 import test_tabs { BrowserTab, css, open_tab, wait }
-import ./playing { advice, bark_year }
+import ./playing { Press, advice, bark_year, hold, press }
 
 with test_tabs
 
@@ -58,26 +58,8 @@ test "the keys go on after a refused pin or a step, and a button that Tab reache
 test "Enter held down on Hint gives the hint alone" {
   tab = at_first_beam()
   tab_to(tab, "Hint")
-  tab.key_down("enter")
-  for _ in 0..3 {
-    wait(400ms)
-    tab.key_repeat("enter")
-  }
-
-  tab.key_up("enter")
+  hold(tab, "enter", repeats: 3, pause: 400ms)
   expect bark_year(tab) == 1949 and advice(tab) == "The bark ring is somewhere from 1950 to 1964."
-}
-
-type Press = click | double_click | tap | enter | space
-
-fn press_by(tab: BrowserTab, button: Str, press: Press) {
-  wait(600ms)
-  match press {
-    :click => tab.click(button)
-    :double_click => tab.double_click(button)
-    :tap => tab.tap(button)
-    :enter | :space => tab.press_in(button, press.name)
-  }
 }
 
 // The keys go to whatever has the focus.
@@ -96,7 +78,7 @@ test "after any button that leaves a timber undated, the arrows slide it, and af
   set_time_limit(4m)
 
   // The second half of a double click lands on other buttons in a narrow window.
-  (press, width) = each(
+  (how, width) = each(
     (Press.click, 1280),
     (Press.double_click, 1280),
     (Press.double_click, 360),
@@ -112,11 +94,11 @@ test "after any button that leaves a timber undated, the arrows slide it, and af
   ] {
     if button == "Take it back" or button == "Next beam" {
       expect_arrows_reach(tab, 1959)
-      press_by(tab, "Pin it here", press)
+      press(tab, "Pin it here", how)
     }
 
-    press_by(tab, button, press)
-    if press is :click | :double_click | :tap and button != "Show me" {
+    press(tab, button, how)
+    if how is :click | :double_click | :tap and button != "Show me" {
       year = bark_year(tab)
       tab.press("enter")
       expect is_refused_at(tab, year)

@@ -1,11 +1,11 @@
 import test_tabs { BrowserTab, css, open_tab, wait }
 import ./builder { HouseNumber }
-import ./playing { advice, answers, date, number_in, tones }
+import ./playing { advice, date, number_in, tones, true_dates }
 
 with test_tabs
 
 fn play(tab: BrowserTab, from: Size, to: Size) {
-  for (label, year) in answers[from..to] { date(tab, label, year) }
+  for (label, year) in true_dates[from..to] { date(tab, label, year) }
 }
 
 test "the plan starts blank" {

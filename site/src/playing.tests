@@ -10,7 +10,7 @@ pub const strip = css("#strip")
 pub const save_key = "rings-in-the-rafters"
 
 // These are in an order that they can be dated in, with the year that each was cut.
-pub const answers: List<(Text, Int)> = [
+pub const true_dates: List<(Text, Int)> = [
   ("Hall ridge beam", 1959), ("Loom room purlin", 1926),
   ("Dairy purlin", 1896), ("Dairy sill", 1896), ("Dairy joist", 1896),
   ("Loom room joist", 1844), ("Loom room wall plate", 1844),
@@ -18,6 +18,38 @@ pub const answers: List<(Text, Int)> = [
   ("Kitchen purlin", 1766), ("Kitchen ridge beam", 1766),
   ("Parlor purlin", 1763), ("Kitchen joist", 1705),
 ]
+
+// A press that comes soon after another in the same place is taken for half of a double press. Stet
+// allows that half a second, and taps.stet a little more.
+pub fn wait_out_double_press() { wait(600ms) }
+
+pub type Press = click | double_click | tap | enter | held_enter | space
+
+// Presses a button as a step of its own, whatever was pressed just before.
+pub fn press(tab: BrowserTab, button: Str, how: Press = :click) {
+  wait_out_double_press()
+  match how {
+    :click => tab.click(button)
+    :double_click => tab.double_click(button)
+    :tap => tab.tap(button)
+    :enter | :space => tab.press_in(button, how.name)
+    :held_enter => {
+      tab.focus(button)
+      hold(tab, "enter", repeats: 3)
+    }
+  }
+}
+
+// Holds a key down until it has repeated, wherever the focus goes meanwhile.
+pub fn hold(tab: BrowserTab, key: Str, repeats: Size = 1, pause: Duration? = none) {
+  tab.key_down(key)
+  for _ in 0..repeats {
+    if pause is some(time) { wait(time) }
+    tab.key_repeat(key)
+  }
+
+  tab.key_up(key)
+}
 
 pub fn pick(tab: BrowserTab, label: Str) {
   tab.press_in(css(".beam[aria-label='{label}']"), "enter")

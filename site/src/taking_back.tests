@@ -1,28 +1,22 @@
 // Taking back one pin.
 import test_tabs { BrowserTab, css, open_tab, wait }
 import ./playing {
-  advice, bark_year, date, open_with_dates, open_with_save, pick, save_with_answers, status, strip,
-  tones,
+  advice, bark_year, date, hold, open_with_dates, open_with_save, pick, press, save_with_answers,
+  status, strip, tones, wait_out_double_press,
 }
 
 with test_tabs
 
-// Quick presses in one place would be taken for a double click.
-fn press(tab: BrowserTab, button: Str) {
-  wait(600ms)
-  tab.click(button)
-}
-
 fn take_back(tab: BrowserTab, label: Str) {
   pick(tab, label)
   press(tab, "Take it back")
-  wait(600ms)
+  wait_out_double_press()
 }
 
 // The hall ridge beam, the loom room purlin, and the dairy's three.
 fn open_with_five_pins() -> BrowserTab {
   tab = open_tab("/")
-  for (label, year) in playing.answers[..5] { date(tab, label, year) }
+  for (label, year) in playing.true_dates[..5] { date(tab, label, year) }
   tab
 }
 
@@ -48,7 +42,7 @@ fn dairy(tab: BrowserTab) -> List<Text> {
 fn finish(tab: BrowserTab) {
   tab.set_reduced_motion(true)
   for _ in 0..15 {
-    wait(600ms)
+    wait_out_double_press()
     playing.date_by_hints(tab)
     for answer in ["Older", "Later", "As told", "Can't tell"] {
       if tab.count(css("#answers")) == 1 { press(tab, answer) }
@@ -178,9 +172,7 @@ test "a double click on the pin, or a held Enter, leaves the timber pinned" {
     "double click" => tab.double_click("Pin it here")
     how => {
       if how == "held on the pin" { tab.focus("Pin it here") }
-      tab.key_down("enter")
-      for _ in 0..3 { tab.key_repeat("enter") }
-      tab.key_up("enter")
+      hold(tab, "enter", repeats: 3)
     }
   }
 
@@ -193,10 +185,7 @@ test "keys alone take a pin back, and then slide the timber" {
   playing.slide_to(tab, 1959)
   for key in ["enter", "shift+tab"] { tab.press(key) }
   expect tab.is_focused("Take it back")
-  key = each("enter", "space")
-  tab.key_down(key)
-  tab.key_repeat(key)
-  tab.key_up(key)
+  hold(tab, each("enter", "space"))
   tab.press("right")
   expect status(tab) == "House 1: 0 of 15 timbers dated"
   expect bark_year(tab) == 1946 and advice(tab).starts_with("Drag it")
@@ -239,7 +228,7 @@ test "only the dates that the chain no longer reaches are set aside" {
   take_back(tab, "Hall ridge beam")
   date(tab, "Hall ridge beam", 1959)
   expect status(tab) == "House 1: 1 of 15 timbers dated"
-  wait(600ms)
+  wait_out_double_press()
   date(tab, "Loom room purlin", 1926)
   expect status(tab) == "House 1: 3 of 15 timbers dated"
 }

@@ -1,19 +1,15 @@
 // Judging a worn room. In house 1001 the family says 1793, and the loom room went up in 1919.
 import test_tabs { BrowserTab, css, open_tab, wait }
-import ./playing { advice, date, open_with_dates, open_with_save, save_key, save_with_answers }
+import ./playing {
+  advice, date, open_with_dates, open_with_save, press, save_key, save_with_answers,
+}
 
 with test_tabs
 
-const answers = css("#answers button")
+const answer_buttons = css("#answers button")
 const colored = css(".floor:not(.tone-undated)")
 
 fn lines(tab: BrowserTab) -> List<Text> { tab.texts(css("#time-scale p")) }
-
-// Quick presses in one place would be taken for a double click.
-fn press(tab: BrowserTab, button: Str) {
-  wait(600ms)
-  tab.click(button)
-}
 
 fn expect_nothing_given_away(tab: BrowserTab) {
   expect tab.count(css(".plan .year")) == 0 and not tab.screen().contains("1919")
@@ -25,10 +21,10 @@ test "a room's third pin asks about it, and only the right answer colors it or i
   set_time_limit(2m)
   tab = open_with_dates(1001, 2)
   date(tab, "Loom room wall plate", 1918)
-  expect tab.count(answers) == 0 and tab.count(css("button.verdict")) == 0
+  expect tab.count(answer_buttons) == 0 and tab.count(css("button.verdict")) == 0
   wait(1s)
   date(tab, "Loom room joist", 1889)
-  expect tab.texts(answers) == ["Older", "Later", "As told", "Can't tell", "Not now"]
+  expect tab.texts(answer_buttons) == ["Older", "Later", "As told", "Can't tell", "Not now"]
   expect lines(tab) == ["Purlin 1918", "Joist 1894 to 1926, empty mortise", "Wall plate 1918"]
   expect tab.is_visible("Family: 1793")
   saved = tab.stored(:local, save_key)
@@ -59,7 +55,7 @@ test "a question can be put off, and found again in the list or from one of its 
   press(tab, "Loom room: judge it")
   press(tab, "Older")
   press(tab, "Not now")
-  expect tab.count(answers) == 0 and tab.is_focused("Next beam")
+  expect tab.count(answer_buttons) == 0 and tab.is_focused("Next beam")
   playing.pick(tab, "Loom room joist")
   expect advice(tab).ends_with("All three are pinned, so you can judge the loom room.")
   expect_nothing_given_away(tab)
@@ -75,9 +71,7 @@ test "a second or a held press of the pin gives no answer" {
   if each(true, false) {
     tab.double_click("Pin it here")
   } else {
-    tab.key_down("enter")
-    tab.key_repeat("enter")
-    tab.key_up("enter")
+    playing.hold(tab, "enter")
     tab.press("enter")
   }
 
@@ -103,9 +97,9 @@ test "after Start over and the same pins, every room asks again" {
   for button in ["Start over", "Forget the dates"] { tab.click(button) }
   var questions = 0
   for _ in 0..15 {
-    wait(600ms)
+    playing.wait_out_double_press()
     playing.date_by_hints(tab)
-    if tab.count(answers) == 0 { continue }
+    if tab.count(answer_buttons) == 0 { continue }
     questions += 1
     press(tab, "Not now")
   }

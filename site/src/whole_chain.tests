@@ -1,13 +1,13 @@
 import test_tabs { css, open_tab }
 import ./builder
-import ./playing { answers, date, number_in }
+import ./playing { date, number_in, true_dates }
 
 with test_tabs
 
 test "each dated timber is drawn under the years that it grew" {
   tab = open_tab("/")
   expect tab.count(css(".link")) == 1 and tab.count(css(".whole-chain .bar")) == 136
-  for (label, year) in answers[..4] { date(tab, label, year) }
+  for (label, year) in true_dates[..4] { date(tab, label, year) }
   tab.click("Whole house")
 
   // The chain now has the 235 years from 1792, and the ridge beam has the 89 from 1871.
