@@ -1,4 +1,5 @@
 import test_tabs { BrowserTab, css, wait }
+import ./measuring { frame, middle_of }
 import ./playing { open_at, pick }
 
 with test_tabs
@@ -31,17 +32,17 @@ test "in a close-up, Tab skips the timbers that are out of the frame, but not th
 
 // The timbers of which some part is drawn inside the frame, by the browser's own measure.
 fn in_frame(tab: BrowserTab) -> List<Text> {
-  frame = tab.bounding_box(css("#camera"))
+  outer = tab.bounding_box(frame)
   var seen = List<Text>()
 
   // The oak is round, and a little smaller than its halo.
   halo = tab.bounding_box(css("circle.halo"))
-  (x, y) = (halo.x + halo.width / 2.0, halo.y + halo.height / 2.0)
-  across = x - x.clamp(frame.x, frame.x + frame.width)
-  down = y - y.clamp(frame.y, frame.y + frame.height)
+  (x, y) = middle_of(halo)
+  across = x - x.clamp(outer.x, outer.x + outer.width)
+  down = y - y.clamp(outer.y, outer.y + outer.height)
   if across.hypot(down) < 0.45 * halo.width { seen.push("The fresh oak") }
   for at, end in tab.bounding_boxes(css(".shadow")) {
-    if end.overlaps(frame) { seen.push(Site.all[at].label()) }
+    if end.overlaps(outer) { seen.push(Site.all[at].label()) }
   }
 
   seen
@@ -66,6 +67,6 @@ test "wherever the camera is, Tab stops at just the timbers in the frame, and do
 }
 
 fn picture_in_frame(tab: BrowserTab) -> (F64, F64) {
-  (picture, frame) = (tab.bounding_box(css(".picture")), tab.bounding_box(css("#camera")))
-  ((picture.x - frame.x).round(), (picture.y - frame.y).round())
+  (picture, outer) = (tab.bounding_box(css(".picture")), tab.bounding_box(frame))
+  ((picture.x - outer.x).round(), (picture.y - outer.y).round())
 }

@@ -1,7 +1,7 @@
 // Steps that the page tests share. They play the first house, where the family says 1804, the oak
 // has 136 rings, and the timbers are these.
 import json
-import test_tabs { BoundingBox, BrowserTab, css, open_blank_tab, wait }
+import test_tabs { BrowserTab, css, open_blank_tab, wait }
 import ./builder { HouseNumber }
 import ./layout { Room, Site }
 import ./progress { Answer, Pin, Progress }
@@ -55,6 +55,10 @@ pub fn pick(tab: BrowserTab, label: Str) {
   tab.press_in(css(".beam[aria-label='{label}']"), "enter")
 }
 
+pub fn pick_from_list(tab: BrowserTab, label: Str) {
+  tab.click(css(".chip[aria-label^='{label}']"))
+}
+
 pub fn bark_year(tab: BrowserTab) -> Int {
   tab.texts(css(".bark-year"))[0].to_int() else panic("the timber isn't at a year")
 }
@@ -99,14 +103,6 @@ pub fn open_by_touch(save: Str) -> BrowserTab {
   tab.store(:local, save_key, save)
   tab.visit("/")
   tab
-}
-
-// The browser scrolls by whole pixels, so an edge may be a part of one out.
-pub fn is_within(inner: BoundingBox, outer: BoundingBox) -> Bool {
-  inner.x > outer.x - 1.0
-    and inner.y > outer.y - 1.0
-    and inner.x + inner.width < outer.x + outer.width + 1.0
-    and inner.y + inner.height < outer.y + outer.height + 1.0
 }
 
 // Dates whichever timber is next, in any house.

@@ -1,15 +1,11 @@
 import test_tabs { BrowserTab, css, open_tab, wait }
 import ./builder
+import ./measuring { expect_centered, frame, picked_halo, share_of_frame }
 import ./playing { number_in, pick }
 
 with test_tabs
 
 fn inside(label: Str, selector: Str) -> Text { css("[aria-label='{label}'] {selector}") }
-
-// How much of the frame's height something takes up.
-fn share_of_frame(tab: BrowserTab, target: Str) -> F64 {
-  tab.bounding_box(target).height / tab.bounding_box(css("#camera")).height
-}
 
 test "every beam shows one ring for each year that its tree grew" {
   tab = open_tab("/")
@@ -28,10 +24,8 @@ test "picking a beam closes in on it, and Whole house steps back" {
   expect share_of_frame(tab, halo) < 0.1 and not tab.is_visible("Whole house")
   tab.click("Kitchen joist")
   wait(2s)
-  (beam, frame) = (tab.bounding_box(halo), tab.bounding_box(css("#camera")))
   expect 0.9 < share_of_frame(tab, halo) < 1.1
-  expect (beam.x + beam.width / 2.0).is_near(frame.x + frame.width / 2.0, 2.0)
-  expect (beam.y + beam.height / 2.0).is_near(frame.y + frame.height / 2.0, 2.0)
+  expect_centered(tab, halo)
   tab.click("Whole house")
   wait(2s)
   expect share_of_frame(tab, halo) < 0.1 and tab.count(css(".measuring-line")) == 0
@@ -44,7 +38,7 @@ test "a drag that starts on a beam pans the house, and doesn't pick the beam" {
   before = tab.bounding_box("Kitchen purlin")
   tab.hover("Kitchen purlin")
   tab.pointer_down()
-  tab.point_at(css("#camera"), 600.0, 200.0)
+  tab.point_at(frame, 600.0, 200.0)
   tab.pointer_up()
   wait(2s)
   expect tab.bounding_box("Kitchen purlin").x > before.x + 50.0
@@ -80,9 +74,7 @@ test "a beam that's out of the frame can be picked by keyboard, even in mid flig
   wait(each(800ms, 2s))
   pick(tab, "Parlor ridge beam")
   wait(2s)
-  (beam, frame) = (tab.bounding_box(css(".picked .halo")), tab.bounding_box(css("#camera")))
-  expect (beam.x + beam.width / 2.0).is_near(frame.x + frame.width / 2.0, 2.0)
-  expect (beam.y + beam.height / 2.0).is_near(frame.y + frame.height / 2.0, 2.0)
+  expect_centered(tab, picked_halo)
 }
 
 test "a dated beam's decades are marked on the rings that grew in them" {
@@ -116,7 +108,7 @@ test "any way of moving the picture ends a flight" {
   tab.click("Whole house")
   wait(200ms)
   match each("+", "-", "left", "up", "Zoom in", "Zoom out", "wheel") {
-    "wheel" => tab.scroll_by(css("#camera"), 0.0, -100.0)
+    "wheel" => tab.scroll_by(frame, 0.0, -100.0)
     button if button.starts_with("Zoom") => tab.press_in(button, "enter")
     key => tab.press_in("The farmhouse", key)
   }
@@ -130,5 +122,5 @@ test "a double click on a beam closes in on it, though it also zooms" {
   tab = open_tab("/")
   tab.double_click("Kitchen joist")
   wait(2s)
-  expect 0.9 < share_of_frame(tab, css(".picked .halo")) < 1.1
+  expect 0.9 < share_of_frame(tab, picked_halo) < 1.1
 }

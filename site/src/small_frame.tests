@@ -1,13 +1,16 @@
 // The frame's buttons and the beams, which share a small frame on a phone.
 import test_tabs { BoundingBox, BrowserTab, css, wait }
 import ./layout { Site }
-import ./playing { is_within, open_by_touch }
+import ./measuring { expect_centered, frame, is_within, middle_of, picked_end, picked_halo }
+import ./playing { open_by_touch, wait_out_double_press }
 
 with test_tabs
 
-const frame = css("#camera")
-const picked_end = css(".picked .shadow")
 const buttons = css(".scene button")
+
+// These tests draw as few as five frames a second. In this time the camera gets the frames that it
+// needs, and the next tap counts as one of its own.
+fn settle() { wait_out_double_press() }
 
 fn covered(tab: BrowserTab, parts: Str) -> List<BoundingBox> {
   covers = tab.bounding_boxes(buttons)
@@ -28,7 +31,7 @@ fn pull_back(tab: BrowserTab, way: WayOut) {
     :show_all => tab.tap("Show all")
     :zoom_out => for _ in 0..6 {
       if tab.is_enabled("Zoom out") { tab.tap("Zoom out") }
-      wait(600ms)
+      wait_out_double_press()
     }
     :zero_key => tab.press_in("The farmhouse", "0")
     :wheel => for _ in 0..12 { tab.scroll_by("The farmhouse", 0.0, 2000.0) }
@@ -41,12 +44,7 @@ fn pull_back(tab: BrowserTab, way: WayOut) {
     }
   }
 
-  wait(600ms)
-}
-
-fn close_in_on(tab: BrowserTab, timber: Str) {
-  tab.click(css(".chip[aria-label^='{timber}']"))
-  wait(600ms)
+  settle()
 }
 
 test "on a phone, the loom room's beams can be tapped once she pulls back from a close-up" {
@@ -57,12 +55,13 @@ test "on a phone, the loom room's beams can be tapped once she pulls back from a
   tab.set_frame_rate(10)
   for way in [WayOut.show_all, :zoom_out, :pinch] {
     for timber in ["Loom room wall plate", "Loom room joist"] {
-      close_in_on(tab, "Dairy joist")
+      playing.pick_from_list(tab, "Dairy joist")
+      settle()
       expect covered(tab, picked_end) == []
       pull_back(tab, way)
       expect_house_clear(tab)
       tab.tap(timber)
-      wait(600ms)
+      settle()
       expect tab.has_text(css(".bench h2"), timber)
     }
   }
@@ -84,7 +83,7 @@ test "however she pulls back, in any window, no button covers a beam or the oak"
     tab.resize(width, height)
     for way in WayOut.all {
       playing.pick(tab, if Int(way) % 2 == 0 { "Dairy joist" } else { "The fresh oak" })
-      wait(600ms)
+      settle()
       if Int(way) % 2 == 0 { expect covered(tab, picked_end) == [] }
       pull_back(tab, way)
       expect_house_clear(tab)
@@ -106,8 +105,7 @@ fn close_up_after_taps(tab: BrowserTab, timber: Str, pauses: [Duration]) -> Boun
   tab.focus("How it works")
   wait(300ms)
   tab.set_reduced_motion(false)
-  end = tab.bounding_box(css(".beam[aria-label='{timber}'] > .halo"))
-  (x, y) = (end.x + end.width / 2.0, end.y + end.height / 2.0)
+  (x, y) = middle_of(tab.bounding_box(css(".beam[aria-label='{timber}'] > .halo")))
   tap_at(tab, x, y)
   for pause in pauses {
     wait(pause)
@@ -116,7 +114,7 @@ fn close_up_after_taps(tab: BrowserTab, timber: Str, pauses: [Duration]) -> Boun
 
   wait(1500ms)
   expect tab.attribute(css(".beam.picked"), "aria-label") == timber
-  tab.bounding_box(css(".picked > .halo"))
+  tab.bounding_box(picked_halo)
 }
 
 fn open_on_phone(width: Int, height: Int) -> BrowserTab {
@@ -145,9 +143,8 @@ test "a double tap on any beam or the oak, quick or slow, ends in its close-up" 
   pauses = [100ms, 300ms, 450ms]
   for at, site in Site.all {
     end = close_up_after_taps(tab, site.label(), [pauses[(at + turn) % 3]])
+    expect_centered(tab, picked_halo)
     outer = tab.bounding_box(frame)
-    expect (end.x + end.width / 2.0).is_near(outer.x + outer.width / 2.0, 2.0)
-    expect (end.y + end.height / 2.0).is_near(outer.y + outer.height / 2.0, 2.0)
     expect 0.8 * outer.height < end.height < outer.height and tab.is_focused(playing.strip)
   }
 

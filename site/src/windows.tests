@@ -1,11 +1,9 @@
 // What's in view in windows of each size.
 import test_tabs { BoundingBox, BrowserTab, css, wait }
-import ./playing { is_within, open_at, open_by_touch, strip }
+import ./measuring { expect_centered, frame, is_within, middle_of, picked_end, share_of_frame }
+import ./playing { open_at, open_by_touch, pick_from_list, strip, wait_out_double_press }
 
 with test_tabs
-
-const beam = css(".picked .shadow")
-const frame = css("#camera")
 
 fn window_of(width: Int, height: Int) -> BoundingBox {
   BoundingBox { x: 0.0, y: 0.0, width: F64(width), height: F64(height) }
@@ -13,11 +11,11 @@ fn window_of(width: Int, height: Int) -> BoundingBox {
 
 // The beam's whole end, its name, the sliding rings and the pin, or the button that replaces it.
 fn expect_work_in_view(tab: BrowserTab, width: Int, height: Int) {
-  for part in [beam, css(".bench h2"), strip, css(".bench button:last-child")] {
+  for part in [picked_end, css(".bench h2"), strip, css(".bench button:last-child")] {
     expect is_within(tab.bounding_box(part), window_of(width, height))
   }
 
-  end = tab.bounding_box(beam)
+  end = tab.bounding_box(picked_end)
   expect is_within(end, tab.bounding_box(frame))
   expect not tab.bounding_boxes(css(".scene button")).any(button => button.overlaps(end))
   expect not tab.overflows_horizontally(css("html"))
@@ -52,7 +50,7 @@ test "in any window of 640 by 360 or more, a picked beam and its bench are in vi
   for height in heights {
     if max(width, height) < 640 { continue }
     tab.resize(width, height)
-    tab.click(css(".chip[aria-label^='{timber}']"))
+    pick_from_list(tab, timber)
     wait(100ms)
     expect_work_in_view(tab, width, height)
   }
@@ -79,7 +77,8 @@ test "on a phone, the ring numbers can be read" {
 
 // How far along the measuring line a number's middle is. The line slants up to the right.
 fn along_line(box: BoundingBox) -> F64 {
-  (box.x + box.width / 2.0 - box.y - box.height / 2.0) / 2.0.sqrt()
+  (x, y) = middle_of(box)
+  (x - y) / 2.0.sqrt()
 }
 
 test "ring numbers are large enough and apart, on any timber and at any zoom" {
@@ -99,12 +98,6 @@ test "ring numbers are large enough and apart, on any timber and at any zoom" {
   }
 }
 
-// How much of the frame's shorter side the beam takes up.
-fn share_of_frame(tab: BrowserTab) -> F64 {
-  outer = tab.bounding_box(frame)
-  tab.bounding_box(beam).height / min(outer.width, outer.height)
-}
-
 test "turning the phone fits the beam again, until she has zoomed" {
   set_time_limit(2m)
   tab = open_at(390, 800)
@@ -115,7 +108,7 @@ test "turning the phone fits the beam again, until she has zoomed" {
     tab.resize(width, height)
     wait(2s)
     expect_work_in_view(tab, width, height)
-    expect 0.85 < share_of_frame(tab) < 0.9 and type_pixels(tab) >= 10.0
+    expect 0.85 < share_of_frame(tab, picked_end) < 0.9 and type_pixels(tab) >= 10.0
     expect playing.bark_year(tab) == 1950 and tab.is_visible("13 of 60 rings agree")
   }
 
@@ -123,14 +116,12 @@ test "turning the phone fits the beam again, until she has zoomed" {
   wait(1s)
   tab.resize(800, 390)
   wait(2s)
-  expect share_of_frame(tab) > 1.5
+  expect share_of_frame(tab, picked_end) > 1.5
 }
 
 fn expect_fitted(tab: BrowserTab) {
-  (end, outer) = (tab.bounding_box(beam), tab.bounding_box(frame))
-  expect 0.8 < share_of_frame(tab) < 0.9
-  expect (end.x + end.width / 2.0).is_near(outer.x + outer.width / 2.0, 2.0)
-  expect (end.y + end.height / 2.0).is_near(outer.y + outer.height / 2.0, 2.0)
+  expect 0.8 < share_of_frame(tab, picked_end) < 0.9
+  expect_centered(tab, picked_end)
 }
 
 fn line_in_frame(tab: BrowserTab) -> BoundingBox {
@@ -227,7 +218,7 @@ test "a picked worn beam is in view with its bench, and no other beam's span is 
 
   // The first is ready to be pinned, and the second has a span.
   for timber in ["Hall girder", "Parlor purlin"] {
-    tab.click(css(".chip[aria-label^='{timber}']"))
+    pick_from_list(tab, timber)
     wait(100ms)
     expect_work_in_view(tab, width, height)
     expect_apart_within(tab.bounding_boxes(css(".sample text")), tab.bounding_box(strip))
@@ -273,7 +264,7 @@ test "a room's time scale and its answers are in view together, and keys alone c
   playing.slide_to(tab, 1889)
   tab.press("enter")
   for reply in ["No. “Older”", "Right."] {
-    wait(600ms)
+    wait_out_double_press()
     expect_question_in_view(tab, width, height)
     for key in ["tab", "enter"] { tab.press(key) }
     expect playing.advice(tab).starts_with(reply)
@@ -360,7 +351,7 @@ test "a pinned beam is in view with its name, its rings, Take it back and the ma
   for (width, height) in worn_windows {
     tab.resize(width, height)
     for timber in ["Loom room wall plate", "Loom room joist", "Kitchen joist", "Dairy sill"] {
-      tab.click(css(".chip[aria-label^='{timber}']"))
+      pick_from_list(tab, timber)
       wait(100ms)
       expect tab.texts(css(".bench button"))[0] == "Take it back"
       expect_bench_in_view(tab, width, height)
@@ -373,11 +364,10 @@ test "the work stays in view as a pin is taken back and made again, and the ring
   (width, height) = each(worn_windows)
   tab = open_by_touch(playing.save_of([each(1, 1001)], 2))
   tab.resize(width, height)
-  tab.click(css(".chip[aria-label^='Hall ridge beam']"))
+  pick_from_list(tab, "Hall ridge beam")
   year = playing.bark_year(tab)
-  wait(600ms)
-  tab.double_click("Take it back")
-  wait(600ms)
+  playing.press(tab, "Take it back", :double_click)
+  wait_out_double_press()
   expect_bench_in_view(tab, width, height)
   expect playing.advice(tab).ends_with("1 older date comes back when the chain reaches it.")
 
@@ -387,7 +377,7 @@ test "the work stays in view as a pin is taken back and made again, and the ring
   playing.slide_to(tab, year)
   expect tab.bounding_box(strip) == before
   tab.double_click("Pin it here")
-  wait(600ms)
+  wait_out_double_press()
   expect_bench_in_view(tab, width, height)
   expect playing.status(tab).ends_with(": 2 of 15 timbers dated") and tab.is_focused("Next beam")
 }
