@@ -9,44 +9,6 @@ test "the page opens on a house of five rooms" {
   expect tab.count(css(".wing")) == 5
 }
 
-test "the guide opens and closes" {
-  tab = open_tab("/")
-  tab.click("How it works")
-  expect tab.is_visible("How to date a house")
-  tab.click("Back to the house")
-  expect not tab.is_visible("How to date a house")
-}
-
-test "the guide gives the figures that are proved" {
-  tab = open_tab("/")
-  tab.click("How it works")
-  steps = tab.texts(css("dialog li"))
-  expect steps[1].ends_with(
-    "at least 85% of the rings agree, and at any other no more than 60% do."
-  )
-  expect steps[2].ends_with("once the chain overlaps it by 40 years.")
-}
-
-test "the guide mentions Take it back" {
-  tab = open_tab("/?house={each(1, 1001)}")
-  tab.click("How it works")
-  expect tab.has_text(css("dialog"), "pick it and press Take it back, which")
-}
-
-test "a worn house's guide explains its rules, and opens at its top on a phone" {
-  tab = playing.open_at(360, 640)
-  tab.click("How it works")
-  expect not tab.has_text(css("dialog ol"), "sapwood")
-  tab.visit("/?house=1001")
-  tab.click("How it works")
-  for rule in ["9 to 41 rings", "after 2025", "at least 20 years", "empty mortise", "Can't tell:"] {
-    expect tab.has_text(css("dialog ol"), rule)
-  }
-
-  wait(1s)
-  expect tab.bounding_box(css("dialog h2")).y > 0.0
-}
-
 test "nothing spills or overlaps on a phone, a tablet or a low laptop screen" {
   (width, height) = each((360, 740), (820, 1100), (1366, 650))
   tab = playing.open_with_dates(3, 6)

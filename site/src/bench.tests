@@ -1,6 +1,6 @@
 import test_tabs { css, open_tab, wait }
 import ./builder
-import ./playing { Press, advice, bark_year, date, hold, number_in, pick, press, slide_to, strip }
+import ./playing { advice, bark_year, date, number_in, pick, slide_to, strip }
 
 with test_tabs
 
@@ -69,29 +69,6 @@ test "a refusal doesn't follow the timber when another tab shortens the chain" {
   second.click("Start over")
   second.click("Forget the dates")
   expect bark_year(first) == 1937 and advice(first) == "That's a match. Pin it!"
-}
-
-test "a timber stops at the present, and where only forty rings overlap" {
-  tab = open_tab("/")
-  pick(tab, "Hall ridge beam")
-  tab.press("end")
-  tab.press("right")
-  expect bark_year(tab) == 2026
-  tab.press("home")
-  tab.press("left")
-  expect bark_year(tab) == 1930 and tab.has_text(css(".gauge"), " of 40 rings")
-}
-
-test "each key slides by its own step, and the slider says where it is and how far it goes" {
-  tab = open_tab("/")
-  pick(tab, "Hall ridge beam")
-  for (key, year) in [("pageup", 1955), ("up", 1956), ("pagedown", 1946), ("down", 1945)] {
-    tab.press_in(strip, key)
-    expect bark_year(tab) == year and tab.attribute(strip, "aria-valuenow") == "{year}"
-  }
-
-  expect tab.attribute(strip, "aria-valuemin") == "1930"
-  expect tab.attribute(strip, "aria-valuemax") == "2026"
 }
 
 test "only the timbers that the chain reaches glow, and the others can't be slid" {
@@ -179,28 +156,6 @@ test "a double click on Hint doesn't give the answer away" {
   expect advice(tab) == "The bark ring is somewhere from 1950 to 1964." and bark_year(tab) == 1949
 }
 
-test "holding Enter on a beam picks it, and doesn't go on to pin it" {
-  tab = open_tab("/")
-  tab.focus("Hall ridge beam")
-  hold(tab, "enter")
-  expect advice(tab).starts_with("Drag it")
-}
-
-// What the bench shows after each step of dating the first timber and going on to the second.
-fn bench_after_each(how: Press) -> List<Text> {
-  tab = open_tab("/", browser: how.name)
-  ["Find a beam", "Hint", "Show me", "Pin it here", "Next beam", "Pin it here"].map(button => {
-    press(tab, button, how)
-    tab.texts(css(".bench header, .bark-year")).join(" ")
-  })
-}
-
-test "a double or a held press takes one step at the bench, as a click does" {
-  set_time_limit(2m)
-  expect bench_after_each(each(Press.double_click, Press.enter, Press.held_enter))
-    == bench_after_each(:click)
-}
-
 test "a first hint brings an early timber up to its years, and not into them" {
   tab = open_tab("/")
   pick(tab, "Hall ridge beam")
@@ -219,35 +174,6 @@ test "pointing at a bar picks out that ring in the beam" {
   expect number_in(tab, ".pointed-ring", "transform").is_near(radius, 0.001)
   tab.point_at(strip, 100.0, 140.0)
   expect tab.count(css(".pointed, .pointed-ring")) == 0
-}
-
-test "the comma and the period pick out a ring, and stop at the pith and the bark" {
-  set_time_limit(2m)
-  tab = open_tab("/")
-  pick(tab, "Hall ridge beam")
-  for key in [",", ",", ",", "."] { tab.press(key) }
-  expect tab.count(css(".pointed, .pointed-ring")) == 2
-  expect number_in(tab, ".pointed", "x") == -11.0 and bark_year(tab) == 1945
-  for _ in 0..3 { tab.press(".") }
-  expect tab.count(css(".pointed, .pointed-ring")) == 0
-
-  // The timber has 89 rings.
-  for _ in 0..91 { tab.press(",") }
-  expect number_in(tab, ".pointed", "x") == -620.0
-}
-
-test "Tab and the keys pick out the ring that a pointer does, however far along the timber is" {
-  tab = playing.open_with_dates(1, 1)
-  pick(tab, each("Hall ridge beam", "Loom room purlin", "Kitchen joist"))
-  wait(2s)
-  tab.point_at(strip, -70.0, 140.0)
-  pointed = number_in(tab, ".pointed-ring", "transform")
-  tab.hover(css("h1"))
-  tab.focus(css(".bench header button:last-child"))
-  tab.press("tab")
-  expect tab.is_focused(strip)
-  for _ in 0..=10 { tab.press(",") }
-  expect number_in(tab, ".pointed-ring", "transform") == pointed
 }
 
 test "the years and the landmarks stand over their own rings" {

@@ -1,6 +1,6 @@
-// The bench's keys, after each of its buttons. The first timber starts at 1945, and is from 1959.
+// The bench's keys, and where its focus goes. The first timber starts at 1945, and is from 1959.
 import test_tabs { BrowserTab, css, open_tab, wait }
-import ./playing { Press, advice, bark_year, hold, press }
+import ./playing { Press, advice, bark_year, hold, number_in, pick, press, strip }
 
 with test_tabs
 
@@ -24,6 +24,65 @@ fn tab_to(tab: BrowserTab, button: Str) {
 fn is_refused_at(tab: BrowserTab, year: Int) -> Bool {
   bark_year(tab) == year
     and advice(tab) == "That's no better than chance, so it isn't {year}. Keep sliding."
+}
+
+test "each key slides by its own step, and the slider says where it is and how far it goes" {
+  tab = open_tab("/")
+  pick(tab, "Hall ridge beam")
+  for (key, year) in [("pageup", 1955), ("up", 1956), ("pagedown", 1946), ("down", 1945)] {
+    tab.press_in(strip, key)
+    expect bark_year(tab) == year and tab.attribute(strip, "aria-valuenow") == "{year}"
+  }
+
+  expect tab.attribute(strip, "aria-valuemin") == "1930"
+  expect tab.attribute(strip, "aria-valuemax") == "2026"
+}
+
+test "a timber stops at the present, and where only forty rings overlap" {
+  tab = open_tab("/")
+  pick(tab, "Hall ridge beam")
+  tab.press("end")
+  tab.press("right")
+  expect bark_year(tab) == 2026
+  tab.press("home")
+  tab.press("left")
+  expect bark_year(tab) == 1930 and tab.has_text(css(".gauge"), " of 40 rings")
+}
+
+test "the comma and the period pick out a ring, and stop at the pith and the bark" {
+  set_time_limit(2m)
+  tab = open_tab("/")
+  pick(tab, "Hall ridge beam")
+  for key in [",", ",", ",", "."] { tab.press(key) }
+  expect tab.count(css(".pointed, .pointed-ring")) == 2
+  expect number_in(tab, ".pointed", "x") == -11.0 and bark_year(tab) == 1945
+  for _ in 0..3 { tab.press(".") }
+  expect tab.count(css(".pointed, .pointed-ring")) == 0
+
+  // The timber has 89 rings.
+  for _ in 0..91 { tab.press(",") }
+  expect number_in(tab, ".pointed", "x") == -620.0
+}
+
+test "Tab and the keys pick out the ring that a pointer does, however far along the timber is" {
+  tab = playing.open_with_dates(1, 1)
+  pick(tab, each("Hall ridge beam", "Loom room purlin", "Kitchen joist"))
+  wait(2s)
+  tab.point_at(strip, -70.0, 140.0)
+  pointed = number_in(tab, ".pointed-ring", "transform")
+  tab.hover(css("h1"))
+  tab.focus(css(".bench header button:last-child"))
+  tab.press("tab")
+  expect tab.is_focused(strip)
+  for _ in 0..=10 { tab.press(",") }
+  expect number_in(tab, ".pointed-ring", "transform") == pointed
+}
+
+test "holding Enter on a beam picks it, and doesn't go on to pin it" {
+  tab = open_tab("/")
+  tab.focus("Hall ridge beam")
+  hold(tab, "enter")
+  expect advice(tab).starts_with("Drag it")
 }
 
 test "after a click on Hint, the arrows slide and Enter tries the pin" {
@@ -60,6 +119,21 @@ test "Enter held down on Hint gives the hint alone" {
   tab_to(tab, "Hint")
   hold(tab, "enter", repeats: 3, pause: 400ms)
   expect bark_year(tab) == 1949 and advice(tab) == "The bark ring is somewhere from 1950 to 1964."
+}
+
+// What the bench shows after each step of dating the first timber and going on to the second.
+fn bench_after_each(how: Press) -> List<Text> {
+  tab = open_tab("/", browser: how.name)
+  ["Find a beam", "Hint", "Show me", "Pin it here", "Next beam", "Pin it here"].map(button => {
+    press(tab, button, how)
+    tab.texts(css(".bench header, .bark-year")).join(" ")
+  })
+}
+
+test "a double or a held press takes one step at the bench, as a click does" {
+  set_time_limit(2m)
+  expect bench_after_each(each(Press.double_click, Press.enter, Press.held_enter))
+    == bench_after_each(:click)
 }
 
 // The keys go to whatever has the focus.
@@ -132,7 +206,7 @@ test "a button that Tab reaches still takes Enter after an arrow" {
     ("Pin it here", 1948, "That's no better than chance"),
     ("Hint", 1949, "The bark ring is somewhere"),
   ] {
-    tab.focus(playing.strip)
+    tab.focus(strip)
     tab_to(tab, button)
     for key in ["right", "enter"] { tab.press(key) }
     expect bark_year(tab) == year and advice(tab).starts_with(words)
