@@ -160,6 +160,20 @@ test "starting over asks first" {
   expect tab.is_visible("The chain reaches back to 1891")
 }
 
+test "Start over's question mentions answers only in a worn house" {
+  (save, words) = each(
+    (playing.save_of([1], 1), "Its timbers will be undated again. Other houses keep their dates."),
+    (
+      playing.save_with_answers(1001, 5),
+      "Its timbers will be undated again, and its answers forgotten. Other houses keep theirs.",
+    ),
+  )
+  tab = playing.open_with_save(save)
+  tab.resize(1366, 768)
+  tab.click("Start over")
+  expect tab.is_visible(words)
+}
+
 test "starting over forgets the open house, and other houses keep their dates" {
   tab = open_with_houses([1, 2, 3], 4)
 

@@ -1,5 +1,6 @@
 // The bench's keys, and where its focus goes. The first timber starts at 1945, and is from 1959.
 import test_tabs { BrowserTab, css, open_tab, wait }
+import ./builder
 import ./playing { Press, advice, bark_year, hold, number_in, pick, press, strip }
 
 with test_tabs
@@ -47,6 +48,28 @@ test "a timber stops at the present, and where only forty rings overlap" {
   tab.press("home")
   tab.press("left")
   expect bark_year(tab) == 1930 and tab.has_text(css(".gauge"), " of 40 rings")
+}
+
+test "a key does nothing with Ctrl, Alt or Meta, and the rest work from a button, which keeps the focus" {
+  tab = playing.open_at(1366, 768)
+  tab.click("Find a beam")
+  expect tab.is_focused(strip)
+  for modifier in ["ctrl", "alt", "meta"] {
+    for key in ["right", "enter"] { tab.press("{modifier}+{key}") }
+    expect bark_year(tab) == 1945
+    expect advice(tab).starts_with("Drag it until it mirrors the chain above.")
+  }
+
+  tab_to(tab, "A year later")
+  for (key, year) in [("pageup", 1955), ("home", 1930), ("end", 2026), (",", 2026)] {
+    tab.press(key)
+    expect bark_year(tab) == year and tab.is_focused("A year later")
+  }
+
+  widths = builder.build(1).timber(:hall_ridge).rings
+  outermost = 88.0 * (1.0 - F64(widths[0]) / 2.0 / F64(widths.sum()))
+  expect number_in(tab, ".pointed", "x") == -4.0
+  expect number_in(tab, ".pointed-ring", "transform").is_near(outermost, 0.001)
 }
 
 test "the comma and the period pick out a ring, and stop at the pith and the bark" {

@@ -1,6 +1,6 @@
 import test_tabs { BrowserTab, css, open_tab, wait }
 import ./builder
-import ./measuring { expect_centered, frame, picked_halo, share_of_frame }
+import ./measuring { expect_centered, frame, is_within, picked_halo, share_of_frame }
 import ./playing { number_in, pick }
 
 with test_tabs
@@ -123,4 +123,39 @@ test "a double click on a beam closes in on it, though it also zooms" {
   tab.double_click("Kitchen joist")
   wait(2s)
   expect 0.9 < share_of_frame(tab, picked_halo) < 1.1
+}
+
+fn expect_close_up_of(tab: BrowserTab, label: Str) {
+  expect tab.has_text(css(".bench h2"), label)
+  expect 0.9 < share_of_frame(tab, inside(label, ".halo")) < 1.1
+  expect_centered(tab, inside(label, ".halo"))
+}
+
+test "quick clicks on two beams are no double click, so the second is picked" {
+  tab = playing.open_at(1366, 768)
+  tab.click("Hall ridge beam")
+  wait(100ms)
+  tab.click("Kitchen joist")
+  wait(2s)
+  expect_close_up_of(tab, "Kitchen joist")
+}
+
+test "Space on a beam closes in on it, and tries no pin" {
+  tab = playing.open_at(1366, 768)
+  tab.press_in("Hall ridge beam", "space")
+  wait(2s)
+  expect_close_up_of(tab, "Hall ridge beam")
+  expect playing.advice(tab).starts_with("Drag it")
+}
+
+test "Space on the oak closes in on it" {
+  tab = playing.open_at(1366, 768)
+  tab.press_in("The fresh oak", "space")
+  wait(2s)
+  expect tab.texts(css(".bench h2")) == ["The fresh oak"]
+
+  // The close-up is of the quarter that has the measuring line.
+  line = css(".measuring-line > path")
+  expect is_within(tab.bounding_box(line), tab.bounding_box(frame))
+  expect share_of_frame(tab, line) > 0.5
 }

@@ -192,3 +192,69 @@ test "a room whose timbers rule out the family's year says so, once she has answ
   expect advice(tab)
     == "The hall did go up in 1773. The dairy, kitchen and loom room came later. The parlor didn't go up in 1773, but could be older or later."
 }
+
+const unknown_and_right = `{"room":"dairy","verdict":"unknown"},{"room":"hall","verdict":"added"}`
+
+// The saved text for house 1001, with all of its true dates and these answers.
+fn save_with(answers: Str) -> Text {
+  dates = playing.save_of([1001], 15).strip_suffix("}") else panic("the save isn't an object")
+  dates + `,"answers":[[1001,[` + answers + "]]]}"
+}
+
+fn open_with_an_unknown_answer() -> BrowserTab {
+  tab = open_with_save(save_with(unknown_and_right))
+  tab.resize(1366, 768)
+  tab
+}
+
+test "a saved answer of unknown leaves its room to be judged, and stays in the save" {
+  set_time_limit(2m)
+  tab = open_with_an_unknown_answer()
+  expect tab.count(css(".notice p")) == 0 and tab.is_visible("Every timber is pinned")
+  expect advice(tab) == "You have 4 rooms left to judge."
+  expect tab.texts(css(".verdict"))
+    == ["Judge it", "Judge it", "1821, 28 years later", "Judge it", "Judge it"]
+  for button in ["Dairy: judge it", "Later"] { press(tab, button) }
+  expect tab.stored_keys(:local) == [save_key]
+  expect tab.stored(:local, save_key)
+    == save_with(unknown_and_right + `,{"room":"dairy","verdict":"added"}`)
+}
+
+test "a wrong answer is told what it would mean" {
+  set_time_limit(2m)
+  tab = open_with_an_unknown_answer()
+  for (room, wrong, meaning) in [
+    ("Dairy", "Older", "every summer that fits is before 1793"),
+    ("Dairy", "As told", "1793 is the only summer that fits"),
+    ("Dairy", "Can't tell", "the room's span has 1793 and other years too"),
+    ("Kitchen", "Later", "every summer that fits is after 1793"),
+  ] {
+    press(tab, "{room}: judge it")
+    press(tab, wrong)
+    expect advice(tab) == "No. “{wrong}” would mean that {meaning}. Try again."
+  }
+}
+
+test "a reason names each timber that may be a repair, and those stay Dated" {
+  set_time_limit(2m)
+  (number, room, reason, roles) = each(
+    (
+      1036,
+      "Dairy",
+      "The purlin or sill or joist may be a repair, but at least two share a winter, which dates the dairy to 1894–1988, after the family's 1773.",
+      "Purlin: Dated, Sill: Dated, Joist: Dated",
+    ),
+    (
+      1962,
+      "Loom room",
+      "The purlin or joist may be a repair, but at least two share a winter, which dates the loom room to 1897–1914, after the family's 1779.",
+      "Purlin: Dated, Joist: Dated, Wall plate: Original",
+    ),
+  )
+  tab = open_with_dates(number, 15)
+  tab.resize(1366, 768)
+  press(tab, "{room}: judge it")
+  press(tab, "Later")
+  expect advice(tab) == "Right. {reason}"
+  expect tab.texts(css("#time-scale .name")).join(", ") == "{roles}, {room}: Later"
+}
