@@ -14,15 +14,15 @@ claim before estate.forget() { dialog.confirm returned true }
 claim never uses Progress.forget except [estate.forget]
 
 claim never uses Storage.set except [
-  estate.record,
+  estate.record_pin,
   estate.record_answer,
   estate.take_back,
   estate.forget,
 ]
 
 // Only the pin saves a date, so a hint never does.
-claim never uses estate.record except [visit.pin]
-claim never uses Progress.add except [estate.record, Progress.read]
+claim never uses estate.record_pin except [visit.pin]
+claim never uses Progress.add_pin except [estate.record_pin, Progress.read]
 claim never uses estate.record_answer except [visit.answer]
 
 // Only Take it back drops a single date.

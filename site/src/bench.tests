@@ -1,6 +1,6 @@
 import test_tabs { css, open_tab, wait }
 import ./builder
-import ./playing { advice, bark_year, date, number_in, pick, slide_to, strip }
+import ./playing { advice, ring_year, date, number_in, pick, slide_to, strip }
 
 with test_tabs
 
@@ -57,7 +57,7 @@ test "a wrong pin is refused, until the timber is moved" {
   expect advice(tab) == "That's no better than chance, so it isn't 1960. Keep sliding."
   expect tab.count(css(".chain .bar")) == 136
   tab.click("A year later")
-  expect bark_year(tab) == 1961 and advice(tab).starts_with("Drag it")
+  expect ring_year(tab) == 1961 and advice(tab).starts_with("Drag it")
 }
 
 // In this house, the oak alone overlaps the purlin by just forty rings, so a timber that's pushed
@@ -68,7 +68,7 @@ test "a refusal doesn't follow the timber when another tab shortens the chain" {
   expect advice(first) == "That's no better than chance, so it isn't 1930. Keep sliding."
   second.click("Start over")
   second.click("Forget the dates")
-  expect bark_year(first) == 1937 and advice(first) == "That's a match. Pin it!"
+  expect ring_year(first) == 1937 and advice(first) == "That's a match. Pin it!"
 }
 
 test "only the timbers that the chain reaches glow, and the others can't be slid" {
@@ -77,7 +77,7 @@ test "only the timbers that the chain reaches glow, and the others can't be slid
   pick(tab, "Loom room purlin")
   expect advice(tab).starts_with("The chain doesn't reach") and not tab.is_visible("Pin it here")
   tab.press("enter")
-  expect tab.texts(css(".bark-year")) == ["?"] and tab.count(css(".agrees")) == 0
+  expect tab.texts(css(".ring-year")) == ["?"] and tab.count(css(".agrees")) == 0
   date(tab, "Hall ridge beam", 1959)
   expect tab.attribute(css(".beam.ready"), "aria-label") == "Loom room purlin"
 }
@@ -88,7 +88,7 @@ test "a double click on the pin stays with the timber, which can't then be moved
   slide_to(tab, 1959)
   tab.double_click("Pin it here")
   tab.press_in(strip, "left")
-  expect bark_year(tab) == 1959 and tab.has_text(css(".bench h2"), "Hall ridge beam")
+  expect ring_year(tab) == 1959 and tab.has_text(css(".bench h2"), "Hall ridge beam")
 }
 
 test "picking the same timber again leaves it where it was slid to" {
@@ -96,7 +96,7 @@ test "picking the same timber again leaves it where it was slid to" {
   pick(tab, "Hall ridge beam")
   slide_to(tab, 1990)
   pick(tab, "Hall ridge beam")
-  expect bark_year(tab) == 1990
+  expect ring_year(tab) == 1990
 }
 
 test "a drag moves the timber with the pointer, and no further once it's let go" {
@@ -106,12 +106,12 @@ test "a drag moves the timber with the pointer, and no further once it's let go"
   tab.point_at(strip, 0.0, 140.0)
   tab.pointer_down()
   tab.point_at(strip, -500.0, 140.0)
-  expect bark_year(tab) == 1930
+  expect ring_year(tab) == 1930
   tab.point_at(strip, 98.0, 20.0)
-  expect bark_year(tab) == 1959
+  expect ring_year(tab) == 1959
   tab.pointer_up()
   tab.point_at(strip, -100.0, 140.0)
-  expect bark_year(tab) == 1959
+  expect ring_year(tab) == 1959
 }
 
 test "a second finger is ignored, and an interrupted drag can be taken up again" {
@@ -123,12 +123,12 @@ test "a second finger is ignored, and an interrupted drag can be taken up again"
   tab.finger_move(strip, -85.0, 140.0)
   tab.finger_down(strip, -100.0, 140.0, finger: 2)
   tab.finger_move(strip, -30.0, 140.0, finger: 2)
-  expect bark_year(tab) == 1940
+  expect ring_year(tab) == 1940
   tab.cancel_touch()
   tab.finger_down(strip, -50.0, 140.0)
   tab.finger_move(strip, 20.0, 140.0)
   tab.finger_up()
-  expect bark_year(tab) == 1950
+  expect ring_year(tab) == 1950
 }
 
 test "one hint narrows the search, a second ends it, and the next timber starts without one" {
@@ -136,11 +136,11 @@ test "one hint narrows the search, a second ends it, and the next timber starts 
   pick(tab, "Hall ridge beam")
   slide_to(tab, 2020)
   tab.click("Hint")
-  expect advice(tab) == "The bark ring is somewhere from 1950 to 1964." and bark_year(tab) == 1965
+  expect advice(tab) == "The bark ring is somewhere from 1950 to 1964." and ring_year(tab) == 1965
   expect number_in(tab, ".hinted", "x") == -536.0 and number_in(tab, ".hinted", "width") == 106.0
   wait(1s)
   tab.click("Show me")
-  expect bark_year(tab) == 1959 and tab.count(css(".tag")) == 0
+  expect ring_year(tab) == 1959 and tab.count(css(".tag")) == 0
   tab.press("enter")
   wait(1s)
   tab.click("Next beam")
@@ -153,14 +153,14 @@ test "a double click on Hint doesn't give the answer away" {
   pick(tab, "Hall ridge beam")
   wait(1s)
   tab.double_click("Hint")
-  expect advice(tab) == "The bark ring is somewhere from 1950 to 1964." and bark_year(tab) == 1949
+  expect advice(tab) == "The bark ring is somewhere from 1950 to 1964." and ring_year(tab) == 1949
 }
 
 test "a first hint brings an early timber up to its years, and not into them" {
   tab = open_tab("/")
   pick(tab, "Hall ridge beam")
   tab.click("Hint")
-  expect bark_year(tab) == 1949 and tab.is_visible("Show me") and tab.is_focused(strip)
+  expect ring_year(tab) == 1949 and tab.is_visible("Show me") and tab.is_focused(strip)
 }
 
 test "pointing at a bar picks out that ring in the beam" {

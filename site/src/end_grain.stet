@@ -1,5 +1,5 @@
 // Draws the sawn end of a tree, with its pith at the origin.
-import ./grain { Band, bark_radius }
+import ./grain { Band, wood_radius }
 import ./rings { Width, Year }
 
 const usual_type_size = 3.2
@@ -16,18 +16,18 @@ pub view EndGrain(
   live bands = grain.bands(widths)
 
   if has_bark {
-    <path class="bark" d={@outline} transform="scale({bark_radius + 4.0})" fill="#3d2816"/>
+    <path class="bark" d={@outline} transform="scale({wood_radius + 4.0})" fill="#3d2816"/>
   }
   if sapwood is some(count) {
     heart_radius = @bands[count].outer
     if count > 0 {
-      <path class="sapwood" d={@outline} transform="scale({bark_radius})"/>
+      <path class="sapwood" d={@outline} transform="scale({wood_radius})"/>
     }
     <path d={@outline} transform="scale({heart_radius})" fill={color}/>
     <path class="heartwood" d={@outline} transform="scale({heart_radius})"/>
   } else {
-    <path d={@outline} transform="scale({bark_radius})" fill={color}/>
-    <path d={@outline} transform="scale({bark_radius})" fill="url(#heartwood)"/>
+    <path d={@outline} transform="scale({wood_radius})" fill={color}/>
+    <path d={@outline} transform="scale({wood_radius})" fill="url(#heartwood)"/>
   }
   <g fill="none" stroke="#5e3413" stroke-opacity="0.72">
     for ring, band in @bands key ring {
@@ -55,7 +55,7 @@ pub view MeasuringLine(widths: List<Width>, last_year: Year?, pixels_a_unit: F64
   live numbered = grain.thin_out(@decades, @lines_apart * @type_size)
 
   <g class="measuring-line" font-size={@type_size}>
-    <path d="M 0 0 H {bark_radius}" stroke="#fffaf0" stroke-width="0.25"/>
+    <path d="M 0 0 H {wood_radius}" stroke="#fffaf0" stroke-width="0.25"/>
     for decade in @decades key decade.number {
       <g class="decade" transform="translate({decade.radius} 0)">
         <circle r="0.55"/>

@@ -1,7 +1,7 @@
 // How a worn timber is shown. These use house 1001.
 import test_tabs { css, wait }
 import ./builder
-import ./playing { advice, bark_year, number_in, open_with_dates, pick, strip }
+import ./playing { advice, ring_year, number_in, open_with_dates, pick, strip }
 import ./layout
 
 with test_tabs
@@ -47,7 +47,7 @@ test "a timber without bark is hinted at and pinned by its last ring, and then s
   expect advice(tab).starts_with("That's no better than chance")
   wait(1s)
   tab.click("Show me")
-  expect bark_year(tab) == 1897
+  expect ring_year(tab) == 1897
   tab.press("enter")
   expect advice(tab)
     == "Its last ring is 1897, so it was cut from 1900 to 1932. It takes all three timbers to judge the parlor."

@@ -9,50 +9,50 @@ import ./rings {
 }
 import ./timber { Timber }
 
-pub data Span { narrowest: Width, widest: Width }
+pub data WidthRange { narrowest: Width, widest: Width }
 
-// The span of each year, from the present back. A year that no timber covers could be any width.
-pub fn around(oak: [Width], timbers: [Timber]) -> List<Span> {
+// The range of each year, from the present back. A year that no timber covers could be any width.
+pub fn around(oak: [Width], timbers: [Timber]) -> List<WidthRange> {
   years = max(oak.size, timbers.map(timber => timber.reach()).max() else 0)
   List.filled_by(years, ago => {
     var widths = timbers.filter_map(timber => timber.rings.get(ago - timber.offset()))
     if oak.get(ago) is some(width) { widths.push(width) }
-    Span { narrowest: widths.min() else 1, widest: widths.max() else 100 }
+    WidthRange { narrowest: widths.min() else 1, widest: widths.max() else 100 }
   })
 }
 
 // Whether these rings, starting `offset` years ago, are all inside the envelope.
-pub fn holds(envelope: [Span], widths: [Width], offset: Size) -> Bool {
+pub fn holds(envelope: [WidthRange], widths: [Width], offset: Size) -> Bool {
   claim result == is_inside(envelope, widths, offset)
 
   if offset + widths.size > envelope.size { return false }
   for ring, width in widths {
-    span = envelope[offset + ring]
-    if width < span.narrowest or width > span.widest { return false }
+    range = envelope[offset + ring]
+    if width < range.narrowest or width > range.widest { return false }
   }
 
   true
 }
 
-pub spec fn is_inside(envelope: [Span], widths: [Width], offset: Int) -> Bool {
+pub spec fn is_inside(envelope: [WidthRange], widths: [Width], offset: Int) -> Bool {
   offset >= 0 and offset + widths.size <= envelope.size and every ring in 0..widths.size {
     envelope[offset + ring].narrowest <= widths[ring] <= envelope[offset + ring].widest
   }
 }
 
 // What's in a timber's favor at a position. At its true one, that's the rings which agree with
-// everything in the span. At a false one it's the worst case, the rings which agree with anything.
-fn counts(width: Width, span: Span, is_true: Bool) -> Bool {
+// everything in the range. At a false one it's the worst case, the rings which agree with anything.
+fn counts(width: Width, range: WidthRange, is_true: Bool) -> Bool {
   if is_true {
-    span.widest - tolerance <= width <= span.narrowest + tolerance
+    range.widest - tolerance <= width <= range.narrowest + tolerance
   } else {
-    span.narrowest - tolerance <= width <= span.widest + tolerance
+    range.narrowest - tolerance <= width <= range.widest + tolerance
   }
 }
 
 // Of the timber's first `count` rings, at least this many agree with any chain in the envelope if
 // the position is true, and at most this many if it's false.
-spec fn bound(timber: Timber, envelope: [Span], offset: Int, count: Int) -> Int {
+spec fn bound(timber: Timber, envelope: [WidthRange], offset: Int, count: Int) -> Int {
   require count <= 0
     or (offset >= 0 and count <= timber.rings.size and offset + count <= envelope.size)
 
@@ -72,7 +72,7 @@ spec fn is_telling(agreeing: Int, overlap: Int, is_true: Bool) -> Bool {
 }
 
 // The chain may end anywhere, so this covers every length of overlap.
-spec fn is_clear_at(timber: Timber, envelope: [Span], offset: Int) -> Bool {
+spec fn is_clear_at(timber: Timber, envelope: [WidthRange], offset: Int) -> Bool {
   require offset >= 0
 
   every overlap in 0..=min(timber.rings.size, envelope.size - offset) {
@@ -80,11 +80,11 @@ spec fn is_clear_at(timber: Timber, envelope: [Span], offset: Int) -> Bool {
   }
 }
 
-pub spec fn is_clear(timber: Timber, envelope: [Span]) -> Bool {
+pub spec fn is_clear(timber: Timber, envelope: [WidthRange]) -> Bool {
   every offset in 0..envelope.size { is_clear_at(timber, envelope, offset) }
 }
 
-fn stands_out_at(timber: Timber, envelope: [Span], offset: Size) -> Bool {
+fn stands_out_at(timber: Timber, envelope: [WidthRange], offset: Size) -> Bool {
   require offset < envelope.size
   claim result == is_clear_at(timber, envelope, offset)
 
@@ -100,7 +100,7 @@ fn stands_out_at(timber: Timber, envelope: [Span], offset: Size) -> Bool {
   true
 }
 
-pub fn stands_out(timber: Timber, envelope: [Span]) -> Bool {
+pub fn stands_out(timber: Timber, envelope: [WidthRange]) -> Bool {
   claim result == is_clear(timber, envelope)
 
   for offset in 0..envelope.size {
@@ -112,7 +112,12 @@ pub fn stands_out(timber: Timber, envelope: [Span]) -> Bool {
 
 // A timber that's clear of the envelope matches any chain inside it at its true position, and does
 // no better than chance anywhere else.
-pub proof fn clear_of_any_chain(timber: Timber, envelope: [Span], chain: [Width], offset: Size) {
+pub proof fn clear_of_any_chain(
+  timber: Timber,
+  envelope: [WidthRange],
+  chain: [Width],
+  offset: Size,
+) {
   require is_clear(timber, envelope) and is_inside(envelope, chain, 0)
 
   spec fit = rings.compare(timber.rings, chain, offset)

@@ -12,15 +12,15 @@ fn grown(widths: [Width], offset: Size) -> Timber {
   Timber.of(widths.list(), cut, cut + 1) else panic("the timber was refused")
 }
 
-test "each year's span runs from its narrowest ring to its widest" {
+test "each year's range runs from its narrowest ring to its widest" {
   near = grown(List.filled(50, Width(36)), 20)
   far = grown(List.filled(40, Width(70)), 71)
   envelope = around(List.filled(50, Width(30)), [near, far])
   expect envelope.size == 111
-  expect envelope[19] == Span { narrowest: 30, widest: 30 }
-  expect envelope[20] == Span { narrowest: 30, widest: 36 }
-  expect envelope[50] == Span { narrowest: 36, widest: 36 }
-  expect envelope[70] == Span { narrowest: 1, widest: 100 }
+  expect envelope[19] == WidthRange { narrowest: 30, widest: 30 }
+  expect envelope[20] == WidthRange { narrowest: 30, widest: 36 }
+  expect envelope[50] == WidthRange { narrowest: 36, widest: 36 }
+  expect envelope[70] == WidthRange { narrowest: 1, widest: 100 }
   expect holds(envelope, near.rings, 20) and not holds(envelope, near.rings, 19)
 }
 

@@ -31,9 +31,9 @@ task name_the_house {
   router.replace(router.with_current_query("?house={@number}"))
 }
 
-pub fn record(found: Match) {
+pub fn record_pin(found: Match) {
   (open, pin) = (@number, Pin { site: found.site, year: found.year })
-  @saved.change(it => it.add(open, pin))
+  @saved.change(it => it.add_pin(open, pin))
 }
 
 pub fn record_answer(found: Judgment) {

@@ -1,6 +1,6 @@
 import random
 import test_tabs { css, open_blank_tab, open_tab }
-import ./playing { advice, bark_year, date, open_with_houses, pick, save_key, status }
+import ./playing { advice, ring_year, date, open_with_houses, pick, save_key, status }
 
 with test_tabs
 
@@ -224,7 +224,7 @@ test "two tabs work on one chain, and one can start over under the other" {
   (first, second) = (open_tab("/"), open_tab("/"))
   pick(second, "Hall ridge beam")
   date(first, "Hall ridge beam", 1959)
-  expect bark_year(second) == 1959 and not second.is_visible("Pin it here")
+  expect ring_year(second) == 1959 and not second.is_visible("Pin it here")
   date(second, "Loom room purlin", 1926)
   expect status(first) == "House 1: 2 of 15 timbers dated"
   first.click("Start over")

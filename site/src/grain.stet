@@ -4,8 +4,8 @@ import math { pi }
 import random
 import ./rings { Width, Year }
 
-// How far the bark is from the pith, along the measuring line.
-pub const bark_radius = 88.0
+// How far the outside of the last ring is from the pith, along the measuring line.
+pub const wood_radius = 88.0
 
 // A ring, by the distances of its two edges along the measuring line.
 pub data Band { inner: F64, outer: F64 }
@@ -13,11 +13,11 @@ pub data Band { inner: F64, outer: F64 }
 pub fn Band.width(self) -> F64 { @outer - @inner }
 pub fn Band.middle(self) -> F64 { (@inner + @outer) / 2.0 }
 
-// One band for each ring, from the bark inward and to scale.
+// One band for each ring, from the outside in and to scale.
 pub fn bands(widths: [Width]) -> List<Band> {
   claim result.size == widths.size
 
-  scale = bark_radius / F64(widths.sum())
+  scale = wood_radius / F64(widths.sum())
   List.filled_by(widths.size, ring => Band {
     inner: F64(widths[ring + 1..].sum()) * scale,
     outer: F64(widths[ring..].sum()) * scale,
@@ -76,7 +76,7 @@ fn wobble(phases: [F64], angle: F64) -> F64 {
     + 0.007 * (5.0 * angle + phases[2]).sin()
 }
 
-test "bands are to scale, and fill the wood from the bark to the pith" {
+test "bands are to scale, and fill the wood from the last ring to the pith" {
   expect bands([10, 30, 4]) == [
     Band { inner: 68.0, outer: 88.0 },
     Band { inner: 8.0, outer: 68.0 },

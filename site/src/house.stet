@@ -1,6 +1,6 @@
 // A house that's fit to be explored. The builder proposes drafts, and `House.keep` is the only way
 // for one to become a House.
-import ./envelope { Span, is_clear, is_inside }
+import ./envelope { WidthRange, is_clear, is_inside }
 import ./evidence { Evidence, edge }
 import ./layout { Room, Site }
 import ./readings { Trio, Verdict, repair_gap }
@@ -62,7 +62,8 @@ pub type House {
   // The rings of the freshly cut tree.
   pub readonly oak: List<Width>,
   pub readonly history: History,
-  pub readonly spans: List<Span>,
+  // The narrowest and the widest ring of each year, from the present back.
+  pub readonly envelope: List<WidthRange>,
   pub readonly is_worn: Bool,
 }
   claim @history.is_readable()
@@ -70,9 +71,9 @@ pub type House {
   // Every timber overlaps the oak or a younger timber by enough to be dated from it.
   claim every site: Site { is_linked(@oak, @history, site) }
   // Every timber's true position is its clear best match, on any chain made of this house's wood.
-  claim is_inside(@spans, @oak, 0)
+  claim is_inside(@envelope, @oak, 0)
   claim every timber in @history.timbers {
-    is_inside(@spans, timber.rings, timber.offset()) and is_clear(timber, @spans)
+    is_inside(@envelope, timber.rings, timber.offset()) and is_clear(timber, @envelope)
   }
 
 pub fn House.keep(take draft: Draft) -> House {
@@ -88,14 +89,14 @@ pub fn House.keep(take draft: Draft) -> House {
   if not Site.all.all(site => history.keeps_to_its_kind(site, is_worn)) { fail Flaw.unreadable }
   if is_worn { check_wear(history, legend) }
   if not Site.all.all(site => is_linked(oak, history, site)) { fail Flaw.out_of_reach }
-  spans = envelope.around(oak, history.timbers)
-  if not envelope.holds(spans, oak, 0) { fail Flaw.ambiguous }
+  ranges = envelope.around(oak, history.timbers)
+  if not envelope.holds(ranges, oak, 0) { fail Flaw.ambiguous }
   for timber in history.timbers {
-    if not envelope.holds(spans, timber.rings, timber.offset()) { fail Flaw.ambiguous }
-    if not envelope.stands_out(timber, spans) { fail Flaw.ambiguous }
+    if not envelope.holds(ranges, timber.rings, timber.offset()) { fail Flaw.ambiguous }
+    if not envelope.stands_out(timber, ranges) { fail Flaw.ambiguous }
   }
 
-  House { family, legend, oak, history, spans, is_worn }
+  House { family, legend, oak, history, envelope: ranges, is_worn }
 }
 
 // A worn house has to need some reasoning, and to reward it.

@@ -1,7 +1,7 @@
 // The bench's keys, and where its focus goes. The first timber starts at 1945, and is from 1959.
 import test_tabs { BrowserTab, css, open_tab, wait }
 import ./builder
-import ./playing { Press, advice, bark_year, hold, number_in, pick, press, strip }
+import ./playing { Press, advice, ring_year, hold, number_in, pick, press, strip }
 
 with test_tabs
 
@@ -23,7 +23,7 @@ fn tab_to(tab: BrowserTab, button: Str) {
 }
 
 fn is_refused_at(tab: BrowserTab, year: Int) -> Bool {
-  bark_year(tab) == year
+  ring_year(tab) == year
     and advice(tab) == "That's no better than chance, so it isn't {year}. Keep sliding."
 }
 
@@ -32,7 +32,7 @@ test "each key slides by its own step, and the slider says where it is and how f
   pick(tab, "Hall ridge beam")
   for (key, year) in [("pageup", 1955), ("up", 1956), ("pagedown", 1946), ("down", 1945)] {
     tab.press_in(strip, key)
-    expect bark_year(tab) == year and tab.attribute(strip, "aria-valuenow") == "{year}"
+    expect ring_year(tab) == year and tab.attribute(strip, "aria-valuenow") == "{year}"
   }
 
   expect tab.attribute(strip, "aria-valuemin") == "1930"
@@ -44,10 +44,10 @@ test "a timber stops at the present, and where only forty rings overlap" {
   pick(tab, "Hall ridge beam")
   tab.press("end")
   tab.press("right")
-  expect bark_year(tab) == 2026
+  expect ring_year(tab) == 2026
   tab.press("home")
   tab.press("left")
-  expect bark_year(tab) == 1930 and tab.has_text(css(".gauge"), " of 40 rings")
+  expect ring_year(tab) == 1930 and tab.has_text(css(".gauge"), " of 40 rings")
 }
 
 test "a key does nothing with Ctrl, Alt or Meta, and the rest work from a button, which keeps the focus" {
@@ -56,14 +56,14 @@ test "a key does nothing with Ctrl, Alt or Meta, and the rest work from a button
   expect tab.is_focused(strip)
   for modifier in ["ctrl", "alt", "meta"] {
     for key in ["right", "enter"] { tab.press("{modifier}+{key}") }
-    expect bark_year(tab) == 1945
+    expect ring_year(tab) == 1945
     expect advice(tab).starts_with("Drag it until it mirrors the chain above.")
   }
 
   tab_to(tab, "A year later")
   for (key, year) in [("pageup", 1955), ("home", 1930), ("end", 2026), (",", 2026)] {
     tab.press(key)
-    expect bark_year(tab) == year and tab.is_focused("A year later")
+    expect ring_year(tab) == year and tab.is_focused("A year later")
   }
 
   widths = builder.build(1).timber(:hall_ridge).rings
@@ -78,7 +78,7 @@ test "the comma and the period pick out a ring, and stop at the pith and the bar
   pick(tab, "Hall ridge beam")
   for key in [",", ",", ",", "."] { tab.press(key) }
   expect tab.count(css(".pointed, .pointed-ring")) == 2
-  expect number_in(tab, ".pointed", "x") == -11.0 and bark_year(tab) == 1945
+  expect number_in(tab, ".pointed", "x") == -11.0 and ring_year(tab) == 1945
   for _ in 0..3 { tab.press(".") }
   expect tab.count(css(".pointed, .pointed-ring")) == 0
 
@@ -111,15 +111,15 @@ test "holding Enter on a beam picks it, and doesn't go on to pin it" {
 test "after a click on Hint, the arrows slide and Enter tries the pin" {
   tab = at_first_beam()
   tab.click("Hint")
-  expect bark_year(tab) == 1949
+  expect ring_year(tab) == 1949
   for _ in 0..5 { tab.press("right") }
-  expect bark_year(tab) == 1954
+  expect ring_year(tab) == 1954
   tab.press("enter")
   expect is_refused_at(tab, 1954) and tab.is_enabled("Show me")
   for _ in 0..5 { tab.press("right") }
   tab.press("enter")
   expect tab.texts(css(".progress")) == ["House 1: 1 of 15 timbers dated"]
-    and bark_year(tab) == 1959
+    and ring_year(tab) == 1959
 }
 
 test "the keys go on after a refused pin or a step, and a button that Tab reaches takes Enter" {
@@ -127,21 +127,21 @@ test "the keys go on after a refused pin or a step, and a button that Tab reache
   tab.click("Pin it here")
   expect is_refused_at(tab, 1945)
   tab.press("right")
-  expect bark_year(tab) == 1946
+  expect ring_year(tab) == 1946
   tab.click("A year later")
-  expect bark_year(tab) == 1947
+  expect ring_year(tab) == 1947
   for key in ["shift+right", "enter"] { tab.press(key) }
   expect is_refused_at(tab, 1957)
   tab_to(tab, "A year later")
   for _ in 0..2 { tab.press("enter") }
-  expect bark_year(tab) == 1959 and advice(tab) == "That's a match. Pin it!"
+  expect ring_year(tab) == 1959 and advice(tab) == "That's a match. Pin it!"
 }
 
 test "Enter held down on Hint gives the hint alone" {
   tab = at_first_beam()
   tab_to(tab, "Hint")
   hold(tab, "enter", repeats: 3, pause: 400ms)
-  expect bark_year(tab) == 1949 and advice(tab) == "The bark ring is somewhere from 1950 to 1964."
+  expect ring_year(tab) == 1949 and advice(tab) == "The bark ring is somewhere from 1950 to 1964."
 }
 
 // What the bench shows after each step of dating the first timber and going on to the second.
@@ -149,7 +149,7 @@ fn bench_after_each(how: Press) -> List<Text> {
   tab = open_tab("/", browser: how.name)
   ["Find a beam", "Hint", "Show me", "Pin it here", "Next beam", "Pin it here"].map(button => {
     press(tab, button, how)
-    tab.texts(css(".bench header, .bark-year")).join(" ")
+    tab.texts(css(".bench header, .ring-year")).join(" ")
   })
 }
 
@@ -161,13 +161,13 @@ test "a double or a held press takes one step at the bench, as a click does" {
 
 // The keys go to whatever has the focus.
 fn expect_arrows_reach(tab: BrowserTab, goal: Int) {
-  var year = bark_year(tab)
+  var year = ring_year(tab)
   while year != goal {
     (arrow, sign) = if goal > year { ("right", 1) } else { ("left", -1) }
     (shift, step) = if (goal - year).abs() >= 10 { ("shift+", 10) } else { ("", 1) }
     tab.press("{shift}{arrow}")
     year += sign * step
-    expect bark_year(tab) == year
+    expect ring_year(tab) == year
   }
 }
 
@@ -196,7 +196,7 @@ test "after any button that leaves a timber undated, the arrows slide it, and af
 
     press(tab, button, how)
     if how is :click | :double_click | :tap and button != "Show me" {
-      year = bark_year(tab)
+      year = ring_year(tab)
       tab.press("enter")
       expect is_refused_at(tab, year)
     }
@@ -232,7 +232,7 @@ test "a button that Tab reaches still takes Enter after an arrow" {
     tab.focus(strip)
     tab_to(tab, button)
     for key in ["right", "enter"] { tab.press(key) }
-    expect bark_year(tab) == year and advice(tab).starts_with(words)
+    expect ring_year(tab) == year and advice(tab).starts_with(words)
   }
 }
 
@@ -242,7 +242,7 @@ test "a second Enter on Hint shows the answer, but once she has slid the timber 
   tab.press("enter")
   if each(true, false) {
     tab.press("enter")
-    expect bark_year(tab) == 1959
+    expect ring_year(tab) == 1959
   } else {
     for key in ["right", "enter"] { tab.press(key) }
     expect is_refused_at(tab, 1950)

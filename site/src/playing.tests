@@ -59,12 +59,12 @@ pub fn pick_from_list(tab: BrowserTab, label: Str) {
   tab.click(css(".chip[aria-label^='{label}']"))
 }
 
-pub fn bark_year(tab: BrowserTab) -> Int {
-  tab.texts(css(".bark-year"))[0].to_int() else panic("the timber isn't at a year")
+pub fn ring_year(tab: BrowserTab) -> Int {
+  tab.texts(css(".ring-year"))[0].to_int() else panic("the timber isn't at a year")
 }
 
 pub fn slide_to(tab: BrowserTab, year: Int) {
-  distance = bark_year(tab) - year
+  distance = ring_year(tab) - year
   arrow = if distance > 0 { "left" } else { "right" }
   for _ in 0..distance.abs() / 10 { tab.press_in(strip, "shift+{arrow}") }
   for _ in 0..distance.abs() % 10 { tab.press_in(strip, arrow) }
@@ -128,7 +128,7 @@ pub fn save_of(numbers: [HouseNumber], count: Size) -> Text {
   for number in numbers {
     house = builder.build(number)
     for site in Site.all.sorted_by(site => -house.timber(site).last_year).first_items(count) {
-      progress.add(number, Pin { site, year: house.timber(site).last_year })
+      progress.add_pin(number, Pin { site, year: house.timber(site).last_year })
     }
   }
 

@@ -33,7 +33,7 @@ fn salvage(text: Str) -> Progress? {
   parts = try json.try_decode<Parts>(text)
   var progress = Progress {}
   for (number, pin) in items_by_house(parts.pins) {
-    progress.add(number, json.try_decode<Pin>(pin.text()) else continue)
+    progress.add_pin(number, json.try_decode<Pin>(pin.text()) else continue)
   }
 
   if parts.answers is some(all) and json.try_decode<List<RawJson>>(all.text()) is some(houses) {
@@ -82,7 +82,7 @@ pub fn Progress.add_answer(edit self, number: HouseNumber, answer: Answer) {
   @set_answers(number, @answers_of(number) + [answer])
 }
 
-pub fn Progress.add(edit self, number: HouseNumber, pin: Pin) {
+pub fn Progress.add_pin(edit self, number: HouseNumber, pin: Pin) {
   claim @pins_of(number) == old @pins_of(number) + [pin] and @last_house == number
   claim every other: Int {
     other == number or @pins.get(other) == (old @pins).get(other)

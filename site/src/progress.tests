@@ -63,7 +63,7 @@ test "salvaging a sound save loses nothing" (
   last: HouseNumber,
 ) {
   var progress = Progress {}
-  for (number, pin) in steps { progress.add(number, pin) }
+  for (number, pin) in steps { progress.add_pin(number, pin) }
   for (number, answer) in answers { progress.add_answer(number, answer) }
   progress.last_house = last
   expect salvage(json.encode(progress)) == progress
@@ -80,7 +80,7 @@ test "a sound save reopens with the very chain that she made, in whatever order"
     site = ready[Int(choice) % ready.size]
     year = survey.house.timber(site).last_year
     expect survey.pin(site, year)
-    progress.add(number, Pin { site, year })
+    progress.add_pin(number, Pin { site, year })
     expect progress.resume(number, survey.house) == survey
   }
 }
@@ -92,7 +92,7 @@ const last_pin = Pin { site: :dairy_joist, year: 1870 }
 fn dairy_begun() -> Progress {
   var progress = Progress {}
   for (site, year) in [(Site.hall_purlin, 1950), (:dairy_purlin, 1899), (:dairy_sill, 1890)] {
-    progress.add(1001, Pin { site, year })
+    progress.add_pin(1001, Pin { site, year })
   }
 
   progress
@@ -102,12 +102,12 @@ fn rooms_judged(progress: Progress) -> Size { progress.reopen(1001, example.worn
 
 test "a saved answer counts only if it's right, and is this house's" {
   var progress = dairy_begun()
-  progress.add(1001, last_pin)
+  progress.add_pin(1001, last_pin)
   progress.add_answer(1001, Answer { room: :dairy, verdict: :older })
   progress.add_answer(1002, right)
   expect rooms_judged(progress) == 0
   progress.add_answer(1001, right)
-  progress.add(1001, Pin { site: :loom_joist, year: 1829 })
+  progress.add_pin(1001, Pin { site: :loom_joist, year: 1829 })
   expect rooms_judged(progress) == 1
 }
 
@@ -115,7 +115,7 @@ test "an answer for a room that isn't all pinned is ignored, and she's asked onc
   var progress = dairy_begun()
   progress.add_answer(1001, right)
   expect rooms_judged(progress) == 0
-  progress.add(1001, last_pin)
+  progress.add_pin(1001, last_pin)
   expect rooms_judged(progress) == 0
 }
 
@@ -145,11 +145,11 @@ test "answers that can't be read at all cost no date" {
 test "taking a pin back drops each saved date of that timber, and its room's answer" {
   var progress = Progress {}
   for number in [1001, 1002] {
-    for year in [1869, 1870, 1870] { progress.add(number, Pin { ..last_pin, year }) }
+    for year in [1869, 1870, 1870] { progress.add_pin(number, Pin { ..last_pin, year }) }
     progress.add_answer(number, right)
   }
 
-  progress.add(1001, pins[0])
+  progress.add_pin(1001, pins[0])
   progress.add_answer(1001, Answer { room: :hall, verdict: :older })
   progress.last_house = 1002
   progress.take_back(1001, :dairy_joist)
@@ -161,7 +161,7 @@ test "taking a pin back drops each saved date of that timber, and its room's ans
 
 test "taking back the only pin leaves nothing of it in the save" {
   var progress = Progress {}
-  progress.add(1, pins[0])
+  progress.add_pin(1, pins[0])
   progress.take_back(1, :hall_ridge)
   expect json.encode(progress) == `{"last_house":1,"pins":[]}`
 }
@@ -188,7 +188,7 @@ fn work_on(edit progress: Progress, number: HouseNumber, house: House) -> Bool {
   }
 
   site = survey.next_timber() else return false
-  progress.add(number, Pin { site, year: house.timber(site).last_year })
+  progress.add_pin(number, Pin { site, year: house.timber(site).last_year })
   true
 }
 
@@ -216,7 +216,7 @@ test "whatever she pins, answers and takes back, the rest of her work is kept an
       answered.swap_remove(site.room)
       expect progress.reopen(number, house).is_ready(site)
     } else if before.is_ready(site) {
-      progress.add(number, Pin { site, year: house.timber(site).last_year })
+      progress.add_pin(number, Pin { site, year: house.timber(site).last_year })
       pinned.add(site)
     }
 
@@ -237,10 +237,10 @@ test "whatever she pins, answers and takes back, the rest of her work is kept an
 test "a date is set aside only if it's true, and the chain doesn't reach it" {
   var progress = Progress {}
   for (site, year) in [(Site.dairy_sill, 1899), (:dairy_sill, 1899), (:dairy_joist, 1898)] {
-    progress.add(1, Pin { site, year })
+    progress.add_pin(1, Pin { site, year })
   }
 
   expect progress.set_aside(1, progress.reopen(1, example.kept())) == [:dairy_sill]
-  progress.add(1, Pin { site: :hall_ridge, year: 1950 })
+  progress.add_pin(1, Pin { site: :hall_ridge, year: 1950 })
   expect progress.set_aside(1, progress.reopen(1, example.kept())) == []
 }

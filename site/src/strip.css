@@ -32,7 +32,7 @@ text { font-size: 11px; fill: var(--faded-ink) }
 .core { fill: #fffaf0; stroke: #b59a70; transition: fill 0.2s }
 .pointed { fill: none; stroke: var(--pointed); stroke-width: 2 }
 .bark { fill: #3d2816 }
-.bark-year { font-size: 15px; font-weight: 700; fill: var(--ink) }
+.ring-year { font-size: 15px; font-weight: 700; fill: var(--ink) }
 .agrees { fill: var(--agreed) }
 .matching .core { fill: #e4f3d6; stroke: var(--agreed); stroke-width: 2 }
 .out_of_reach { opacity: 0.6 }

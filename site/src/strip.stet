@@ -13,7 +13,7 @@ const chain_base = 96
 const sample_base = 108
 
 // The drawing is far wider than any screen, and is cropped. Its middle is a little to the left of
-// the bark, since that's where the timber is.
+// the last ring, since that's where the timber is.
 const middle = -150
 const view_box = "{middle - 3000} 0 6000 {height}"
 
@@ -28,8 +28,8 @@ fn years_in(pixels: F64, event: PointerEvent) -> Int {
 }
 
 fn ring_under(event: PointerEvent) -> Size? {
-  bark_x = event.width / 2.0 - F64(middle) * event.height / F64(height)
-  Size.of(years_in(bark_x - event.x, event))
+  last_ring_x = event.width / 2.0 - F64(middle) * event.height / F64(height)
+  Size.of(years_in(last_ring_x - event.x, event))
 }
 
 pub view Strip(site: Site) {
@@ -103,7 +103,7 @@ pub view Strip(site: Site) {
           height={height}
         />
       }
-      <Years first_year={@first_year}/>
+      <YearMarks first_year={@first_year}/>
       <g class="chain" transform="translate(0 {chain_base}) scale(1 -1)">
         <Bars widths={estate.survey.chain}/>
       </g>
@@ -135,7 +135,7 @@ pub fn handle_key(event: KeyEvent, is_movable: Bool) -> ignorable Bool {
   true
 }
 
-view Years(first_year: Int) {
+view YearMarks(first_year: Int) {
   for year in first_year..=present if year % 10 == 0 {
     <g class="year" transform="translate({x_of(year)} 0)">
       <path d="M 0 18 V {height}"/>
@@ -202,7 +202,7 @@ view Sample(site: Site, year: Int) {
     <text x="19" y={top}>
       if @timber.has_bark() { "bark" } else { "last ring" }
     </text>
-    <text class="bark-year" x="19" y={top + 17}>
+    <text class="ring-year" x="19" y={top + 17}>
       if visit.standing(site) == :out_of_reach { "?" } else { "{year}" }
     </text>
     if @timber.sapwood is some(count) {

@@ -29,7 +29,7 @@ pub type Survey {
     @house.oak.get(ago) == @chain[ago]
       or any site, _ in @dates { has_ring(@house.timber(site), ago, @chain[ago]) }
   }
-  claim is_inside(@house.spans, @chain, 0)
+  claim is_inside(@house.envelope, @chain, 0)
   // It has no weak link: any timber that it reaches overlaps the oak, or a younger dated timber.
   claim every site: Site {
     needed = @house.timber(site).offset() + least_overlap
@@ -75,7 +75,7 @@ pub fn Survey.fit(self, site: Site, year: Year) -> Fit {
   claim result.overlap == max(0, min(@house.timber(site).rings.size, @chain.size - years_ago(year)))
 
   timber = @house.timber(site)
-  proof envelope.clear_of_any_chain(timber, @house.spans, @chain, years_ago(year))
+  proof envelope.clear_of_any_chain(timber, @house.envelope, @chain, years_ago(year))
   rings.compare(timber.rings, @chain, years_ago(year))
 }
 

@@ -33,10 +33,10 @@ test "a timber that lies inside the chain leaves it as it was" {
 }
 
 // This counts by calendar years, and shares no code with the comparison that it checks.
-fn percent_agreeing(survey: Survey, site: Site, bark_year: Int) -> Int? {
+fn percent_agreeing(survey: Survey, site: Site, last_year: Int) -> Int? {
   var agreeing = 0, compared = 0
   for ring, width in survey.house.timber(site).rings {
-    other = survey.chain.get(2026 - (bark_year - ring)) else continue
+    other = survey.chain.get(2026 - (last_year - ring)) else continue
     compared += 1
     if -9 <= width - other <= 9 { agreeing += 1 }
   }

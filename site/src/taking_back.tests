@@ -1,7 +1,7 @@
 // Taking back one pin.
 import test_tabs { BrowserTab, css, open_tab, wait }
 import ./playing {
-  advice, bark_year, date, hold, open_with_dates, open_with_save, pick, press, save_with_answers,
+  advice, ring_year, date, hold, open_with_dates, open_with_save, pick, press, save_with_answers,
   status, strip, tones, wait_out_double_press,
 }
 
@@ -60,7 +60,7 @@ test "a timber that's taken back is undated, and its room goes by its other pins
   expect dairy(tab) == ["1897, 93 years later", "1896", "1896", "?"]
   expect tones(tab, ".timber").first_items(3) == ["added", "added", "undated"]
   expect tab.texts(css(".decade")).first_items(2) == ["90", "80"]
-  expect tab.has_text(css(".bench h2"), "Dairy joist") and bark_year(tab) == 1945
+  expect tab.has_text(css(".bench h2"), "Dairy joist") and ring_year(tab) == 1945
   expect tab.is_visible("Hint") and tab.is_visible("Pin it here")
 
   take_back(tab, "Dairy sill")
@@ -132,7 +132,7 @@ test "a timber that she was shown starts afresh, whichever tab takes it back" {
     () => press(if each(true, false) { first } else { second }, "Take it back"),
   )
   for tab in [first, second] {
-    expect bark_year(tab) == 1945 and tab.is_visible("Hint")
+    expect ring_year(tab) == 1945 and tab.is_visible("Hint")
     expect advice(tab).starts_with("Drag it") and tab.count(css(".pointed")) == 0
   }
 }
@@ -188,7 +188,7 @@ test "keys alone take a pin back, and then slide the timber" {
   hold(tab, each("enter", "space"))
   tab.press("right")
   expect status(tab) == "House 1: 0 of 15 timbers dated"
-  expect bark_year(tab) == 1946 and advice(tab).starts_with("Drag it")
+  expect ring_year(tab) == 1946 and advice(tab).starts_with("Drag it")
 }
 
 const fourteen_wait = "14 older dates come back when the chain reaches them."

@@ -179,7 +179,7 @@ pub fn pin() {
   site = @picked else return
   if standing(site) != :ready { return }
   if estate.survey.match_at(site, @ring_year) is some(found) {
-    estate.record(found)
+    estate.record_pin(found)
     if estate.survey.awaits_answer(site.room) { ask(site.room) }
   } else {
     @refused_year = @ring_year

@@ -8,7 +8,7 @@ import ./weather { widest_lean_ring }
 
 // The chain takes this much of the width, which leaves room for the labels.
 const left = 3.0
-const span = 87.0
+const chain_width = 87.0
 
 // A label is about this many years wide.
 const label_years = 10
@@ -16,7 +16,7 @@ const label_years = 10
 // How far across a year begins.
 fn across(year: Int) -> F64 {
   years = estate.survey.chain.size
-  left + span * F64(year - estate.survey.first_year()) / F64(years)
+  left + chain_width * F64(year - estate.survey.first_year()) / F64(years)
 }
 
 fn middle_of(year: Int) -> Text { "{(across(year) + across(year + 1)) / 2.0}%" }
@@ -45,7 +45,7 @@ pub view WholeChain() {
         class.lean={width <= widest_lean_ring}
         x="{across(present - ago)}%"
         y="{42.0 - height}%"
-        width="{0.85 * span / F64(@chain.size)}%"
+        width="{0.85 * chain_width / F64(@chain.size)}%"
         height="{height}%"
       />
     }
@@ -81,7 +81,7 @@ pub view WholeChain() {
       <line class="shown-year" x1={middle_of(year)} x2={middle_of(year)} y1="18" y2="100%"/>
     }
     if @oldest_last.is_empty() {
-      <text class="note" x="{left + span / 2.0}%" y="76%">
+      <text class="note" x="{left + chain_width / 2.0}%" y="76%">
         "The oak is the first link. Each beam that you date adds another."
       </text>
     }

@@ -109,7 +109,7 @@ test "turning the phone fits the beam again, until she has zoomed" {
     wait(2s)
     expect_work_in_view(tab, width, height)
     expect 0.85 < share_of_frame(tab, picked_end) < 0.9 and type_pixels(tab) >= 10.0
-    expect playing.bark_year(tab) == 1950 and tab.is_visible("13 of 60 rings agree")
+    expect playing.ring_year(tab) == 1950 and tab.is_visible("13 of 60 rings agree")
   }
 
   for _ in 0..2 { tab.click("Zoom in") }
@@ -135,13 +135,13 @@ test "a change of window leaves the close-up as if it had been picked there" {
   timber = each("The fresh oak", "Hall ridge beam")
   playing.pick(tab, timber)
   if timber == "Hall ridge beam" { tab.click("Hint") }
-  bench = tab.texts(css(".bench header, .bark-year"))
+  bench = tab.texts(css(".bench header, .ring-year"))
   for (width, height) in [
     (640, 360), (360, 640), (844, 390), (820, 1180), (1180, 820), (390, 664),
   ] {
     tab.resize(width, height)
     wait(200ms)
-    expect tab.texts(css(".bench header, .bark-year")) == bench
+    expect tab.texts(css(".bench header, .ring-year")) == bench
     if timber == "Hall ridge beam" { expect_work_in_view(tab, width, height) }
     refitted = line_in_frame(tab)
     playing.pick(tab, timber)
@@ -365,7 +365,7 @@ test "the work stays in view as a pin is taken back and made again, and the ring
   tab = open_by_touch(playing.save_of([each(1, 1001)], 2))
   tab.resize(width, height)
   pick_from_list(tab, "Hall ridge beam")
-  year = playing.bark_year(tab)
+  year = playing.ring_year(tab)
   playing.press(tab, "Take it back", :double_click)
   wait_out_double_press()
   expect_bench_in_view(tab, width, height)

@@ -57,10 +57,10 @@ pub view Cutaway(room: Room) {
   <rect x={west} y={ceiling} width={width} height={ground - ceiling} fill={plaster(room)}/>
   <rect x={west} y={ceiling} width={width} height={ground - ceiling} fill="url(#shade)"/>
   <g transform="translate({west} 0)"><Furniture room={room}/></g>
-  <Frame wing={wing}/>
+  <WallsAndRoof wing={wing}/>
 }
 
-view Frame(wing: Wing) {
+view WallsAndRoof(wing: Wing) {
   <path
     d="M {wing.west} {ground} V {cellar_floor} H {wing.east} V {ground}"
     fill="none"
