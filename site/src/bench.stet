@@ -1,21 +1,17 @@
 // The workbench, where a timber is slid along the chain and pinned, and a worn room is judged.
-import icons { Icon }
-import page
+// Its buttons, its keys and its focus are in controls.stet.
 import ./chronicle
 import ./clues
+import ./controls { Controls }
 import ./estate
 import ./findings
 import ./layout { Room, Site }
-import ./readings { Verdict }
-import ./replay { ReplayControls }
-import ./rings { Fit, match_percent, present }
+import ./rings { present }
 import ./strip { Strip }
 import ./telling { answer_label, meaning }
 import ./time_scale { TimeScale }
 import ./visit
 import ./whole_chain { WholeChain }
-
-const choices: List<Verdict> = [:older, :added, :as_told, :cant_tell]
 
 pub view Bench() {
   <section class="bench" class.worn={estate.house.is_worn} aria-label="The bench">
@@ -29,20 +25,7 @@ pub view Bench() {
           <AboutChain/>
         }
       </div>
-      if visit.picked is some(site) and visit.standing(site) == :ready {
-        <Controls site={site}/>
-      } else if visit.asked is some(room) and estate.survey.awaits_answer(room) {
-        <Answers/>
-      } else if estate.survey.is_finished() and visit.is_at_whole_house {
-        <ReplayControls/>
-      } else {
-        <div class="ways-on">
-          if visit.picked is some(site) and visit.standing(site) == :dated {
-            <button on.click={visit.take_back()}>"Take it back"</button>
-          }
-          <Onward/>
-        </div>
-      }
+      <Controls/>
     </header>
     if visit.picked is some(site) {
       <Strip site={site} key={site}/>
@@ -148,86 +131,4 @@ view AboutRoom(room: Room) {
       </p>
     }
   }
-}
-
-view Answers() {
-  <div id="answers" role="group" aria-label="Your answer" tabindex="-1">
-    for choice in choices {
-      <button on.click={visit.answer(choice)}>{answer_label(choice)}</button>
-    }
-    <button class="ghost" on.click={visit.put_off()}>"Not now"</button>
-  </div>
-}
-
-view Controls(site: Site) {
-  live fit = estate.survey.fit(site, visit.ring_year)
-
-  // Once she slides from Show me, Enter mustn't give the answer away. Nor may the focus be left on
-  // Hint at a match, where it's disabled and hears no keys.
-  fn handle_key_on_hint(event: KeyEvent) {
-    if not strip.handle_key(event, true) { return }
-    event.stop_propagation()
-    if visit.hint is not none or @fit.is_match() { Window.focus("strip") }
-  }
-
-  // A pointer never leaves the focus on these buttons, so after a click, Enter tries the pin.
-  <div
-    class="controls"
-    on.keydown={strip.handle_key(event, true)}
-    on.mousedown={event.prevent_default()}
-    on.click={if event.click_count > 0 and visit.standing(site) == :ready { Window.focus("strip") }}
-  >
-    <Gauge fit={@fit}/>
-    // Each hint has a new button, since Stet drops the rest of a double click that lands on one.
-    <button
-      key={visit.hint}
-      class="ghost hint"
-      autofocus={visit.hint is not none}
-      disabled={@fit.is_match()}
-      on.click={visit.give_hint()}
-      on.keydown={handle_key_on_hint(event)}
-    >
-      <Icon name={icons.lightbulb}/>
-      if visit.hint is none { "Hint" } else { "Show me" }
-    </button>
-    <button class="icon" aria-label="A year earlier" on.click={visit.slide_by(-1)}>
-      <Icon name={icons.chevron_left}/>
-    </button>
-    <button class="icon" aria-label="A year later" on.click={visit.slide_by(1)}>
-      <Icon name={icons.chevron_right}/>
-    </button>
-    <button class="pin" class.primary={@fit.is_match()} on.click={visit.pin()}>
-      <Icon name={icons.pin}/>"Pin it here"
-    </button>
-  </div>
-}
-
-view Gauge(fit: Fit) {
-  <div class="gauge" class.matching={fit.is_match()}>
-    <span>"{fit.agreeing} of {fit.overlap} rings agree"</span>
-    <div class="track">
-      <div class="level" style.width="{fit.percent()}%"></div>
-      <div class="mark" style.left="{match_percent}%"></div>
-    </div>
-  </div>
-}
-
-view Onward() {
-  <button
-    id="onward"
-    class="primary"
-    autofocus={visit.picked is not none or visit.asked is not none}
-    on.click={visit.go_on()}
-  >
-    if visit.next_question is some(room) {
-      "Judge {telling.the(room)}"
-    } else if estate.survey.is_finished() {
-      "See the verdict"
-    } else if estate.survey.dates.is_empty() {
-      "Find a beam"
-    } else {
-      "Next beam"
-    }
-    <Icon name={icons.arrow_right}/>
-  </button>
 }

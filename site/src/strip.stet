@@ -1,5 +1,6 @@
 // The chain and the picked timber, with one bar for each ring. The chain's bars stand up and the
 // timber's hang down, so where they match, one is the other's reflection.
+import ./controls
 import ./estate
 import ./layout { Site }
 import ./rings { Width, Year, agree, least_overlap, present, years_ago }
@@ -35,7 +36,6 @@ fn ring_under(event: PointerEvent) -> Size? {
 pub view Strip(site: Site) {
   var grip: Grip? = none
 
-  live is_movable = visit.standing(site) == :ready
   live is_reached = visit.standing(site) != :out_of_reach
   live first_year = estate.survey.first_year()
 
@@ -45,7 +45,7 @@ pub view Strip(site: Site) {
   live viewed_year = @grip?.year else @sample_year
 
   fn grab(event: PointerEvent) {
-    if event.button != 0 or not @is_movable or @grip is not none { return }
+    if event.button != 0 or not visit.can_slide or @grip is not none { return }
     @grip = Grip { pointer: event.id, x: event.x, year: visit.ring_year }
   }
 
@@ -61,40 +61,33 @@ pub view Strip(site: Site) {
     if @grip?.pointer == event.id { @grip = none }
   }
 
-  // A held Enter is the one that brought the focus here.
-  fn pin_at_enter(event: KeyEvent) {
-    if event.key != "Enter" or event.repeat or has_modifier(event) or not @is_movable { return }
-    visit.pin()
-    event.prevent_default()
-  }
-
   <svg
     id="strip"
-    class.movable={@is_movable}
+    class.movable={visit.can_slide}
     class.held={@grip is not none}
     viewBox={view_box}
     preserveAspectRatio="xMidYMid slice"
-    role={if @is_movable { "slider" } else { "img" }}
+    role={if visit.can_slide { "slider" } else { "img" }}
     tabindex="0"
     aria-label={
-      if @is_movable {
+      if visit.can_slide {
         "Year of the {telling.outer_ring(estate.house.timber(site))}"
       } else {
         "The chain of rings"
       }
     }
-    aria-valuemin={if @is_movable { @first_year + least_overlap - 1 }}
-    aria-valuemax={if @is_movable { present }}
-    aria-valuenow={if @is_movable { visit.ring_year }}
+    aria-valuemin={if visit.can_slide { @first_year + least_overlap - 1 }}
+    aria-valuemax={if visit.can_slide { present }}
+    aria-valuenow={if visit.can_slide { visit.ring_year }}
     on.pointerdown={grab(event)}
     on.pointermove={follow(event)}
     on.pointerup={let_go(event)}
     on.pointerleave={visit.point_at(none)}
     on.pointercancel={let_go(event)}
-    on.keydown={if not handle_key(event, @is_movable) { pin_at_enter(event) }}
+    on.keydown={controls.handle_key(event, :rings)}
   >
     <g class="viewed" style.transform="translateX({-x_of(@viewed_year)}px)">
-      if @is_movable and visit.hint is some(years) {
+      if visit.can_slide and visit.hint is some(years) {
         <rect
           class="hinted"
           x={x_of(years.first) - 4}
@@ -110,29 +103,6 @@ pub view Strip(site: Site) {
       <Sample site={site} year={@sample_year}/>
     </g>
   </svg>
-}
-
-fn has_modifier(event: KeyEvent) -> Bool { event.ctrl or event.alt or event.meta }
-
-// The keys that work on the rings, and from the buttons beside them. Returns whether it was one.
-pub fn handle_key(event: KeyEvent, is_movable: Bool) -> ignorable Bool {
-  if has_modifier(event) { return false }
-  step = if event.shift { 10 } else { 1 }
-  match event.key {
-    "," => visit.point_inward(1)
-    "." => visit.point_inward(-1)
-    _ if not is_movable => return false
-    "ArrowLeft" | "ArrowDown" => visit.slide_by(-step)
-    "ArrowRight" | "ArrowUp" => visit.slide_by(step)
-    "PageDown" => visit.slide_by(-10)
-    "PageUp" => visit.slide_by(10)
-    "Home" => visit.slide_to(0)
-    "End" => visit.slide_to(present)
-    else => return false
-  }
-
-  event.prevent_default()
-  true
 }
 
 view YearMarks(first_year: Int) {

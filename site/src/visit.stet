@@ -2,6 +2,7 @@
 import page
 import ./camera
 import ./clues
+import ./controls
 import ./estate
 import ./frame
 import ./layout { Room, Site }
@@ -37,6 +38,7 @@ pub var refused_answer: Verdict? = none
 pub live is_at_whole_house = not @is_at_oak and @picked is none and @asked is none
 pub live is_at_oak = @subject == :oak
 pub live picked: Site? = if @subject is :timber(site) { site } else { none }
+pub live can_slide = @picked is some(site) and standing(site) == :ready
 
 // The room whose time scale is on the bench. Another tab can take its pins away.
 pub live asked: Room? = if @subject is :question(room) and estate.survey.has_question(room) {
@@ -112,7 +114,7 @@ pub fn pick(site: Site) {
   }
 
   camera.close_in(measurements.place(site))
-  Window.focus("strip")
+  controls.take_focus()
   scroll_to_work()
 }
 
@@ -160,24 +162,21 @@ pub fn point_inward(steps: Int) {
 
 pub fn slide_by(years: Int) { slide_to(@ring_year + years) }
 
-// The first hint narrows the search, and the second ends it.
+pub fn slide_to_true_year() {
+  site = @picked else return
+  slide_to(estate.house.timber(site).last_year)
+}
+
 pub fn give_hint() {
   site = @picked else return
-  true_year = estate.house.timber(site).last_year
-  if @hint is not none {
-    slide_to(true_year)
-    Window.focus("strip")
-    return
-  }
-
-  around = clues.years_around(true_year)
+  around = clues.years_around(estate.house.timber(site).last_year)
   @hint = around
   slide_to(@ring_year.clamp(around.first - 1, around.last + 1))
 }
 
 pub fn pin() {
   site = @picked else return
-  if standing(site) != :ready { return }
+  if not @can_slide { return }
   if estate.survey.match_at(site, @ring_year) is some(found) {
     estate.record_pin(found)
     if estate.survey.awaits_answer(site.room) { ask(site.room) }
@@ -196,15 +195,13 @@ pub fn ask(room: Room) {
   @subject = :question(room)
   @refused_answer = none
   camera.show_all()
-
-  // The focus goes to the group, so that a second Enter on the pin doesn't give an answer.
-  Window.focus(if estate.survey.awaits_answer(room) { "answers" } else { "onward" })
+  controls.take_focus()
   scroll_to_work()
 }
 
 pub fn put_off() {
   step_back()
-  Window.focus("onward")
+  controls.take_focus()
 }
 
 pub fn answer(verdict: Verdict) {
