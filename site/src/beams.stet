@@ -120,8 +120,8 @@ pub view Oak() {
     tabindex={if is_oak_in_frame() { 0 } else { -1 }}
     aria-label="The fresh oak"
     on.click={taps.pick(:oak, event)}
-    on.keydown.enter={visit.look_at_oak()}
-    on.keydown.space.prevent={visit.look_at_oak()}
+    on.keydown.enter={visit.look_at(:oak)}
+    on.keydown.space.prevent={visit.look_at(:oak)}
   >
     <circle class="halo" r="102"/>
     <g transform="rotate(-45)">

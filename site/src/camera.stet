@@ -9,26 +9,39 @@ const flight_ms = 1100.0
 const most_zoom = 48.0
 const whole_picture = Shot { x: 0.5, y: 0.5, extent: 1.0 }
 
+// A pinch or the wheel can stop a little short of all the way out. Up to this scale, five sixths of
+// the picture still shows each way, and that counts as the whole house.
+const most_whole_house_scale = 1.2
+
+// A close-up has a scale of about 14, or more in a tall frame. This is well below any of them, so
+// that what would cover the beam is out of the way before the camera arrives.
+const least_one_beam_scale = 8.0
+
+type Aim = whole_house | close_up(middle: Point)
+
+// Who moved the picture last. Zoomable doesn't say when the visitor does, so the page remembers
+// where it left it.
+type Steering = page(left_at: Zoom) | visitor
+
 var zoom = Zoom.new()
 var frame = Frame { width: F64(picture_width), height: F64(picture_height) }
 
-// The middle of the close-up that was last asked for, or none for the whole picture.
-var aim: Point? = none
+// What the page was last asked to show. While it steers, it flies there and keeps that fitted to
+// the frame. Once she pans or zooms, it leaves the picture alone until it's asked again.
+var aim = Aim.whole_house
+var steering = Steering.visitor
 
-// The view that the page last chose, until the visitor pans or zooms.
-var shown: Zoom? = none
+live is_page_steering = @steering == :page(@zoom)
 
-// Whether the camera has reached a close-up since the whole house was last shown. The zoom buttons
-// are stacked only then, since they'd cover the loom room, and they hold still while she zooms in.
-var has_closed_in = false
+live destination = match @aim {
+  :whole_house => whole_picture
+  :close_up(middle) => @frame.close_up(middle)
+}
 
-live has_taken_over = @shown != @zoom
-live destination = if @aim is some(middle) { @frame.close_up(middle) } else { whole_picture }
-
-pub live is_close = @zoom.scale > 1.2
-pub live is_at_one_beam = @zoom.scale > 8.0
+pub live is_close = @zoom.scale > most_whole_house_scale
+pub live is_at_one_beam = @zoom.scale > least_one_beam_scale
 pub live pixels_a_unit = @frame.pixels_a_unit() * @zoom.scale
-pub live is_cramped = @aim is not none and @frame.is_cramped()
+pub live is_cramped = @aim is :close_up(_) and @frame.is_cramped()
 
 task measure {
   await page.watch_rect("#camera", found => {
@@ -36,29 +49,35 @@ task measure {
   })
 }
 
-// The view stays hers, even if she brings it back to where it was.
+// The view stays hers, even if she brings it back to where the page left it.
 task hand_over {
-  run while @has_taken_over
+  run while not @is_page_steering
 
-  @shown = none
-}
-
-task spread_buttons {
-  run while not @is_close
-
-  @has_closed_in = false
+  @steering = :visitor
 }
 
 task refit {
   restart on @frame
 
-  if not @has_taken_over and not fly.running { show(@destination) }
+  if @is_page_steering and not fly.running { steer_to(@destination) }
 }
 
 pub view Camera(children: view()) {
+  // In a cramped frame, a row of zoom buttons would cover a close-up, and a stack would cover the
+  // loom room in the whole house. Between the two they stay as they were, so that they hold still
+  // while she zooms.
+  var would_stack = false
+
+  task arrange_buttons {
+    restart on @is_close, @is_at_one_beam, @is_page_steering
+
+    if not @is_close { @would_stack = false }
+    if @is_at_one_beam and @is_page_steering { @would_stack = true }
+  }
+
   <div
     id="camera"
-    class.stacked={@is_cramped and @has_closed_in}
+    class.stacked={@is_cramped and @would_stack}
     on.pointerdown={fly.stop()}
     on.wheel={fly.stop()}
   >
@@ -77,20 +96,19 @@ pub view Camera(children: view()) {
 pub fn distance_to(point: Point) -> (F64, F64) { @frame.distance_to(point, @zoom) }
 
 pub fn show_all() {
-  @aim = none
+  @aim = :whole_house
   fly()
 }
 
 // Closes in until a beam's end, at this point, nearly fills the frame.
 pub fn close_in(middle: Point) {
-  @aim = middle
+  @aim = :close_up(middle)
   fly()
 }
 
-fn show(shot: Shot) {
+fn steer_to(shot: Shot) {
   @zoom = Zoom.new(1.0 / shot.extent, shot.x, shot.y)
-  @shown = @zoom
-  if @is_at_one_beam { @has_closed_in = true }
+  @steering = :page(@zoom)
 }
 
 action fly() {
@@ -100,9 +118,15 @@ action fly() {
   start = await Window.next_frame()
   var progress = if Window.matches_media("(prefers-reduced-motion: reduce)") { 1.0 } else { 0.0 }
   loop {
-    show(flight.between(from, @destination, progress))
+    steer_to(flight.between(from, @destination, progress))
     if progress >= 1.0 { return }
     progress = min(1.0, (await Window.next_frame() - start) / flight_ms)
-    if @has_taken_over { return }
+    if not @is_page_steering { return }
   }
+}
+
+test "a close-up is at one beam, in a frame of any shape" {
+  sides = [200.0, 290.0, 360.0, 800.0, 1920.0]
+  shape = Frame { width: each(sides), height: each(sides) }
+  expect 1.0 / shape.close_up(measurements.oak_quarter).extent > least_one_beam_scale
 }

@@ -11,7 +11,10 @@ import ./readings { Verdict }
 import ./rings { Year, present }
 import ./years { Years }
 
-type Subject = whole_house | oak | timber(Site) | question(Room)
+// Whatever has rings to close in on.
+pub type Wood = oak | timber(Site)
+
+type Subject = whole_house | close_up(Wood) | question(Room)
 
 // How far along a timber is.
 pub table Standing | label: Str {
@@ -36,8 +39,8 @@ pub var pointed_ring: Size? = none
 pub var refused_answer: Verdict? = none
 
 pub live is_at_whole_house = not @is_at_oak and @picked is none and @asked is none
-pub live is_at_oak = @subject == :oak
-pub live picked: Site? = if @subject is :timber(site) { site } else { none }
+pub live is_at_oak = @subject == :close_up(:oak)
+pub live picked: Site? = if @subject is :close_up(:timber(site)) { site } else { none }
 pub live can_slide = @picked is some(site) and standing(site) == :ready
 
 // The room whose time scale is on the bench. Another tab can take its pins away.
@@ -107,9 +110,21 @@ pub fn standing(site: Site) -> Standing {
   if estate.survey.is_ready(site) { :ready } else { :out_of_reach }
 }
 
+pub fn look_at(wood: Wood) {
+  match wood {
+    :oak => look_at_oak()
+    :timber(site) => pick(site)
+  }
+}
+
+fn look_at_oak() {
+  @subject = :close_up(:oak)
+  camera.close_in(measurements.oak_quarter)
+}
+
 pub fn pick(site: Site) {
   if @picked != site {
-    @subject = :timber(site)
+    @subject = :close_up(:timber(site))
     lay_out(site)
   }
 
@@ -133,11 +148,6 @@ fn scroll_to_work() {
 pub fn go_on() {
   if @next_question is some(room) { return ask(room) }
   if estate.survey.next_timber() is some(site) { pick(site) } else { step_back() }
-}
-
-pub fn look_at_oak() {
-  @subject = :oak
-  camera.close_in(measurements.oak_quarter)
 }
 
 pub fn step_back() {
