@@ -149,7 +149,6 @@ fn rooms_judged(survey: Survey, verdict: Verdict) -> List<Room> {
       built = survey.house.history.year_built(room)
       is_untold = survey.house.is_worn and survey.house.right_answer(room) == :cant_tell
       result.has(room) == match verdict {
-        :unknown => false
         :cant_tell => is_untold
         _ if is_untold => false
         :older => built < survey.house.legend

@@ -37,7 +37,7 @@ pub fn record_pin(found: Match) {
 }
 
 pub fn record_answer(found: Judgment) {
-  (open, answer) = (@number, Answer { room: found.room, verdict: found.verdict })
+  (open, answer) = (@number, Answer(found.room, found.verdict))
   @saved.change(it => it.add_answer(open, answer))
 }
 

@@ -62,21 +62,20 @@ fn has_twin(dates: Map<Site, Year>, site: Site) -> Bool {
 }
 
 // How a room compares with the family's story.
-pub fn verdict(survey: Survey, room: Room) -> Verdict {
+pub fn verdict(survey: Survey, room: Room) -> Verdict? {
   spec built = survey.house.history.year_built(room)
   claim match result {
-    :unknown => not survey.is_finished()
-    :older => built < survey.house.legend
-    :as_told => built == survey.house.legend
-    :added => built > survey.house.legend
-    :cant_tell => survey.house.is_worn
+    none => not survey.is_finished()
+    some(:older) => built < survey.house.legend
+    some(:as_told) => built == survey.house.legend
+    some(:added) => built > survey.house.legend
+    some(:cant_tell) => survey.house.is_worn
   }
 
-  claim (result != :unknown) == is_settled(survey, room)
-  claim if survey.house.is_worn and result != :unknown { result == survey.house.right_answer(room) }
+  claim (result is not none) == is_settled(survey, room)
+  claim if survey.house.is_worn and result is not none { result == survey.house.right_answer(room) }
 
-  span = years_built(survey, room) else return :unknown
-  readings.judge(span, survey.house.legend)
+  readings.judge(try years_built(survey, room), survey.house.legend)
 }
 
 // Whether the family may be right or wrong about a room, for all that its timbers show.

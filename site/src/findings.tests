@@ -8,7 +8,7 @@ fn after(sites: [Site]) -> Survey {
 }
 
 test "one timber isn't enough to date a room, and two from one winter are" {
-  expect verdict(after([:hall_ridge, :dairy_sill]), :dairy) == :unknown
+  expect verdict(after([:hall_ridge, :dairy_sill]), :dairy) is none
   survey = after([:hall_ridge, :dairy_sill, :dairy_joist])
   expect years_built(survey, :dairy) == Years.only(1900) and verdict(survey, :dairy) == :added
   expect role(survey, :dairy_sill) == :original and role(survey, :dairy_purlin) is none
@@ -16,7 +16,7 @@ test "one timber isn't enough to date a room, and two from one winter are" {
 
 test "two timbers that disagree leave their room undecided" {
   survey = after([:hall_ridge, :dairy_sill, :loom_joist, :hall_purlin])
-  expect verdict(survey, :hall) == :unknown and role(survey, :hall_ridge) is none
+  expect verdict(survey, :hall) is none and role(survey, :hall_ridge) is none
 }
 
 test "timbers from one winter in different rooms don't date either" {
@@ -36,15 +36,13 @@ test "a finished survey finds the additions, the repair and the reused sill" {
 test "a worn room has no findings until it's judged, though its timbers have their spans" {
   var survey = example.all_pinned(example.worn())
   survey.answer(:hall, :as_told)
-  expect Room.all.all(
-    room => years_built(survey, room) is none and verdict(survey, room) == :unknown
-  )
+  expect Room.all.all(room => years_built(survey, room) is none and verdict(survey, room) is none)
   expect Site.all.all(site => role(survey, site) is none and years_installed(survey, site) is none)
   expect years_cut(survey, :hall_ridge)?.words() == "1795 to 1820"
 
   survey.answer(:hall, :cant_tell)
   expect years_built(survey, :hall)?.words() == "1799 to 1821"
-  expect verdict(survey, :hall) == :cant_tell and verdict(survey, :parlor) == :unknown
+  expect verdict(survey, :hall) == :cant_tell and verdict(survey, :parlor) is none
   expect Room.hall.sites().map(site => role(survey, site)) == [:repair, :original, :original]
 
   survey.answer(:parlor, :as_told)

@@ -140,7 +140,7 @@ pub fn save_with_answers(number: HouseNumber, count: Size) -> Text {
   var progress = Progress.read(save_of([number], 15)) else panic("the save was refused")
   house = builder.build(number)
   for room in Room.all.first_items(count) {
-    progress.add_answer(number, Answer { room, verdict: house.right_answer(room) })
+    progress.add_answer(number, Answer(room, house.right_answer(room)))
   }
 
   json.encode(progress)

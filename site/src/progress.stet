@@ -8,7 +8,30 @@ import ./rings { Year }
 import ./survey { Survey }
 
 pub data Pin { site: Site, year: Year }
-pub data Answer { room: Room, verdict: Verdict }
+pub data Answer { room: Room, verdict: SavedVerdict }
+
+// A save may say "unknown", which is no verdict. The page adds none, but keeps any that it reads.
+pub type SavedVerdict = unknown | older | as_told | added | cant_tell
+
+pub fn Answer.new(room: Room, verdict: Verdict) -> Answer {
+  claim result.room == room and result.given() == verdict
+
+  Answer {
+    room,
+    verdict: match verdict {
+      :older => :older
+      :as_told => :as_told
+      :added => :added
+      :cant_tell => :cant_tell
+    },
+  }
+}
+
+pub fn Answer.given(self) -> Verdict? {
+  claim @verdict.name == (result?.name else "unknown")
+
+  Verdict.from_name(@verdict.name)
+}
 
 // Each house's pins and answers are under its number, in the order that they were made.
 pub data Progress {
@@ -162,7 +185,7 @@ pub fn Progress.reopen(self, number: HouseNumber, take house: House) -> Survey {
       and survey.dates == dated.dates
       and survey.chain == dated.chain
 
-    survey.answer(answer.room, answer.verdict)
+    if answer.given() is some(verdict) { survey.answer(answer.room, verdict) }
   }
 
   survey
@@ -170,7 +193,7 @@ pub fn Progress.reopen(self, number: HouseNumber, take house: House) -> Survey {
 
 spec fn is_answered(house: House, answers: [Answer], room: Room) -> Bool {
   any answer in answers {
-    answer.room == room and answer.verdict == house.right_answer(room)
+    answer.room == room and answer.given() == house.right_answer(room)
   }
 }
 

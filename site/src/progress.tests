@@ -103,7 +103,10 @@ fn rooms_judged(progress: Progress) -> Size { progress.reopen(1001, example.worn
 test "a saved answer counts only if it's right, and is this house's" {
   var progress = dairy_begun()
   progress.add_pin(1001, last_pin)
-  progress.add_answer(1001, Answer { room: :dairy, verdict: :older })
+  for verdict in [SavedVerdict.unknown, :older] {
+    progress.add_answer(1001, Answer { room: :dairy, verdict })
+  }
+
   progress.add_answer(1002, right)
   expect rooms_judged(progress) == 0
   progress.add_answer(1001, right)
@@ -183,7 +186,7 @@ fn linked_to_oak(house: House, pinned: Set<Site>) -> Set<Site> {
 fn work_on(edit progress: Progress, number: HouseNumber, house: House) -> Bool {
   survey = progress.reopen(number, house)
   if survey.next_question() is some(room) {
-    progress.add_answer(number, Answer { room, verdict: house.right_answer(room) })
+    progress.add_answer(number, Answer(room, house.right_answer(room)))
     return true
   }
 
@@ -204,11 +207,7 @@ test "whatever she pins, answers and takes back, the rest of her work is kept an
   for (site, answers) in steps.first_items(30) {
     before = progress.reopen(number, house)
     if answers and before.awaits_answer(site.room) {
-      progress.add_answer(number, Answer {
-        room: site.room,
-        verdict: house.right_answer(site.room),
-      })
-
+      progress.add_answer(number, Answer(site.room, house.right_answer(site.room)))
       answered.add(site.room)
     } else if before.dates.has(site) {
       progress.take_back(number, site)

@@ -9,14 +9,13 @@ pub const repair_gap = 20
 pub type Role = original | reused | repair
 
 // How a room compares with the family's story.
-pub type Verdict = unknown | older | as_told | added | cant_tell
+pub type Verdict = older | as_told | added | cant_tell
 
 // The right answer for a room with this span.
 pub fn judge(span: Years, legend: Int) -> Verdict {
   claim (result == :older) == every year in span.first..=span.last { year < legend }
   claim (result == :added) == every year in span.first..=span.last { year > legend }
   claim (result == :as_told) == every year in span.first..=span.last { year == legend }
-  claim result != :unknown
 
   if span.last < legend { return :older }
   if span.first > legend { return :added }

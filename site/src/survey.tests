@@ -83,7 +83,7 @@ test "a room takes just its right answer, once its three timbers are pinned" {
   survey.answer(:dairy, :added)
   expect survey.judged.is_empty() and survey.next_question() is none
   expect survey.pin(:dairy_joist, 1870) and survey.next_question() == :dairy
-  for wrong in [Verdict.unknown, :older, :as_told, :cant_tell] { survey.answer(:dairy, wrong) }
+  for wrong in [Verdict.older, :as_told, :cant_tell] { survey.answer(:dairy, wrong) }
   expect survey.judged.is_empty()
   survey.answer(:dairy, :added)
   expect survey.judged.has(:dairy) and survey.next_question() is none

@@ -38,8 +38,8 @@ pub fn room_tone(survey: Survey, room: Room) -> Tone {
   claim result
     == if is_settled(survey, room) { true_room_tone(survey.house, room) } else { :undated }
 
-  match findings.verdict(survey, room) {
-    :unknown => :undated
+  verdict = findings.verdict(survey, room) else return :undated
+  match verdict {
     :as_told => :as_told
     :older => :older
     :added => :added
@@ -68,7 +68,6 @@ pub fn timber_tone(survey: Survey, site: Site) -> Tone {
 }
 
 pub table answer_label(verdict: Verdict) -> Str {
-  :unknown   => "Not yet judged"
   :older     => "Older"
   :added     => "Later"
   :as_told   => "As told"
@@ -86,8 +85,8 @@ pub fn listed(words: [Text]) -> Text {
 
 pub fn about_room(survey: Survey, room: Room) -> Text {
   span = findings.years_built(survey, room) else return "Not yet dated"
-  if not span.is_exact() {
-    return "{span.words()}, {answer_label(findings.verdict(survey, room)).lower_ascii()}"
+  if not span.is_exact() and findings.verdict(survey, room) is some(verdict) {
+    return "{span.words()}, {answer_label(verdict).lower_ascii()}"
   }
 
   built = span.first
@@ -154,7 +153,7 @@ pub fn meaning(verdict: Verdict, legend: Int) -> Text {
     :older => "every summer that fits is before {legend}"
     :added => "every summer that fits is after {legend}"
     :as_told => "{legend} is the only summer that fits"
-    :cant_tell | :unknown => "the room's span has {legend} and other years too"
+    :cant_tell => "the room's span has {legend} and other years too"
   }
 }
 
@@ -168,11 +167,11 @@ pub fn reason(survey: Survey, room: Room) -> Text? {
     return "{dating}. The family's {legend} doesn't fit: only {listed(fitting)} do."
   }
 
-  comparison = match findings.verdict(survey, room) {
+  comparison = match try findings.verdict(survey, room) {
     :older => "before the family's {legend}"
     :added => "after the family's {legend}"
     :as_told => "as the family says"
-    :cant_tell | :unknown => "and {legend} is just one year of those"
+    :cant_tell => "and {legend} is just one year of those"
   }
 
   "{dating}, {comparison}."

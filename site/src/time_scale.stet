@@ -56,9 +56,10 @@ pub view TimeScale(room: Room) {
         if estate.survey.judged.has(room) { ": {telling.role_label(estate.survey, site)}" }
       </Line>
     }
-    if findings.years_built(estate.survey, room) is some(span) {
+    if findings.years_built(estate.survey, room) is some(span)
+        and findings.verdict(estate.survey, room) is some(verdict) {
       <Line scale={scale} span={span} tone={telling.room_tone(estate.survey, room)}>
-        <b>{room.label}</b>": {telling.answer_label(findings.verdict(estate.survey, room))}"
+        <b>{room.label}</b>": {telling.answer_label(verdict)}"
       </Line>
     }
   </div>
