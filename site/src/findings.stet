@@ -107,7 +107,7 @@ pub fn is_ruled_out(survey: Survey, room: Room) -> Bool {
       and readings.has_reading(trio, span.last)
   }
 
-  proof readings.has_readings_at_its_ends(trio)
+  proof readings.says_all_it_can(trio)
   verdict(survey, room) == :cant_tell and not is_left_open(survey, room)
 }
 

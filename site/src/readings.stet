@@ -76,23 +76,23 @@ fn Trio.summers_if_none_odd(self) -> Years? {
   if @own.has_mortise { none } else { @summers_of_others(@own.cut.first, @own.cut.last) }
 }
 
-fn Trio.summers_if_original(self) -> Years? {
-  if @own.has_mortise { return none }
-  another_is_odd = covering(@turned().summers_if_odd(), @turned().turned().summers_if_odd())
-  covering(@summers_if_none_odd(), another_is_odd)
+// The summers for each of the four ways that a room can fit: with one of its timbers the odd one
+// out, or with none. This timber is the odd one in the first, and original in the rest.
+fn Trio.ways_to_fit(self) -> [Years?; 4] {
+  next = @turned()
+  [@summers_if_odd(), next.summers_if_odd(), next.turned().summers_if_odd(), @summers_if_none_odd()]
 }
 
+fn Trio.summers_if_original(self) -> Years? { covering(@ways_to_fit()[1..]) }
+
 // The room's span. It's none if no reading fits.
-pub fn Trio.summers(self) -> Years? { covering(@summers_if_original(), @summers_if_odd()) }
+pub fn Trio.summers(self) -> Years? { covering(@ways_to_fit()) }
 
 // Whether a reading has this summer. One that's inside the room's span may have none.
 pub fn Trio.allows(self, summer: Int) -> Bool {
   claim result == has_reading(self, summer)
 
-  is_allowed = takes_in(@summers_if_none_odd(), summer)
-    or takes_in(@summers_if_odd(), summer)
-    or takes_in(@turned().summers_if_odd(), summer)
-    or takes_in(@turned().turned().summers_if_odd(), summer)
+  is_allowed = @ways_to_fit().any(way => way is some(summers) and summers.has(summer))
   prove if is_allowed { could_go_up(self, summer) }
   is_allowed
 }
@@ -114,8 +114,6 @@ pub fn Trio.every_summer(self) -> List<Int> {
   found
 }
 
-fn takes_in(span: Years?, year: Int) -> Bool { span is some(years) and years.has(year) }
-
 // It's none if the timber could be either original or a repair.
 pub fn Trio.role(self) -> Role? {
   if @own.has_mortise { return :reused }
@@ -132,7 +130,7 @@ pub fn Trio.years_installed(self) -> Years? {
   if @own.has_mortise { return @summers() }
   repaired = @summers_if_odd() else return @summers()
   earliest_cut = max(@own.cut.first, repaired.first - 1 + repair_gap)
-  covering(@summers_if_original(), Years.between(earliest_cut + 1, @own.cut.last + 1))
+  covering([@summers_if_original(), Years.between(earliest_cut + 1, @own.cut.last + 1)])
 }
 
 pub spec fn role_in(summer: Int, cut: Int) -> Role {
@@ -184,14 +182,6 @@ pub proof fn says_all_it_can(trio: Trio) {
       and trio.summers_if_original() is some(span)
       and fits(trio, span.first, span.first - 1)
   }
-}
-
-pub proof fn has_readings_at_its_ends(trio: Trio) {
-  claim if trio.summers() is some(span) {
-    has_reading(trio, span.first) and has_reading(trio, span.last)
-  }
-
-  prove if trio.summers() is some(span) { trio.allows(span.first) and trio.allows(span.last) }
 }
 
 pub proof fn any_side_gives_one_span(trio: Trio) { claim trio.turned().summers() == trio.summers() }

@@ -51,7 +51,7 @@ test "the twenty years can leave a repair just one year to go in" {
 // A reading, with each timber's role and the year that it went in.
 data Told { summer: Int, timbers: List<(Role, Int)> }
 
-// Tries every year for every timber, straight from the ticket's words.
+// Tries every year for every timber, by README.md's rule for a room's span.
 fn every_reading(timbers: [Evidence]) -> List<Told> {
   var found = List<Told>()
   for odd, timber in timbers {
