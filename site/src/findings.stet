@@ -1,12 +1,37 @@
-// What can be concluded about the house. These functions go only by what the pinned timbers show,
-// and their claims say that the conclusions are true to what really happened.
+// What can be concluded about the house.
+//
+// The code may look only at what the visitor knows: her dates and answers, the family's year,
+// whether the house is worn, and `evidence_of` a pinned timber. The claims also look at what really
+// happened, and say that the conclusions are true to it.
 import ./evidence { Evidence }
-import ./house { House }
+import ./house { History, House }
 import ./layout { Room, Site }
-import ./readings { Role, Verdict }
+import ./readings { Role, Trio, Verdict }
 import ./rings { Year }
 import ./survey { Survey }
 import ./years { Years }
+
+// What a timber shows, once it's pinned.
+pub fn evidence_of(survey: Survey, site: Site) -> Evidence? {
+  claim (result is not none) == survey.dates.has(site)
+  claim if result is some(shown) { shown == Evidence.of(survey.house.timber(site)) }
+
+  if survey.dates.has(site) { Evidence.of(survey.house.timber(site)) } else { none }
+}
+
+// What a timber and the other two in its room show, once she has judged that room.
+fn judged_trio(survey: Survey, site: Site) -> Trio? {
+  claim (result is not none) == survey.judged.has(site.room)
+  claim if result is some(trio) { trio == survey.house.history.trio(site) }
+
+  if not survey.judged.has(site.room) { return none }
+  (second, third) = site.mates()
+  Trio {
+    own: try evidence_of(survey, site),
+    second: try evidence_of(survey, second),
+    third: try evidence_of(survey, third),
+  }
+}
 
 // Each finding about a room is given as soon as this is so, and no sooner.
 pub spec fn is_settled(survey: Survey, room: Room) -> Bool {
@@ -25,20 +50,38 @@ spec fn has_dated_pair(survey: Survey, room: Room) -> Bool {
   }
 }
 
-// A room's span. Unless the house is worn, that's one year.
-pub fn years_built(survey: Survey, room: Room) -> Years? {
-  spec history = survey.house.history
-  claim if result is some(span) { span.first <= history.year_built(room) <= span.last }
-  claim if result is some(span) {
-    if survey.house.is_worn { span == history.span(room) } else { span.first == span.last }
-  }
+// What a settled room says of itself, and of one of its timbers.
+data Conclusion { built: Years, role: Role? = none, installed: Years? = none }
 
-  claim (result is not none) == is_settled(survey, room)
+// Only here does the code tell the two kinds of house apart.
+fn conclude(survey: Survey, site: Site) -> Conclusion? {
+  claim never uses History.timber except [evidence_of]
+  claim never uses History.year_built
+  claim (result is not none) == is_settled(survey, site.room)
   claim if survey.is_finished() { result is not none }
 
-  if not survey.house.is_worn { return Years.only(try year_of_pair(survey, room)) }
-  proof house.truth_is_a_reading(survey.house, room.first_site())
-  if survey.judged.has(room) { survey.house.history.span(room) } else { none }
+  proof house.truth_is_a_reading(survey.house, site)
+  if survey.house.is_worn { from_readings(survey, site) } else { from_pair(survey, site) }
+}
+
+// A worn room goes by every reading of its three timbers.
+fn from_readings(survey: Survey, site: Site) -> Conclusion? {
+  trio = try judged_trio(survey, site)
+  Conclusion { built: try trio.summers(), role: trio.role(), installed: trio.years_installed() }
+}
+
+// With bark, a timber's date is the year that it was cut, so two that agree settle their room.
+fn from_pair(survey: Survey, site: Site) -> Conclusion? {
+  require not survey.house.is_worn
+
+  summer = try year_of_pair(survey, site.room)
+  built = Years.only(summer)
+  cut = survey.dates.get(site) else return Conclusion { built }
+  if cut >= summer {
+    return Conclusion { built, role: :repair, installed: Years.only(cut + 1) }
+  }
+
+  Conclusion { built, role: if cut + 1 == summer { :original } else { :reused }, installed: built }
 }
 
 // A room went up in the summer after two of its timbers were cut.
@@ -61,6 +104,33 @@ fn has_twin(dates: Map<Site, Year>, site: Site) -> Bool {
   })
 }
 
+// A pinned timber's span.
+pub fn years_cut(survey: Survey, site: Site) -> Years? {
+  spec timber = survey.house.timber(site)
+  claim (result is not none) == survey.dates.has(site)
+  claim if result is some(span) { span.first <= timber.cut <= span.last }
+  claim if result is some(span) {
+    if survey.house.is_worn { span == Evidence.of(timber).cut } else { span.first == span.last }
+  }
+
+  evidence_of(survey, site)?.cut
+}
+
+// A room's span. Unless the house is worn, that's one year.
+pub fn years_built(survey: Survey, room: Room) -> Years? {
+  spec history = survey.house.history
+  claim if result is some(span) { span.first <= history.year_built(room) <= span.last }
+  claim if result is some(span) {
+    if survey.house.is_worn { span == history.span(room) } else { span.first == span.last }
+  }
+
+  claim (result is not none) == is_settled(survey, room)
+  claim if survey.is_finished() { result is not none }
+
+  proof house.truth_is_a_reading(survey.house, room.first_site())
+  conclude(survey, room.first_site())?.built
+}
+
 // How a room compares with the family's story.
 pub fn verdict(survey: Survey, room: Room) -> Verdict? {
   spec built = survey.house.history.year_built(room)
@@ -78,21 +148,27 @@ pub fn verdict(survey: Survey, room: Room) -> Verdict? {
   readings.judge(try years_built(survey, room), survey.house.legend)
 }
 
+// Whether some reading of a room's timbers has it going up in that summer.
+spec fn could_date_from(house: House, room: Room, summer: Int) -> Bool {
+  readings.has_reading(house.history.room_trio(room), summer)
+}
+
 // Whether the family may be right or wrong about a room, for all that its timbers show.
 pub fn is_left_open(survey: Survey, room: Room) -> Bool {
-  spec trio = survey.house.history.trio(room.first_site())
   claim result
-    == (verdict(survey, room) == :cant_tell and readings.has_reading(trio, survey.house.legend))
+    == (verdict(survey, room) == :cant_tell
+      and could_date_from(survey.house, room, survey.house.legend))
 
   verdict(survey, room) == :cant_tell
-    and survey.house.history.trio(room.first_site()).allows(survey.house.legend)
+    and judged_trio(survey, room.first_site()) is some(trio)
+    and trio.allows(survey.house.legend)
 }
 
 // Whether the family is wrong about a room, though it can't be told if it's older or later.
 pub fn is_ruled_out(survey: Survey, room: Room) -> Bool {
-  spec trio = survey.house.history.trio(room.first_site())
   spec legend = survey.house.legend
-  claim result == (verdict(survey, room) == :cant_tell and not readings.has_reading(trio, legend))
+  claim result
+    == (verdict(survey, room) == :cant_tell and not could_date_from(survey.house, room, legend))
 
   // She's never told that the family is wrong when they're right, nor told before she has answered.
   claim if result {
@@ -103,24 +179,22 @@ pub fn is_ruled_out(survey: Survey, room: Room) -> Bool {
   claim if result {
     span = survey.house.history.span(room)
     span.first < legend < span.last
-      and readings.has_reading(trio, span.first)
-      and readings.has_reading(trio, span.last)
+      and could_date_from(survey.house, room, span.first)
+      and could_date_from(survey.house, room, span.last)
   }
 
-  proof readings.says_all_it_can(trio)
+  proof house.truth_is_a_reading(survey.house, room.first_site())
+  proof readings.says_all_it_can(survey.house.history.room_trio(room))
   verdict(survey, room) == :cant_tell and not is_left_open(survey, room)
 }
 
 // The summers that fit a judged room's timbers, in order.
 pub fn summers_that_fit(survey: Survey, room: Room) -> List<Int> {
   claim every summer: Int {
-    result.has(summer)
-      == (survey.judged.has(room)
-        and readings.has_reading(survey.house.history.trio(room.first_site()), summer))
+    result.has(summer) == (survey.judged.has(room) and could_date_from(survey.house, room, summer))
   }
 
-  if not survey.judged.has(room) { return [] }
-  survey.house.history.trio(room.first_site()).every_summer()
+  judged_trio(survey, room.first_site())?.every_summer() else []
 }
 
 // Whether the evidence lets a timber be either original or a repair.
@@ -144,16 +218,9 @@ pub fn role(survey: Survey, site: Site) -> Role? {
       and is_settled(survey, site.room)
       and not is_in_doubt(survey.house, site))
 
-  built = try years_built(survey, site.room)
-  if survey.house.is_worn {
-    // A role that every reading gives is the true one.
-    proof house.truth_is_a_reading(survey.house, site)
-    return survey.house.history.trio(site).role()
-  }
-
-  cut = try survey.dates.get(site)
-  if cut + 1 == built.first { return :original }
-  if cut < built.first { :reused } else { :repair }
+  // A role that every reading gives is the true one.
+  proof house.truth_is_a_reading(survey.house, site)
+  conclude(survey, site)?.role
 }
 
 pub fn years_installed(survey: Survey, site: Site) -> Years? {
@@ -178,23 +245,6 @@ pub fn years_installed(survey: Survey, site: Site) -> Years? {
     years_cut(survey, site) is some(cut) and cut.first < span.first
   }
 
-  built = try years_built(survey, site.room)
-  if survey.house.is_worn {
-    proof house.truth_is_a_reading(survey.house, site)
-    return survey.house.history.trio(site).years_installed()
-  }
-
-  Years.only(max((try survey.dates.get(site)) + 1, built.first))
-}
-
-// A pinned timber's span.
-pub fn years_cut(survey: Survey, site: Site) -> Years? {
-  spec timber = survey.house.timber(site)
-  claim (result is not none) == survey.dates.has(site)
-  claim if result is some(span) { span.first <= timber.cut <= span.last }
-  claim if result is some(span) {
-    if survey.house.is_worn { span == Evidence.of(timber).cut } else { span.first == span.last }
-  }
-
-  if survey.dates.has(site) { Evidence.of(survey.house.timber(site)).cut } else { none }
+  proof house.truth_is_a_reading(survey.house, site)
+  conclude(survey, site)?.installed
 }

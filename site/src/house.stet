@@ -118,8 +118,11 @@ pub fn History.trio(self, site: Site) -> Trio {
   }
 }
 
+// Any of a room's timbers gives the same summers, so the first speaks for the room.
+pub fn History.room_trio(self, room: Room) -> Trio { @trio(room.first_site()) }
+
 pub fn History.span(self, room: Room) -> Years {
-  @trio(room.first_site()).summers() else panic("the truth isn't a reading of the {room.name}")
+  @room_trio(room).summers() else panic("the truth isn't a reading of the {room.name}")
 }
 
 pub fn House.right_answer(self, room: Room) -> Verdict {
@@ -136,29 +139,31 @@ pub proof fn nothing_goes_in_early(house: House, site: Site) {
 
 // What really happened is one of a worn room's readings, so no span or role can leave it out.
 pub proof fn truth_is_a_reading(house: House, site: Site) {
-  require house.is_worn
+  spec (trio, timber) = (house.history.trio(site), house.timber(site))
+  spec built = house.history.year_built(site.room)
+  claim if house.is_worn { readings.has_reading(trio, built) }
+  claim if house.is_worn {
+    trio.summers() is some(span) and span.first <= built <= span.last
+  }
 
-  spec (trio, built) = (house.history.trio(site), house.history.year_built(site.room))
-  claim trio.summers() is some(span) and span.first <= built <= span.last
-  claim trio.years_installed() is some(span)
-    and span.first <= house.timber(site).installed <= span.last
+  claim if house.is_worn {
+    trio.years_installed() is some(span) and span.first <= timber.installed <= span.last
+  }
 
-  claim if trio.role() is some(role) { role == readings.role_in(built, house.timber(site).cut) }
+  claim if house.is_worn and trio.role() is some(role) {
+    role == readings.role_in(built, timber.cut)
+  }
 
-  spec (second, third) = site.mates()
-  readings.allows_every_reading(
-    trio,
-    built,
-    house.timber(site).cut,
-    house.timber(second).cut,
-    house.timber(third).cut,
-  )
+  spec (second, third) = (house.timber(site.mates().0), house.timber(site.mates().1))
+  if house.is_worn {
+    readings.allows_every_reading(trio, built, timber.cut, second.cut, third.cut)
+  }
 }
 
 pub proof fn any_timber_gives_its_rooms_span(history: History, site: Site) {
-  claim history.trio(site).summers() == history.trio(site.room.first_site()).summers()
+  claim history.trio(site).summers() == history.room_trio(site.room).summers()
 
-  spec trio = history.trio(site.room.first_site())
+  spec trio = history.room_trio(site.room)
   prove history.trio(site) == trio
     or history.trio(site) == trio.turned()
     or history.trio(site) == trio.turned().turned()

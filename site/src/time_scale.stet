@@ -1,7 +1,6 @@
 // A room's three spans on one scale, with the family's year. The room's own span joins them once
 // it has been judged.
 import ./estate
-import ./evidence { Evidence }
 import ./findings
 import ./layout { Room }
 import ./telling { Tone }
@@ -11,7 +10,7 @@ import ./years { Years }
 fn extent(room: Room) -> Years {
   var first: Int = estate.house.legend, last: Int = estate.house.legend
   for site in room.sites() {
-    cut = Evidence.of(estate.house.timber(site)).cut
+    cut = findings.years_cut(estate.survey, site) else continue
     first = min(first, cut.first)
     last = max(last, cut.last)
   }
@@ -45,7 +44,7 @@ pub view TimeScale(room: Room) {
       </div>
     </div>
     for site in room.sites() {
-      shown = Evidence.of(estate.house.timber(site))
+      shown = findings.evidence_of(estate.survey, site) else continue
       <Line
         scale={scale}
         span={shown.cut}
