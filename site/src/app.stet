@@ -5,6 +5,7 @@ import ./estate
 import ./notebook { Notebook }
 import ./notice { Notice }
 import ./progress { Progress }
+import ./salvage
 import ./scene { Scene }
 import ./top_bar { TopBar }
 import ./visit
@@ -22,7 +23,7 @@ claim never uses Storage.set except [
 
 // Only the pin saves a date, so a hint never does.
 claim never uses estate.record_pin except [visit.pin]
-claim never uses Progress.add_pin except [estate.record_pin, Progress.read]
+claim never uses Progress.add_pin except [estate.record_pin, salvage.read]
 claim never uses estate.record_answer except [visit.answer]
 
 // Only Take it back drops a single date.

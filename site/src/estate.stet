@@ -5,17 +5,19 @@ import storage
 import ./builder { HouseNumber }
 import ./layout { Site }
 import ./progress { Answer, Pin, Progress }
+import ./reopening
+import ./salvage
 import ./survey { Judgment, Match }
 
-live saved = storage.slot("rings-in-the-rafters", Progress {}, from_text: Progress.read)
+live saved = storage.slot("rings-in-the-rafters", Progress {}, from_text: salvage.read)
 
 // This is read once, so that work in another tab doesn't change which house this one shows.
 var last_house = @saved.value.last_house
 
 pub live number = number_in_address() else @last_house
 pub live house = builder.build(@number)
-pub live survey = @saved.value.reopen(@number, @house)
-pub live set_aside = @saved.value.set_aside(@number, @survey)
+pub live survey = reopening.reopen(@saved.value, @number, @house)
+pub live set_aside = reopening.set_aside(@saved.value, @number, @survey)
 pub live next_number = builder.next(@number)
 pub live counterpart = builder.counterpart(@number)
 

@@ -5,6 +5,7 @@ import test_tabs { BrowserTab, css, open_blank_tab, wait }
 import ./builder { HouseNumber }
 import ./layout { Room, Site }
 import ./progress { Answer, Pin, Progress }
+import ./salvage
 
 pub const strip = css("#strip")
 pub const save_key = "rings-in-the-rafters"
@@ -137,7 +138,7 @@ pub fn save_of(numbers: [HouseNumber], count: Size) -> Text {
 
 // The saved text for a worn house with every timber pinned, and the first `count` rooms judged.
 pub fn save_with_answers(number: HouseNumber, count: Size) -> Text {
-  var progress = Progress.read(save_of([number], 15)) else panic("the save was refused")
+  var progress = salvage.read(save_of([number], 15)) else panic("the save was refused")
   house = builder.build(number)
   for room in Room.all.first_items(count) {
     progress.add_answer(number, Answer(room, house.right_answer(room)))
