@@ -1,11 +1,6 @@
 // Proofs that she keeps her work as she pins a timber, takes it back and pins it again. Each starts
 // from what that change claims in progress.stet, and says how the house then reopens.
-import ./builder { HouseNumber }
-import ./house { House }
-import ./layout { Room, Site }
-import ./progress { Answer, Pin, Progress }
-import ./reopening { is_answered, is_saved, reopen, set_aside }
-import ./survey { Survey }
+part of reopening
 
 // Whatever was saved before, even if it's wrong, a match that she pins is kept. It costs her no
 // other date, and gives her none that she didn't find.
@@ -15,14 +10,23 @@ pub proof fn a_match_is_kept(
   number: HouseNumber,
   house: House,
   pin: Pin,
+  before: Survey,
+  after: Survey,
 ) {
   require added.pins_of(number) == saved.pins_of(number) + [pin]
+  require identical(before, reopen(saved, number, house))
+  require identical(after, reopen(added, number, house))
 
-  spec (before, after) = (reopen(saved, number, house), reopen(added, number, house))
   claim if before.fit(pin.site, pin.year).is_match() { after.dates.get(pin.site) == pin.year }
   claim every site, year in before.dates { after.dates.get(site) == year }
   claim every site, _ in after.dates {
     site == pin.site or is_saved(house, saved.pins_of(number), site)
+  }
+
+  prove every site: Site {
+    is_saved(house, added.pins_of(number), site)
+      == (is_saved(house, saved.pins_of(number), site)
+        or (site == pin.site and pin.year == house.timber(site).last_year))
   }
 
   prove every site: Site {

@@ -49,42 +49,35 @@ pub fn Progress.answers_of(self, number: HouseNumber) -> [Answer] {
   if @answers is some(all) { all.get(number) else [] } else { [] }
 }
 
-fn Progress.set_answers(edit self, number: HouseNumber, take given: List<Answer>) {
-  claim @answers_of(number) == given and identical(self, Progress { ..old self, answers: @answers })
-  claim every other: HouseNumber {
-    other == number or @answers_of(other) == (old self).answers_of(other)
+// Whether every other house has just the dates and the answers that it had.
+spec fn keeps_other_houses(before: Progress, after: Progress, number: HouseNumber) -> Bool {
+  keeps_pins = every other: Int {
+    other == number or after.pins.get(other) == before.pins.get(other)
   }
 
-  var all = @answers.take() else Map()
-  if given.is_empty() { all.swap_remove(number) } else { all[number] = given }
-  if not all.is_empty() { @answers = all }
+  keeps_pins and every other: HouseNumber {
+    other == number or after.answers_of(other) == before.answers_of(other)
+  }
+}
+
+pub fn Progress.add_pin(edit self, number: HouseNumber, pin: Pin) {
+  claim @pins_of(number) == old @pins_of(number) + [pin] and @last_house == number
+  claim keeps_other_houses(old self, self, number)
+
+  // A room that she's still pinning has yet to be asked about, so an answer for it is stale.
+  claim @answers_of(number) == old @answers_of(number).filter(it => it.room != pin.site.room)
+
+  @last_house = number
+  @change_pins(number, pins => pins.push(pin))
+  @change_answers(number, answers => answers.retain(it => it.room != pin.site.room))
 }
 
 pub fn Progress.add_answer(edit self, number: HouseNumber, answer: Answer) {
   claim @answers_of(number) == old @answers_of(number) + [answer]
   claim identical(self, Progress { ..old self, answers: @answers })
-  claim every other: HouseNumber {
-    other == number or @answers_of(other) == (old self).answers_of(other)
-  }
+  claim keeps_other_houses(old self, self, number)
 
-  @set_answers(number, @answers_of(number) + [answer])
-}
-
-pub fn Progress.add_pin(edit self, number: HouseNumber, pin: Pin) {
-  claim @pins_of(number) == old @pins_of(number) + [pin] and @last_house == number
-  claim every other: Int {
-    other == number or @pins.get(other) == (old @pins).get(other)
-  }
-
-  // A room that she's still pinning has yet to be asked about, so an answer for it is stale.
-  claim @answers_of(number) == old @answers_of(number).filter(it => it.room != pin.site.room)
-  claim every other: HouseNumber {
-    other == number or @answers_of(other) == (old self).answers_of(other)
-  }
-
-  @last_house = number
-  @pins.get_or_insert(number, []).push(pin)
-  @set_answers(number, @answers_of(number).filter(it => it.room != pin.site.room))
+  @change_answers(number, answers => answers.push(answer))
 }
 
 // Forgets one timber's date, and its room's answer. Dates that rest on it stay in the save.
@@ -92,34 +85,34 @@ pub fn Progress.take_back(edit self, number: HouseNumber, site: Site) {
   claim @pins_of(number) == old @pins_of(number).filter(pin => pin.site != site)
   claim @answers_of(number) == old @answers_of(number).filter(it => it.room != site.room)
   claim @last_house == old @last_house
+  claim keeps_other_houses(old self, self, number)
 
-  // "No other house's dates or answers change."
-  claim every other: Int {
-    other == number or @pins.get(other) == (old @pins).get(other)
-  }
-
-  claim every other: HouseNumber {
-    other == number or @answers_of(other) == (old self).answers_of(other)
-  }
-
-  kept = @pins_of(number).filter(pin => pin.site != site)
-  if kept.is_empty() { @pins.swap_remove(number) } else { @pins[number] = kept }
-  @set_answers(number, @answers_of(number).filter(it => it.room != site.room))
+  @change_pins(number, pins => pins.retain(pin => pin.site != site))
+  @change_answers(number, answers => answers.retain(it => it.room != site.room))
 }
 
 pub fn Progress.forget(edit self, number: HouseNumber) {
   claim not @pins.has(number) and @last_house == old @last_house
-
-  // "Other houses keep their dates."
-  claim every other: Int {
-    other == number or @pins.get(other) == (old @pins).get(other)
-  }
-
   claim @answers_of(number).is_empty()
-  claim every other: HouseNumber {
-    other == number or @answers_of(other) == (old self).answers_of(other)
-  }
+  claim keeps_other_houses(old self, self, number)
 
-  @pins.swap_remove(number)
-  @set_answers(number, [])
+  @change_pins(number, pins => pins.clear())
+  @change_answers(number, answers => answers.clear())
+}
+
+fn Progress.change_pins(edit self, number: HouseNumber, change: fn(edit List<Pin>)) {
+  change_list(edit @pins, number, change)
+}
+
+fn Progress.change_answers(edit self, number: HouseNumber, change: fn(edit List<Answer>)) {
+  var all = @answers.take() else Map()
+  change_list(edit all, number, change)
+  if not all.is_empty() { @answers = all }
+}
+
+// A house whose list is left empty is left out.
+fn change_list<T>(edit by_house: Map<Int, List<T>>, number: HouseNumber, change: fn(edit List<T>)) {
+  edit list = by_house.get_or_insert(number, [])
+  change(edit list)
+  if list.is_empty() { _ = by_house.swap_remove(number) }
 }

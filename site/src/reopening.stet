@@ -5,6 +5,8 @@ import ./layout { Room, Site }
 import ./progress { Answer, Pin, Progress }
 import ./survey { Survey }
 
+part kept_work
+
 // A house with its saved dates, and then its saved answers.
 pub fn reopen(saved: Progress, number: HouseNumber, take house: House) -> Survey {
   spec dated = pin_again(old house, saved.pins_of(number))
@@ -26,10 +28,16 @@ pub fn reopen(saved: Progress, number: HouseNumber, take house: House) -> Survey
   }
 
   var survey = pin_again(house, saved.pins_of(number))
-  for answer in saved.answers_of(number) {
+  answers = saved.answers_of(number)
+  for at, answer in answers {
     invariant survey.house == dated.house
       and survey.dates == dated.dates
       and survey.chain == dated.chain
+
+    invariant every room: Room {
+      survey.judged.has(room)
+        == (dated.has_question(room) and is_answered(dated.house, answers[..at], room))
+    }
 
     if answer.given() is some(verdict) { survey.answer(answer.room, verdict) }
   }
@@ -37,7 +45,7 @@ pub fn reopen(saved: Progress, number: HouseNumber, take house: House) -> Survey
   survey
 }
 
-pub spec fn is_answered(house: House, answers: [Answer], room: Room) -> Bool {
+spec fn is_answered(house: House, answers: [Answer], room: Room) -> Bool {
   any answer in answers {
     answer.room == room and answer.given() == house.right_answer(room)
   }
@@ -47,7 +55,7 @@ pub spec fn is_answered(house: House, answers: [Answer], room: Room) -> Bool {
 // and one that the chain doesn't reach waits until it does.
 fn pin_again(take house: House, pins: [Pin]) -> Survey {
   claim terminates
-  claim result.house == house
+  claim result.house == house and result.judged.is_empty()
   claim every site, _ in result.dates { is_saved(house, pins, site) }
 
   // She's never asked to date a timber whose true date is in the save.
@@ -69,7 +77,7 @@ fn can_be_made(survey: Survey, pin: Pin) -> Bool {
   survey.is_ready(pin.site) and survey.fit(pin.site, pin.year).is_match()
 }
 
-pub spec fn is_saved(house: House, pins: [Pin], site: Site) -> Bool {
+spec fn is_saved(house: House, pins: [Pin], site: Site) -> Bool {
   any pin in pins {
     pin.site == site and pin.year == house.timber(site).last_year
   }
