@@ -9,6 +9,27 @@ test "the page opens on a house of five rooms" {
   expect tab.count(css(".wing")) == 5
 }
 
+test "README.md's example dates the dairy" {
+  set_time_limit(2m)
+  tab = open_tab("/?house=1")
+  expect tab.is_visible("The chain reaches back to 1891")
+  for (button, timber, year) in [
+    ("Find a beam", "Hall ridge beam", 1959),
+    ("Next beam", "Loom room purlin", 1926),
+    ("Next beam", "Dairy purlin", 1896),
+    ("Next beam", "Dairy sill", 1896),
+  ] {
+    playing.press(tab, button)
+    expect tab.has_text(css(".bench h2"), timber) and playing.ring_year(tab) == 1945
+    playing.slide_to(tab, year)
+    expect playing.advice(tab) == "That's a match. Pin it!"
+    playing.press(tab, "Pin it here")
+  }
+
+  expect tab.texts(css(".verdict"))[0] == "1897, 93 years later"
+  expect playing.tones(tab, ".floor")[0] == "added"
+}
+
 test "nothing spills or overlaps on a phone, a tablet or a low laptop screen" {
   (width, height) = each((360, 740), (820, 1100), (1366, 650))
   tab = playing.open_with_dates(3, 6)
