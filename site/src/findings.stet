@@ -127,7 +127,6 @@ pub fn years_built(survey: Survey, room: Room) -> Years? {
   claim (result is not none) == is_settled(survey, room)
   claim if survey.is_finished() { result is not none }
 
-  proof house.truth_is_a_reading(survey.house, room.first_site())
   conclude(survey, room.first_site())?.built
 }
 
