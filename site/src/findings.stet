@@ -50,39 +50,34 @@ spec fn has_dated_pair(survey: Survey, room: Room) -> Bool {
   }
 }
 
-// What a settled room says of itself, and of one of its timbers.
-data Conclusion { built: Years, role: Role? = none, installed: Years? = none }
+// What settles a room, from the side of one of its timbers. A worn room goes by every reading of
+// all three. With bark, a date is the year that a tree was cut, so two that agree are enough.
+type Grounds = trio(Trio) | pair(Pair)
 
-// Only here does the code tell the two kinds of house apart.
-fn conclude(survey: Survey, site: Site) -> Conclusion? {
+// The summer that the pair gives, and when this timber was cut, if it has been dated.
+data Pair { summer: Year, cut: Year? }
+
+// Only here does the code ask which kind of house it is.
+fn grounds(survey: Survey, site: Site) -> Grounds? {
   claim never uses History.timber except [evidence_of]
   claim never uses History.year_built
   claim (result is not none) == is_settled(survey, site.room)
   claim if survey.is_finished() { result is not none }
 
-  proof house.truth_is_a_reading(survey.house, site)
-  if survey.house.is_worn { from_readings(survey, site) } else { from_pair(survey, site) }
-}
-
-// A worn room goes by every reading of its three timbers.
-fn from_readings(survey: Survey, site: Site) -> Conclusion? {
-  trio = try judged_trio(survey, site)
-  Conclusion { built: try trio.summers(), role: trio.role(), installed: trio.years_installed() }
-}
-
-// With bark, a timber's date is the year that it was cut, so two that agree settle their room.
-fn from_pair(survey: Survey, site: Site) -> Conclusion? {
-  require not survey.house.is_worn
-
-  summer = try year_of_pair(survey, site.room)
-  built = Years.only(summer)
-  cut = survey.dates.get(site) else return Conclusion { built }
-  if cut >= summer {
-    return Conclusion { built, role: :repair, installed: Years.only(cut + 1) }
+  if survey.house.is_worn {
+    :trio(try judged_trio(survey, site))
+  } else {
+    :pair(Pair { summer: try year_of_pair(survey, site.room), cut: survey.dates.get(site) })
   }
-
-  Conclusion { built, role: if cut + 1 == summer { :original } else { :reused }, installed: built }
 }
+
+fn Pair.role(self) -> Role? {
+  cut = try @cut
+  if cut + 1 == @summer { return :original }
+  if cut < @summer { :reused } else { :repair }
+}
+
+fn Pair.years_installed(self) -> Years? { Years.only(max((try @cut) + 1, @summer)) }
 
 // A room went up in the summer after two of its timbers were cut.
 fn year_of_pair(survey: Survey, room: Room) -> Year? {
@@ -127,7 +122,11 @@ pub fn years_built(survey: Survey, room: Room) -> Years? {
   claim (result is not none) == is_settled(survey, room)
   claim if survey.is_finished() { result is not none }
 
-  conclude(survey, room.first_site())?.built
+  proof house.truth_is_a_reading(survey.house, room.first_site())
+  match try grounds(survey, room.first_site()) {
+    :trio(trio) => trio.summers()
+    :pair(pair) => Years.only(pair.summer)
+  }
 }
 
 // How a room compares with the family's story.
@@ -219,7 +218,10 @@ pub fn role(survey: Survey, site: Site) -> Role? {
 
   // A role that every reading gives is the true one.
   proof house.truth_is_a_reading(survey.house, site)
-  conclude(survey, site)?.role
+  match try grounds(survey, site) {
+    :trio(trio) => trio.role()
+    :pair(pair) => pair.role()
+  }
 }
 
 pub fn years_installed(survey: Survey, site: Site) -> Years? {
@@ -245,5 +247,8 @@ pub fn years_installed(survey: Survey, site: Site) -> Years? {
   }
 
   proof house.truth_is_a_reading(survey.house, site)
-  conclude(survey, site)?.installed
+  match try grounds(survey, site) {
+    :trio(trio) => trio.years_installed()
+    :pair(pair) => pair.years_installed()
+  }
 }
