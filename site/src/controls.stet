@@ -120,7 +120,7 @@ view HintButton(is_disabled: Bool) {
   // otherwise take the focus from the rings, and the row wouldn't hear of it.
   <button
     key={visit.hint}
-    class="ghost"
+    class="ghost hint"
     autofocus={visit.hint is not none}
     disabled={is_disabled}
     style.pointer-events={if is_disabled { "none" }}
