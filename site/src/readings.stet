@@ -83,10 +83,16 @@ fn Trio.ways_to_fit(self) -> [Years?; 4] {
   [@summers_if_odd(), next.summers_if_odd(), next.turned().summers_if_odd(), @summers_if_none_odd()]
 }
 
-fn Trio.summers_if_original(self) -> Years? { covering(@ways_to_fit()[1..]) }
+fn Trio.summers_if_original(self) -> Years? {
+  [_, second_odd, third_odd, none_odd] = @ways_to_fit()
+  covering(none_odd, covering(second_odd, third_odd))
+}
 
 // The room's span. It's none if no reading fits.
-pub fn Trio.summers(self) -> Years? { covering(@ways_to_fit()) }
+pub fn Trio.summers(self) -> Years? {
+  [own_odd, second_odd, third_odd, none_odd] = @ways_to_fit()
+  covering(covering(own_odd, second_odd), covering(third_odd, none_odd))
+}
 
 // Whether a reading has this summer. One that's inside the room's span may have none.
 pub fn Trio.allows(self, summer: Int) -> Bool {
@@ -130,7 +136,7 @@ pub fn Trio.years_installed(self) -> Years? {
   if @own.has_mortise { return @summers() }
   repaired = @summers_if_odd() else return @summers()
   earliest_cut = max(@own.cut.first, repaired.first - 1 + repair_gap)
-  covering([@summers_if_original(), Years.between(earliest_cut + 1, @own.cut.last + 1)])
+  covering(@summers_if_original(), Years.between(earliest_cut + 1, @own.cut.last + 1))
 }
 
 pub spec fn role_in(summer: Int, cut: Int) -> Role {

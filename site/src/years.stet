@@ -10,14 +10,8 @@ pub fn Years.between(first: Int, last: Int) -> Years? {
 pub fn Years.has(self, year: Int) -> Bool { @first <= year <= @last }
 pub fn Years.is_exact(self) -> Bool { @first == @last }
 
-// The shortest span that takes in all of these.
-pub fn covering(spans: [Years?]) -> Years? {
-  var whole: Years? = none
-  for span in spans { whole = joined(whole, span) }
-  whole
-}
-
-fn joined(a: Years?, b: Years?) -> Years? {
+// The shortest span that takes in both.
+pub fn covering(a: Years?, b: Years?) -> Years? {
   one = a else return b
   other = b else return a
   Years { first: min(one.first, other.first), last: max(one.last, other.last) }
