@@ -37,7 +37,7 @@ The proofs cover the code that works out the dates, the findings and the save, f
 - **Each timber's true year is its clear best match,** by the figures under [Matching](#matching). Every house is checked as it's made, and it's proved that the check is enough. Sliding can reach the true year, and a pin succeeds just when the timber is undated, the chain reaches it and the year is true.
 - **She's never stuck.** Until the house is finished, there's a timber to date or a room to judge.
 - **With bark, the findings are what really happened.** A room gets its true year as soon as two of its timbers are dated to one winter, and no sooner. From then on it and its dated timbers have their true roles and colors. In a finished house, the verdict picks out the right rooms, and the replay counts everything from its true year.
-- **In a worn house, the findings say just what the evidence does.** A timber's span has exactly the years that its clues allow. A room's span takes in every summer that fits, and the years in which a timber went in do likewise, so the truth is never left out. A timber is given a role just when no other fits. A room takes only its right answer, and has no findings until then.
+- **In a worn house, the findings never say more than the evidence does.** A timber's span has exactly the years that its clues allow. A room's span takes in every summer that fits, and the years in which a timber went in do likewise, so the truth is never left out. A timber is given a role just when no other fits. A room takes only its right answer, and has no findings until then.
 - **The family is never misjudged.** A room that's called older, later or as told really was. In a room that can't be told, their year is left open if it fits and ruled out if it doesn't, and the summers that are found for its reason are just those that fit.
 - **Her work is kept.** A save reads back as it was, and only a true date or a right answer can be passed to the step that saves it. A house reopens with just the saved dates that are true and that the chain reaches, and just the right answers whose rooms are all pinned. A new pin is kept and costs her no other date, even if the save had wrong ones.
 - **Taking a pin back loses no other date.** Each one stays or is set aside, and the timber can be dated again at once. Doing so brings back every date, and every answer but its own room's.
@@ -46,7 +46,7 @@ The proofs cover the code that works out the dates, the findings and the save, f
 
 ## What's only tested
 
-- Everything that's drawn or put into words is only tested. Page tests read it back, mostly in house 1 and a few worn houses. In all 999 worn houses, what's said of the family's year is compared with a model that tries every possibility. Houses with the same evidence and different histories are tested to get the same words.
+- Everything that's drawn or put into words is only tested. Page tests read it back, mostly in house 1 and a few worn houses. In all 999 worn houses, what's said of the family's year is compared with a model that tries every possibility. Worn houses with the same evidence and different histories are tested to get the same words.
 - So is the wiring: that the page passes the open house, the picked timber, her year and her answer to the proved code, and that the browser keeps the result. It isn't proved, for instance, that a hint never pins a timber.
 - So are the pointer, the keys, the focus, the address, two tabs at once, and what's in view at each size. test/high_contrast.mjs measures the pixels under forced colors, which a page test can't turn on.
 - The builder is tested to find every house within 60 drafts, and to give it the mix of timbers and answers that's described below. Two hashes check that each number still gives the house that it always has, since saved dates depend on that.
